@@ -1,0 +1,109 @@
+// A bit vector inside a file's bytes, which counts the ones before any position in constant time.
+//
+// The bits are divided into blocks of 512, and the blocks into groups of 128. A vector has:
+//
+//   64 bytes for each block   its bits, lowest first. The last block is padded with zeros, and has
+//                             at least one bit of padding, so that the end is a position like any other
+//    2 bytes for each block   the ones from the start of its group to the middle of the block
+//    8 bytes for each group   the ones before the group
+//
+// Counting from the middle of a block means that no position is more than four words from a count.
+
+const block_bits = 512
+const half_bits = block_bits / 2
+const block_bytes = block_bits / 8
+const half_bytes = half_bits / 8
+
+// This is the most blocks whose counts fit in 16 bits.
+const group_blocks = 128
+
+// Where the parts are in a vector of `size` bits.
+pub type Layout {
+  pub readonly size: Size,
+  block_counts_at: Size,
+  group_counts_at: Size,
+  pub readonly byte_size: Size,
+}
+
+pub fn Layout.new(size: Size) -> Layout {
+  blocks = size / block_bits + 1
+  block_counts_at = blocks * block_bytes
+  group_counts_at = block_counts_at + 2 * blocks
+  byte_size = group_counts_at + 8 * blocks.ceil_div(group_blocks)
+  Layout { size, block_counts_at, group_counts_at, byte_size }
+}
+
+pub inline fn bit(vector: [u8], position: Size) -> Bool {
+  (vector[position / 8] >> (position % 8)) & 1 == 1
+}
+
+// Call this from a `simd fn`, where counting a word's ones is one instruction.
+pub inline fn Layout.ones_before(self, vector: [u8], position: Size) -> Int {
+  block = position / block_bits
+  before_group = vector.load_le64(@group_counts_at + 8 * (block / group_blocks))
+  before_middle = Int(before_group) + Int(vector.load_le16(@block_counts_at + 2 * block))
+
+  half_at = position / half_bits * half_bytes
+  half = vector[half_at..half_at + half_bytes]
+  offset = position % block_bits
+  var between = 0
+  for word in 0..4 {
+    between += (half.load_le64(8 * word) & to_middle[offset][word]).count_ones()
+  }
+
+  // The sign is worked out, since a branch on it would be mispredicted half of the time.
+  before_middle + (2 * (offset / half_bits) - 1) * between
+}
+
+// For each offset in a block, the bits of its half that lie between it and the middle.
+const to_middle: [[u64; 4]; block_bits] = masks_to_middle()
+
+fn masks_to_middle() -> [[u64; 4]; block_bits] {
+  var masks = [[u64(0); 4]; block_bits]
+  for offset in 0..block_bits {
+    for between in min(offset, half_bits)..max(offset, half_bits) {
+      masks[offset][between % half_bits / 64] |= u64(1) << (between % 64)
+    }
+  }
+
+  masks
+}
+
+// Fills in the counts of a vector whose bits have been written.
+pub fn Layout.write_counts(self, edit vector: [u8]) {
+  counts = count_blocks(vector[..@block_counts_at])
+  vector[@block_counts_at..].copy_from(counts)
+}
+
+// Whether the padding is zero and every count agrees with the bits.
+pub fn Layout.is_consistent(self, vector: [u8]) -> Bool {
+  for position in @size..8 * @block_counts_at {
+    if bit(vector, position) { return false }
+  }
+
+  vector[@block_counts_at..] == count_blocks(vector[..@block_counts_at])
+}
+
+// Returns the counts that follow these blocks in a vector.
+simd fn count_blocks(blocks: [u8]) -> List<u8> {
+  var block_counts = List<u8>(), group_counts = List<u8>(), before_group = 0
+  for group in blocks.chunks(group_blocks * block_bytes) {
+    group_counts.put_le64(u64(before_group))
+    var ones = 0
+    for block in group.chunks(block_bytes) {
+      ones += ones_in_half(block[..half_bytes])
+      block_counts.put_le16(u16(ones))
+      ones += ones_in_half(block[half_bytes..])
+    }
+
+    before_group += ones
+  }
+
+  block_counts + group_counts
+}
+
+inline fn ones_in_half(half: [u8]) -> Int {
+  var ones = 0
+  for word in 0..4 { ones += half.load_le64(8 * word).count_ones() }
+  ones
+}
