@@ -9,6 +9,8 @@
 //
 // Counting from the middle of a block means that no position is more than four words from a count.
 
+import masks
+
 const block_bits = 512
 const half_bits = block_bits / 2
 const block_bytes = block_bits / 8
@@ -69,10 +71,26 @@ fn masks_to_middle() -> [[u64; 4]; block_bits] {
   masks
 }
 
-// Fills in the counts of a vector whose bits have been written.
-pub fn Layout.write_counts(self, edit vector: [u8]) {
+// Fills a zeroed vector with one bit for each item, and their counts.
+pub fn Layout.write<T: Plain>(self, edit vector: [u8], items: [T], is_set: pure fn(T) -> Bool) {
+  require vector.size == @byte_size, items.size == @size
+
+  vector[..@size.ceil_div(8)].parallel_chunks(group_blocks * block_bytes, (start, edit bytes) => {
+    pack(items[8 * start..min(8 * (start + bytes.size), items.size)], is_set, edit bytes)
+  })
+
   counts = count_blocks(vector[..@block_counts_at])
   vector[@block_counts_at..].copy_from(counts)
+}
+
+simd fn pack<T: Plain>(items: [T], is_set: pure fn(T) -> Bool, edit bytes: [u8]) {
+  words = items.size / 32
+  for word in 0..words {
+    row = items[32 * word..32 * word + 32]
+    bytes.store_le32(4 * word, masks.bitmask_x32(lane => is_set(row[lane])))
+  }
+
+  for i in 32 * words..items.size { bytes[i / 8] |= u8(Int(is_set(items[i]))) << (i % 8) }
 }
 
 // Whether the padding is zero and every count agrees with the bits.

@@ -3,11 +3,7 @@ import random
 fn vector_of(bits: [Bool]) -> List<u8> {
   layout = Layout.new(bits.size)
   var vector = List.filled(layout.byte_size, u8(0))
-  for position, is_set in bits {
-    if is_set { vector[position / 8] |= u8(1) << (position % 8) }
-  }
-
-  layout.write_counts(edit vector)
+  layout.write(edit vector, bits, is_set => is_set)
   vector
 }
 

@@ -1,0 +1,64 @@
+import random
+
+fn levels_of(codes: [u64], width: Width) -> List<u8> {
+  var levels = List.filled(byte_size(codes.size, width), u8(0))
+  write(edit levels, codes.size, width, i => codes[i])
+  levels
+}
+
+fn low_bits(number: u64, width: Width) -> u64 {
+  if width == 64 { number } else { number % (u64(1) << width) }
+}
+
+test "the levels, worked by hand" {
+  // The high bits are 1, 0, 1, 0, 0. That reorders the codes to 1, 0, 1, 2, 3.
+  levels = levels_of([2, 1, 3, 0, 1], 2)
+  expect levels[0] == 0b00101 and levels[levels.size / 2] == 0b10101
+}
+
+type FewNumbers = List<u64> where it.size <= 12
+
+test "every search agrees with sorting" (numbers: FewNumbers, width: Width) {
+  codes = numbers.map(number => low_bits(number, width))
+  levels = levels_of(codes, width)
+  matrix = try Matrix.read(levels, codes.size, width)
+  for start, code in codes {
+    expect matrix.code_at(levels, start) == code
+    for end in start + 1..=codes.size {
+      for rank, expected in codes[start..end].sorted() {
+        expect matrix.find(levels, Search { start, end, rank }) == expected
+      }
+    }
+  }
+}
+
+test "every width gives back its codes" {
+  width = each(0..65)
+  var rng = random.new(width)
+  codes = List.filled_by(150, _ => low_bits(rng.next(), width))
+  levels = levels_of(codes, width)
+  matrix = try Matrix.read(levels, codes.size, width)
+  expect List.filled_by(codes.size, i => matrix.code_at(levels, i)) == codes
+  expect List.filled_by(codes.size, rank => matrix.find(levels, Search {
+    start: 0,
+    end: 150,
+    rank,
+  })) == codes.sorted()
+}
+
+// The high bits come in runs and the low bits are noise, so both ways of reordering are used.
+test "series that end at the edges of words, blocks and pieces" {
+  count = each(63, 64, 65, 511, 512, 513, piece_size - 1, piece_size, 2 * piece_size + 77)
+  var rng = random.new(count)
+  codes = List.filled_by(count, i => u64(i / 200 % 4 * 4 + rng.below(4)))
+  levels = levels_of(codes, 4)
+  matrix = try Matrix.read(levels, count, 4)
+  expect List.filled_by(count, i => matrix.code_at(levels, i)) == codes
+
+  for (start, end) in [(0, count), (count / 3, count), (count / 2, count / 2 + 30)] {
+    sorted = codes[start..end].sorted()
+    for rank in 0..sorted.size by sorted.size / 50 + 1 {
+      expect matrix.find(levels, Search { start, end, rank }) == sorted[rank]
+    }
+  }
+}
