@@ -1,0 +1,61 @@
+// Turns dates into positions in a series of evenly spaced readings.
+
+must not panic
+
+import time
+
+// The time from `start` up to but not including `end`. It's empty unless `end` is the later.
+pub data Period { start: Moment, end: Moment }
+
+// Whole days in UTC, including both `first` and `last`.
+pub fn Period.days(first: time.Date, last: time.Date) -> Period {
+  Period { start: first.start_of_day(), end: last.start_of_day() + 24h }
+}
+
+pub type Step = Duration where it > 0s
+
+// There are `count` readings. The first was taken at `start`, and the rest follow `step` apart.
+pub data Timeline { start: Moment, step: Step, count: Size }
+
+spec fn Timeline.micros_of(self, index: Int) -> Int { @start.micros() + index * @step.micros() }
+
+// Returns the readings that were taken in the period, as the two ends of a range of indexes.
+pub fn Timeline.indexes_in(self, period: Period) -> (Size, Size) {
+  claim result.0 <= result.1 <= @count
+  claim every index in 0..@count {
+    (result.0 <= index < result.1)
+      == (period.start.micros() <= @micros_of(index) < period.end.micros())
+  }
+
+  first = @count_before(period.start)
+  (first, max(first, @count_before(period.end)))
+}
+
+fn Timeline.count_before(self, moment: Moment) -> Size {
+  claim result <= @count
+  claim every index in 0..@count { (index < result) == (@micros_of(index) < moment.micros()) }
+
+  elapsed = moment.micros() - @start.micros()
+  if elapsed <= 0 { 0 } else { min(elapsed.ceil_div(@step.micros()), @count) }
+}
+
+// Returns the index of the reading that was taken at exactly this moment, if there is one.
+pub fn Timeline.index_at(self, moment: Moment) -> Size? {
+  claim if result is some(index) { index < @count and @micros_of(index) == moment.micros() }
+  claim if result is none {
+    every index in 0..@count { @micros_of(index) != moment.micros() }
+  }
+
+  index = @count_before(moment)
+  if index < @count and @time_of(index) == moment { index } else { none }
+}
+
+// Returns none if there's no such reading, or if it's later than any Moment.
+pub fn Timeline.time_of(self, index: Int) -> Moment? {
+  claim if result is some(moment) { 0 <= index < @count and moment.micros() == @micros_of(index) }
+  claim if 0 <= index < @count and @micros_of(index) <= 1 << 59 { result is not none }
+
+  if not (0 <= index < @count) { return none }
+  elapsed = try index.checked_mul(@step.micros())
+  Moment.checked_from_micros(try elapsed.checked_add(@start.micros()))
+}
