@@ -1,0 +1,32 @@
+// Says how far to count along a sorted stretch for a percentile.
+
+must not panic
+
+// A decimal is exact where a float isn't: 7% of 100 readings has to be 7, and not a hair more.
+pub type Percent = Decimal(6) where 0 <= it <= 100
+
+const units_in_whole = 100_000_000
+
+// Returns the index, among `count` sorted readings, of the first one that has at least `percent` of
+// them at or before it. This is the nearest-rank method, so a percentile is always a real reading.
+pub fn rank_of(percent: Percent, count: Size) -> Size {
+  require count > 0
+  claim result < count
+  claim (result + 1) * 100_000_000 >= percent.units * count
+  claim result == 0 or result * 100_000_000 < percent.units * count
+
+  needed = count.mul_div(percent.units, units_in_whole, :ceiling) else never
+  max(needed - 1, 0)
+}
+
+// A rarer flood is never reported as a lower one.
+pub proof fn higher_percent_is_never_lower(lower: Percent, higher: Percent, count: Size) {
+  require count > 0, lower <= higher
+  claim rank_of(lower, count) <= rank_of(higher, count)
+}
+
+// The record low and the record high are never rounded away.
+pub proof fn ends_are_the_extremes(count: Size) {
+  require count > 0
+  claim rank_of(0, count) == 0 and rank_of(100, count) == count - 1
+}
