@@ -1,0 +1,104 @@
+import codec
+import random
+
+const midnight = Moment.from_seconds(1_700_006_400)
+
+fn hourly(heights: [Int]) -> List<u8> { build(heights, midnight, 1h) }
+
+fn readings_in(archive: Archive) -> List<Int> {
+  List.filled_by(archive.size(), i => archive.reading(i) else panic("that reading exists"))
+}
+
+// These fill more than one block on each level.
+fn sample_heights() -> List<Int> { List.filled_by(600, i => i * i % 7 - 2) }
+
+test "every reading comes back, with its time" (heights: List<Int>, start: Moment, step: Step) {
+  archive = open(build(heights, start, step))
+  expect readings_in(archive) == heights
+  expect archive.start() == start and archive.step() == step
+  expect archive.reading(-1) is none and archive.reading(heights.size) is none
+}
+
+test "no readings, a level river, and the widest range" {
+  heights: List<Int> = each([], [-7], [5, 5, 5], [Int.max_value(), Int.min_value(), 0, -1])
+  expect readings_in(open(hourly(heights))) == heights
+}
+
+test "a reading is found by its time" {
+  archive = open(hourly([310, 325, 298]))
+  expect archive.reading_at(midnight + 2h) == 298 and archive.time_of(2) == midnight + 2h
+  expect archive.reading_at(midnight + 90m) is none
+}
+
+// Files that are already saved have to go on opening, so these bytes may never change.
+test "the format, worked by hand" {
+  padding = "00".repeat(63)
+  expected = [
+    "5249564552574d01",                 // The name and version
+    "0300000000000000",                 // 3 readings
+    "40420f0000000000",                 // A second into 1970
+    "e803000000000000",                 // A millisecond apart
+    "ffffffffffffffff",                 // The lowest is -1, so the codes are 3, 0 and 2
+    "0200000000000000",                 // The highest is 2
+    "05{padding}02000000000000000000",  // The high bits of 3, 0 and 2, and their counts
+    "02{padding}01000000000000000000",  // The low bits of 0, 3 and 2, and their counts
+    "6f4769970f58e208",                 // The checksum
+  ]
+
+  expect codec.hex(build([2, -1, 1], Moment.from_seconds(1), 1ms)) == expected.join("")
+}
+
+test "a file that's cut short anywhere, or added to, is refused" {
+  file = hourly(sample_heights())
+  for size in 0..file.size { expect open(copy file[..size]) fails :truncated }
+  expect open(file + [0]) fails :trailing_bytes
+}
+
+test "a file with any one bit flipped is refused" {
+  file = hourly(sample_heights())
+  for bit in 0..8 * file.size { expect open(with_bit_flipped(file, bit)) fails _ }
+}
+
+test "a file with a run of bytes overwritten is refused" (seed: u32) {
+  var rng = random.new(seed), file = hourly(sample_heights())
+  at = rng.below(file.size)
+  noise = rng.bytes(rng.below(file.size - at) + 1)
+  if noise == file[at..at + noise.size] { return }
+  file[at..at + noise.size].copy_from(noise)
+  expect open(file) fails _
+}
+
+test "a refusal says what's wrong" {
+  file = hourly(sample_heights())
+  expect open(copy "date,height\n".bytes) fails :not_an_archive
+  expect open(with_bit_flipped(file, 7 * 8 + 1)) fails :unknown_version(3)
+  expect open(with_bit_flipped(file, 50 * 8)) fails :bad_checksum
+  expect open(with_new_checksum(with_bit_flipped(file, 50 * 8))) fails :inconsistent
+}
+
+test "even with a matching checksum, a file opens only if build could have made it" {
+  heights: List<Int> = each([], [4, 4], [Int.max_value() - 2, Int.max_value()], sample_heights())
+  file = hourly(heights)
+  for bit in 0..8 * file.size {
+    forged = with_new_checksum(with_bit_flipped(file, bit))
+    archive = open(forged) catch _ { continue }
+
+    // A level river's file is the same size for any count, so this can be one of 2^55 readings.
+    if archive.size() > 10_000 {
+      expect heights.all(height => archive.reading(archive.size() - 1) == height)
+    } else {
+      expect build(readings_in(archive), archive.start(), archive.step()) == forged
+    }
+  }
+}
+
+fn with_bit_flipped(file: [u8], bit: Size) -> List<u8> {
+  var changed = copy file
+  changed[bit / 8] ^= u8(1) << (bit % 8)
+  changed
+}
+
+fn with_new_checksum(take file: List<u8>) -> List<u8> {
+  file.store_le64(file.size - 8, crc.crc64(0, file[..file.size - 8]))
+  file
+}
