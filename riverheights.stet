@@ -8,9 +8,12 @@ pub module
 
 import crc
 import ./header { Header }
+import ./percent { rank_of }
 import ./timeline { Timeline }
 import ./wavelet { Matrix, Search }
 
+pub type Percent = percent.Percent
+pub type Period = timeline.Period
 pub type Step = timeline.Step
 pub type Refusal = header.Refusal
 
@@ -92,3 +95,32 @@ pub fn Archive.reading_at(self, moment: Moment) -> Int? {
 
 // Returns when a reading was taken, or none if there's no such reading or no Moment is that late.
 pub fn Archive.time_of(self, index: Int) -> Moment? { @head.timeline.time_of(index) }
+
+// How many readings were taken in the period. Any part of it that's outside the record has none.
+pub fn Archive.count(self, period: Period) -> Size {
+  (start, end) = @head.timeline.indexes_in(period)
+  end - start
+}
+
+// Returns the height at index `rank` among the period's readings, if they were sorted from the
+// lowest up, or none if there's no such index.
+pub fn Archive.nth_lowest(self, period: Period, rank: Int) -> Int? {
+  (start, end) = @head.timeline.indexes_in(period)
+  if 0 <= rank < end - start { @find(Search { start, end, rank }) } else { none }
+}
+
+// Returns the period's lowest reading that has at least `percent` of its readings at or below it,
+// or none if it has no readings.
+pub fn Archive.percentile(self, period: Period, percent: Percent) -> Int? {
+  @find(try @search_for(period, percent))
+}
+
+// The 50th percentile. For an even number of readings, that's the lower of the middle two.
+pub fn Archive.median(self, period: Period) -> Int? { @percentile(period, 50) }
+
+fn Archive.search_for(self, period: Period, percent: Percent) -> Search? {
+  (start, end) = @head.timeline.indexes_in(period)
+  if start < end { Search { start, end, rank: rank_of(percent, end - start) } } else { none }
+}
+
+fn Archive.find(self, search: Search) -> Int { @head.height_of(@matrix.find(@levels(), search)) }

@@ -30,6 +30,68 @@ test "a reading is found by its time" {
   expect archive.reading_at(midnight + 90m) is none
 }
 
+// The plain version: picks out the period's readings one by one, sorts them, and counts along.
+fn sorted_stretch(heights: [Int], period: Period) -> List<Int> {
+  var stretch = List<Int>()
+  for hour, height in heights {
+    if period.start <= midnight + 1h * hour < period.end { stretch.push(height) }
+  }
+
+  stretch.sorted()
+}
+
+fn plain_percentile(sorted: [Int], percent: Percent) -> Int? {
+  for passed, height in sorted {
+    if (passed + 1) * 100_000_000 >= percent.units * sorted.size { return height }
+  }
+
+  none
+}
+
+fn minutes(start: Int, end: Int) -> Period {
+  Period { start: midnight + 1m * start, end: midnight + 1m * end }
+}
+
+type Minute = Int where -120 <= it <= 1200
+
+test "a percentile is what sorting and counting gives" (
+  heights: List<Int>,
+  start: Minute,
+  end: Minute,
+  percent: Percent,
+) {
+  archive = open(hourly(heights))
+  for period in [minutes(start, end), minutes(end, start), minutes(start, 1_000_000)] {
+    sorted = sorted_stretch(heights, period)
+    expect archive.count(period) == sorted.size
+    expect archive.percentile(period, percent) == plain_percentile(sorted, percent)
+    for rank in -1..=sorted.size { expect archive.nth_lowest(period, rank) == sorted.get(rank) }
+  }
+}
+
+test "so it is in a record of several blocks, at any width" (seed: u32, width: wavelet.Width) {
+  var rng = random.new(seed)
+  heights = List.filled_by(rng.below(1500), _ => Int.wrap(rng.next()) >> min(64 - width, 63))
+  archive = open(hourly(heights))
+  for _ in 0..10 {
+    start = rng.between(-100, 60 * heights.size)
+    period = minutes(start, rng.between(start, 60 * heights.size + 100))
+    percent = Percent.units(rng.below(100_000_001))
+    expect archive.percentile(period, percent)
+      == plain_percentile(sorted_stretch(heights, period), percent)
+  }
+}
+
+test "percentiles, worked by hand" {
+  archive = open(hourly([40, 15, 50, 20, 35, 20]))
+  all = minutes(0, 360)
+  expect archive.percentile(all, 0) == 15 and archive.percentile(all, 100) == 50
+  expect archive.median(all) == 20 and archive.percentile(all, 50.1) == 35
+  expect archive.median(minutes(0, 180)) == 40
+  expect archive.median(minutes(1, 59)) is none and archive.median(minutes(180, 0)) is none
+  expect open(hourly([])).median(all) is none and open(hourly([9, 9])).median(all) == 9
+}
+
 // Files that are already saved have to go on opening, so these bytes may never change.
 test "the format, worked by hand" {
   padding = "00".repeat(63)
