@@ -1,0 +1,86 @@
+// Builds twenty million readings and asks a million questions. It prints how long each part took,
+// and panics if an answer is wrong or the file is too large.
+
+import random
+import riverheights { Archive, Percent, Period }
+import ../demo/river
+
+const count = 20_000_000
+const query_count = 1_000_000
+const start = Moment.from_seconds(-1_420_070_400)  // The start of 1925
+const step = 150s                                  // This makes the record 95 years long.
+
+fn timed<T: Owned, E>(what: Str, work: fn() -> T fails E) -> T fails E {
+  began = Clock.monotonic()
+  answer = work()
+  Console.print("{what}: {(Clock.monotonic() - began).ms()} ms")
+  answer
+}
+
+fn period_of(first: Int, end: Int) -> Period {
+  Period { start: start + step * first, end: start + step * end }
+}
+
+// Each query is about `length` readings, which begin at a random place.
+fn random_queries(length: Size) -> List<(Period, Percent)> {
+  var rng = random.new(length)
+  List.filled_by(query_count, _ => {
+    first = rng.below(count - length + 1)
+    (period_of(first, first + length), Percent.units(rng.below(100_000_001)))
+  })
+}
+
+fn time_queries(archive: Archive, name: Str, length: Size) {
+  queries = random_queries(length)
+  answers = timed("a million percentiles of {name}", () => {
+    queries.map(((period, percent)) => archive.percentile(period, percent))
+  })
+
+  if answers.any(answer => answer is none) { panic("a stretch with readings had no answer") }
+}
+
+fn compare_with_sorting(archive: Archive, heights: [Int]) {
+  var rng = random.new(1), length = count
+  while length > 0 {
+    first = rng.below(count - length + 1)
+    var sorted = copy heights[first..first + length]
+    sorted.sort_by_int(height => height)
+    for tenths in 0..=1000 {
+      expected = sorted[max((length * tenths).ceil_div(1000), 1) - 1]
+      if archive.percentile(period_of(first, first + length), Percent.units(tenths * 100_000))
+          != expected {
+        panic("percentile {tenths}/10 of {length} readings from {first} should be {expected}")
+      }
+    }
+
+    length /= 3
+  }
+}
+
+fn try_record(name: Str, heights: [Int]) {
+  Console.print("== {name}")
+  file = timed("build", () => riverheights.build(heights, start, step))
+  range = (heights.max() else panic("no readings")) - (heights.min() else panic("no readings"))
+  packed = count * range.bit_width() / 8
+  overhead = 100.0 * F64(file.size - packed) / F64(packed)
+  Console.print(
+    "{file.size.with_commas()} bytes, {overhead.to_fixed(2)}% over {range.bit_width()} bits each"
+  )
+  if overhead > 3.3 { panic("the file is too large") }
+
+  archive = timed("open", () => riverheights.open(file))
+  time_queries(archive, "a week", 7 * 24h / step)
+  time_queries(archive, "90 years", 90 * 365 * 24h / step)
+  compare_with_sorting(archive, heights)
+  for index in 0..count by 7 {
+    if archive.reading(index) != heights[index] { panic("reading {index} is wrong") }
+  }
+}
+
+fn main() {
+  try_record("a made-up river", river.made_up_heights(count, step))
+
+  // Noise has no runs to speed up the build, and its queries touch all parts of every level.
+  var rng = random.new(2)
+  try_record("noise", List.filled_by(count, _ => rng.below(1 << 16)))
+}
