@@ -57,6 +57,13 @@ pub inline fn Layout.ones_before(self, vector: [u8], position: Size) -> Int {
   before_middle + (2 * (offset / half_bits) - 1) * between
 }
 
+// Starts to load what `ones_before` will read. The group counts are few enough to stay in the
+// cache.
+pub inline fn Layout.prefetch(self, vector: [u8], position: Size) {
+  vector.prefetch(position / half_bits * half_bytes)
+  vector.prefetch(@block_counts_at + 2 * (position / block_bits))
+}
+
 // For each offset in a block, the bits of its half that lie between it and the middle.
 const to_middle: [[u64; 4]; block_bits] = masks_to_middle()
 

@@ -118,6 +118,39 @@ pub fn Archive.percentile(self, period: Period, percent: Percent) -> Int? {
 // The 50th percentile. For an even number of readings, that's the lower of the middle two.
 pub fn Archive.median(self, period: Period) -> Int? { @percentile(period, 50) }
 
+pub data Query { period: Period, percent: Percent }
+
+// Returns what `percentile` would for each query, in order. On a large file it's several times
+// faster than asking one at a time.
+pub fn Archive.percentiles(self, queries: [Query]) -> List<Int?> {
+  var answers = List<Int?>.filled(queries.size, none)
+  answers.parallel_chunks(queries_per_core, (start, edit chunk) => {
+    @answer(queries[start..start + chunk.size], edit chunk)
+  })
+
+  answers
+}
+
+// How many queries one core takes at a time.
+const queries_per_core = 4096
+
+// Fills in the answer to each query whose period has readings, and leaves the others alone.
+fn Archive.answer(self, queries: [Query], edit answers: [Int?]) {
+  var searches = List<Search>(), places = List<Size>()
+  for place, query in queries {
+    if @search_for(query.period, query.percent) is some(search) {
+      searches.push(search)
+      places.push(place)
+    }
+  }
+
+  for start in 0..searches.size by wavelet.batch_size {
+    end = min(start + wavelet.batch_size, searches.size)
+    codes = @matrix.find_each(@levels(), searches[start..end])
+    for i, place in places[start..end] { answers[place] = @head.height_of(codes[i]) }
+  }
+}
+
 fn Archive.search_for(self, period: Period, percent: Percent) -> Search? {
   (start, end) = @head.timeline.indexes_in(period)
   if start < end { Search { start, end, rank: rank_of(percent, end - start) } } else { none }

@@ -64,6 +64,7 @@ test "a percentile is what sorting and counting gives" (
   for period in [minutes(start, end), minutes(end, start), minutes(start, 1_000_000)] {
     sorted = sorted_stretch(heights, period)
     expect archive.count(period) == sorted.size
+    expect archive.percentiles([Query { period, percent }]) == [plain_percentile(sorted, percent)]
     expect archive.percentile(period, percent) == plain_percentile(sorted, percent)
     for rank in -1..=sorted.size { expect archive.nth_lowest(period, rank) == sorted.get(rank) }
   }
@@ -80,6 +81,22 @@ test "so it is in a record of several blocks, at any width" (seed: u32, width: w
     expect archive.percentile(period, percent)
       == plain_percentile(sorted_stretch(heights, period), percent)
   }
+}
+
+test "many queries at once get their own answers, in order" {
+  heights = sample_heights().first_items(each(0, 1, 40))
+  count = each(0, 1, wavelet.batch_size, wavelet.batch_size + 1, queries_per_core + 100)
+  var rng = random.new(count)
+
+  // About a quarter of these periods have no readings.
+  queries = List.filled_by(count, _ => Query {
+    period: minutes(rng.between(-300, 1800), rng.between(0, 2700)),
+    percent: Percent.units(rng.below(100_000_001)),
+  })
+
+  expected =
+    queries.map(query => plain_percentile(sorted_stretch(heights, query.period), query.percent))
+  expect open(hourly(heights)).percentiles(queries) == expected
 }
 
 test "percentiles, worked by hand" {

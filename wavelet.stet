@@ -149,6 +149,32 @@ pub simd fn Matrix.find(self, levels: [u8], search: Search) -> u64 {
   code
 }
 
+// How many searches `find_each` can take.
+pub const batch_size = 32
+
+// Returns what `find` would for each search. One search spends most of its time waiting for memory,
+// so these go down the levels together, and each one's next bytes load while the others take a
+// turn.
+pub simd fn Matrix.find_each(self, levels: [u8], searches: [Search]) -> [u64; batch_size] {
+  require searches.size <= batch_size
+  require every search in searches { search.start + search.rank < search.end <= @layout.size }
+
+  var remaining = [Search { start: 0, end: 0, rank: 0 }; batch_size], codes = [u64(0); batch_size]
+  remaining[..searches.size].copy_from(searches)
+  for level, zero_count in @zero_counts {
+    (vector, below) =
+      (levels.chunk(level, @layout.byte_size), levels[(level + 1) * @layout.byte_size..])
+    for i, edit search in remaining[..searches.size] {
+      is_one = descend(edit search, @layout, vector, zero_count)
+      codes[i] = (codes[i] << 1) | u64(Int(is_one))
+      @layout.prefetch(below, search.start)
+      @layout.prefetch(below, search.end)
+    }
+  }
+
+  codes
+}
+
 // Returns the wanted code's bit on this level, and narrows the search to the codes of the next
 // level that share it.
 inline fn descend(

@@ -2,7 +2,7 @@
 // and panics if an answer is wrong or the file is too large.
 
 import random
-import riverheights { Archive, Percent, Period }
+import riverheights { Archive, Percent, Period, Query }
 import ../demo/river
 
 const count = 20_000_000
@@ -22,20 +22,25 @@ fn period_of(first: Int, end: Int) -> Period {
 }
 
 // Each query is about `length` readings, which begin at a random place.
-fn random_queries(length: Size) -> List<(Period, Percent)> {
+fn random_queries(length: Size) -> List<Query> {
   var rng = random.new(length)
   List.filled_by(query_count, _ => {
     first = rng.below(count - length + 1)
-    (period_of(first, first + length), Percent.units(rng.below(100_000_001)))
+    Query {
+      period: period_of(first, first + length),
+      percent: Percent.units(rng.below(100_000_001)),
+    }
   })
 }
 
 fn time_queries(archive: Archive, name: Str, length: Size) {
   queries = random_queries(length)
   answers = timed("a million percentiles of {name}", () => {
-    queries.map(((period, percent)) => archive.percentile(period, percent))
+    queries.map(query => archive.percentile(query.period, query.percent))
   })
 
+  together = timed("the same in one call", () => archive.percentiles(queries))
+  if together != answers { panic("asking in one call changed an answer") }
   if answers.any(answer => answer is none) { panic("a stretch with readings had no answer") }
 }
 
