@@ -188,10 +188,13 @@ inline fn descend(
   ones_to_end = layout.ones_before(vector, end)
   zeros = (end - ones_to_end) - (start - ones_to_start)
   is_one = rank >= zeros
+
+  // The bit can't be predicted, so a mask picks the side without a branch.
+  if_one = -Int(is_one)
   search = Search {
-    start: if is_one { zero_count + ones_to_start } else { start - ones_to_start },
-    end: if is_one { zero_count + ones_to_end } else { end - ones_to_end },
-    rank: if is_one { rank - zeros } else { rank },
+    start: ((zero_count + ones_to_start) & if_one) | ((start - ones_to_start) & ~if_one),
+    end: ((zero_count + ones_to_end) & if_one) | ((end - ones_to_end) & ~if_one),
+    rank: rank - (zeros & if_one),
   }
 
   is_one
