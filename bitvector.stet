@@ -6,6 +6,7 @@
 //                             at least one bit of padding, so that the end is a position like any other
 //    2 bytes for each block   the ones from the start of its group to the middle of the block
 //    8 bytes for each group   the ones before the group
+//   zeros, up to a multiple of 32 bytes, so that the next vector's halves don't cross cache lines
 //
 // Counting from the middle of a block means that no position is more than four words from a count.
 
@@ -31,7 +32,7 @@ pub fn Layout.new(size: Size) -> Layout {
   blocks = size / block_bits + 1
   block_counts_at = blocks * block_bytes
   group_counts_at = block_counts_at + 2 * blocks
-  byte_size = group_counts_at + 8 * blocks.ceil_div(group_blocks)
+  byte_size = (group_counts_at + 8 * blocks.ceil_div(group_blocks)).round_up(half_bytes)
   Layout { size, block_counts_at, group_counts_at, byte_size }
 }
 
@@ -109,7 +110,7 @@ pub fn Layout.is_consistent(self, vector: [u8]) -> Bool {
   vector[@block_counts_at..] == count_blocks(vector[..@block_counts_at])
 }
 
-// Returns the counts that follow these blocks in a vector.
+// Returns the counts and the padding that follow these blocks in a vector.
 simd fn count_blocks(blocks: [u8]) -> List<u8> {
   var block_counts = List<u8>(), group_counts = List<u8>(), before_group = 0
   for group in blocks.chunks(group_blocks * block_bytes) {
@@ -124,7 +125,9 @@ simd fn count_blocks(blocks: [u8]) -> List<u8> {
     before_group += ones
   }
 
-  block_counts + group_counts
+  var counts = block_counts + group_counts
+  counts.grow_to(counts.size.round_up(half_bytes), 0)
+  counts
 }
 
 inline fn ones_in_half(half: [u8]) -> Int {

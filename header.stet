@@ -7,6 +7,7 @@
 //   8 bytes   the microseconds from each to the next
 //   8 bytes   the lowest height, or 0 if there are no readings
 //   8 bytes   the highest, likewise
+//  16 bytes   zeros, so that the levels start on a cache line
 
 must not panic
 
@@ -15,7 +16,8 @@ import ./wavelet
 
 const magic = "RIVERWM"
 const version = 1
-pub const size = 48
+const padding_at = 48
+pub const size = 64
 
 // Why a file was refused.
 pub type Refusal =
@@ -49,6 +51,7 @@ pub fn Header.bytes(self) -> List<u8> {
     bytes.put_le64(u64.wrap(field))
   }
 
+  bytes.grow_to(size, 0)
   bytes
 }
 
@@ -56,6 +59,7 @@ pub fn Header.read(file: [u8]) -> Header fails Refusal {
   if not magic.bytes.starts_with(file.first_items(magic.size)) { fail :not_an_archive }
   if file.size < size { fail :truncated }
   if file[magic.size] != version { fail :unknown_version(file[magic.size]) }
+  if file[padding_at..size].any(byte => byte != 0) { fail :inconsistent }
   read_fields(file) else fail :inconsistent
 }
 

@@ -111,17 +111,17 @@ test "percentiles, worked by hand" {
 
 // Files that are already saved have to go on opening, so these bytes may never change.
 test "the format, worked by hand" {
-  padding = "00".repeat(63)
   expected = [
-    "5249564552574d01",                 // The name and version
-    "0300000000000000",                 // 3 readings
-    "40420f0000000000",                 // A second into 1970
-    "e803000000000000",                 // A millisecond apart
-    "ffffffffffffffff",                 // The lowest is -1, so the codes are 3, 0 and 2
-    "0200000000000000",                 // The highest is 2
-    "05{padding}02000000000000000000",  // The high bits of 3, 0 and 2, and their counts
-    "02{padding}01000000000000000000",  // The low bits of 0, 3 and 2, and their counts
-    "6f4769970f58e208",                 // The checksum
+    "5249564552574d01",  // The name and version
+    "0300000000000000",  // 3 readings
+    "40420f0000000000",  // A second into 1970
+    "e803000000000000",  // A millisecond apart
+    "ffffffffffffffff",  // The lowest is -1, so the codes are 3, 0 and 2
+    "0200000000000000",  // The highest is 2
+    zeros(16),
+    "05{zeros(63)}02{zeros(31)}",  // The high bits of 3, 0 and 2, and their counts
+    "02{zeros(63)}01{zeros(31)}",  // The low bits of 0, 3 and 2, and their counts
+    "c7c2dd7204df39fb",            // The checksum
   ]
 
   expect codec.hex(build([2, -1, 1], Moment.from_seconds(1), 1ms)) == expected.join("")
@@ -151,8 +151,8 @@ test "a refusal says what's wrong" {
   file = hourly(sample_heights())
   expect open(copy "date,height\n".bytes) fails :not_an_archive
   expect open(with_bit_flipped(file, 7 * 8 + 1)) fails :unknown_version(3)
-  expect open(with_bit_flipped(file, 50 * 8)) fails :bad_checksum
-  expect open(with_new_checksum(with_bit_flipped(file, 50 * 8))) fails :inconsistent
+  expect open(with_bit_flipped(file, header.size * 8)) fails :bad_checksum
+  expect open(with_new_checksum(with_bit_flipped(file, header.size * 8))) fails :inconsistent
 }
 
 test "even with a matching checksum, a file opens only if build could have made it" {
@@ -170,6 +170,8 @@ test "even with a matching checksum, a file opens only if build could have made 
     }
   }
 }
+
+fn zeros(count: Size) -> Text { "00".repeat(count) }
 
 fn with_bit_flipped(file: [u8], bit: Size) -> List<u8> {
   var changed = copy file
