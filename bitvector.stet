@@ -29,6 +29,9 @@ pub type Layout {
 }
 
 pub fn Layout.new(size: Size) -> Layout {
+  // The counts add at most 3.3%, and the padding a fixed amount.
+  claim 8000 * result.byte_size <= 1033 * size + 8000 * 104
+
   blocks = size / block_bits + 1
   block_counts_at = blocks * block_bytes
   group_counts_at = block_counts_at + 2 * blocks

@@ -12,7 +12,6 @@
 must not panic
 
 import ./timeline { Step, Timeline }
-import ./wavelet
 
 const magic = "RIVERWM"
 const version = 1
@@ -73,7 +72,13 @@ fn read_fields(file: [u8]) -> Header? {
 }
 
 // How many bits each reading is stored in.
-pub fn Header.width(self) -> wavelet.Width { @code_of(@highest).bit_width() }
+pub fn Header.width(self) -> Int {
+  // It's enough for every height, and no fewer would do.
+  claim 0 <= result <= 64 and @highest - @lowest < 1 << result
+  claim result == 0 or @highest - @lowest >= 1 << (result - 1)
+
+  @code_of(@highest).bit_width()
+}
 
 // A height is stored as its distance above the lowest, which always fits in 64 unsigned bits.
 pub fn Header.code_of(self, height: Int) -> u64 {

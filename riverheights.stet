@@ -21,6 +21,14 @@ const checksum_size = 8
 
 // Returns the bytes of a file. The first reading was taken at `start`, and the rest `step` apart.
 pub fn build(heights: [Int], start: Moment, step: Step) -> List<u8> {
+  // For any width that the heights could be packed in, the file is at most 3.3% larger than that,
+  // plus 72 bytes and 104 for each level.
+  claim every width in 0..=64 {
+    if (heights.max() else 0) - (heights.min() else 0) < 1 << width {
+      8000 * result.size <= 1033 * heights.size * width + 8000 * (72 + 104 * width)
+    }
+  }
+
   head = Header {
     timeline: Timeline { start, step, count: heights.size },
     lowest: heights.min() else 0,
