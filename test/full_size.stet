@@ -1,5 +1,5 @@
 // Builds twenty million readings and asks a million questions. It prints how long each part took,
-// and panics if an answer is wrong or the file is too large.
+// and panics if an answer is wrong, the file is too large or a long stretch is slow.
 
 import random
 import riverheights { Archive, Percent, Period, Query }
@@ -33,8 +33,10 @@ fn random_queries(length: Size) -> List<Query> {
   })
 }
 
-fn time_queries(archive: Archive, name: Str, length: Size) {
+// Returns how long it took to ask the queries both ways.
+fn time_queries(archive: Archive, name: Str, length: Size) -> Duration {
   queries = random_queries(length)
+  began = Clock.monotonic()
   answers = timed("a million percentiles of {name}", () => {
     queries.map(query => archive.percentile(query.period, query.percent))
   })
@@ -42,6 +44,7 @@ fn time_queries(archive: Archive, name: Str, length: Size) {
   together = timed("the same in one call", () => archive.percentiles(queries))
   if together != answers { panic("asking in one call changed an answer") }
   if answers.any(answer => answer is none) { panic("a stretch with readings had no answer") }
+  Clock.monotonic() - began
 }
 
 fn compare_with_sorting(archive: Archive, heights: [Int]) {
@@ -74,8 +77,12 @@ fn try_record(name: Str, heights: [Int]) {
   if overhead > 3.3 { panic("the file is too large") }
 
   archive = timed("open", () => riverheights.open(file))
-  time_queries(archive, "a week", 7 * 24h / step)
-  time_queries(archive, "90 years", 90 * 365 * 24h / step)
+  week = time_queries(archive, "a week", 7 * 24h / step)
+  decades = time_queries(archive, "90 years", 90 * 365 * 24h / step)
+
+  // The stretch is 4,700 times as long, so this margin is only for a busy machine.
+  if decades > week * 10 { panic("a long stretch takes far longer than a short one") }
+
   compare_with_sorting(archive, heights)
   for index in 0..count by 7 {
     if archive.reading(index) != heights[index] { panic("reading {index} is wrong") }
