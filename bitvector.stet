@@ -106,6 +106,8 @@ simd fn pack<T: Plain>(items: [T], is_set: pure fn(T) -> Bool, edit bytes: [u8])
 
 // Whether the padding is zero and every count agrees with the bits.
 pub fn Layout.is_consistent(self, vector: [u8]) -> Bool {
+  require vector.size == @byte_size
+
   for position in @size..8 * @block_counts_at {
     if bit(vector, position) { return false }
   }

@@ -53,7 +53,7 @@ fn file_size(head: Header) -> Int {
 }
 
 // A file that has been checked. It holds the file's bytes as they are, and a number for each level.
-pub type Archive { file: List<u8>, head: Header, matrix: Matrix }
+pub type Archive { head: Header, matrix: Matrix }
 
 // Checks every byte of a file, and accepts it only if `build` could have made it.
 pub fn open(take file: List<u8>) -> Archive fails Refusal {
@@ -64,9 +64,8 @@ pub fn open(take file: List<u8>) -> Archive fails Refusal {
   if file.load_le64(end) != crc.crc64(0, file[..end]) { fail :bad_checksum }
 
   // A faulty writer gives wrong contents a right checksum, and queries have to trust the counts.
-  matrix =
-    Matrix.read(file[header.size..end], head.timeline.count, head.width()) else fail :inconsistent
-  archive = Archive { file, head, matrix }
+  matrix = Matrix.read(file, header.size, head.timeline.count, head.width()) else fail :inconsistent
+  archive = Archive { head, matrix }
   if not archive.has_stated_extremes() { fail :inconsistent }
   archive
 }
@@ -75,12 +74,10 @@ pub fn open(take file: List<u8>) -> Archive fails Refusal {
 fn Archive.has_stated_extremes(self) -> Bool {
   count = @size()
   if count == 0 { return @head.lowest == 0 and @head.highest == 0 }
-  lowest = @matrix.find(@levels(), Search { start: 0, end: count, rank: 0 })
-  highest = @matrix.find(@levels(), Search { start: 0, end: count, rank: count - 1 })
+  lowest = @matrix.find(Search { start: 0, end: count, rank: 0 })
+  highest = @matrix.find(Search { start: 0, end: count, rank: count - 1 })
   lowest == 0 and highest == @head.code_of(@head.highest)
 }
-
-fn Archive.levels(self) -> [u8] { @file[header.size..@file.size - checksum_size] }
 
 // How many readings there are.
 pub fn Archive.size(self) -> Size { @head.timeline.count }
@@ -93,7 +90,7 @@ pub fn Archive.step(self) -> Step { @head.timeline.step }
 
 // Returns a reading by its position, counting from 0, or none if there's no such reading.
 pub fn Archive.reading(self, index: Int) -> Int? {
-  if 0 <= index < @size() { @head.height_of(@matrix.code_at(@levels(), index)) } else { none }
+  if 0 <= index < @size() { @head.height_of(@matrix.code_at(index)) } else { none }
 }
 
 // Returns the reading that was taken at exactly this moment, if there is one.
@@ -154,7 +151,7 @@ fn Archive.answer(self, queries: [Query], edit answers: [Int?]) {
 
   for start in 0..searches.size by wavelet.batch_size {
     end = min(start + wavelet.batch_size, searches.size)
-    codes = @matrix.find_each(@levels(), searches[start..end])
+    codes = @matrix.find_each(searches[start..end])
     for i, place in places[start..end] { answers[place] = @head.height_of(codes[i]) }
   }
 }
@@ -164,4 +161,4 @@ fn Archive.search_for(self, period: Period, percent: Percent) -> Search? {
   if start < end { Search { start, end, rank: rank_of(percent, end - start) } } else { none }
 }
 
-fn Archive.find(self, search: Search) -> Int { @head.height_of(@matrix.find(@levels(), search)) }
+fn Archive.find(self, search: Search) -> Int { @head.height_of(@matrix.find(search)) }

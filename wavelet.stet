@@ -11,8 +11,14 @@ import ./bitvector
 
 pub type Width = Int where 0 <= it <= 64
 
-// What's needed to find a way through a matrix. Its methods are given the bytes, as `levels`.
-pub type Matrix { layout: bitvector.Layout, zero_counts: List<Size> }
+// A matrix whose levels begin at `levels_at` in a file. It owns the file, so that the bytes that
+// queries read are the ones that were checked.
+pub type Matrix {
+  file: List<u8>,
+  levels_at: Size,
+  layout: bitvector.Layout,
+  zero_counts: List<Size>,
+}
 
 pub fn byte_size(count: Size, width: Width) -> Int { width * bitvector.Layout.new(count).byte_size }
 
@@ -106,25 +112,30 @@ simd fn keep_where<T: Plain>(codes: [T], bits: [u8], wanted: Bool, edit kept: [T
 
 // Returns none if a level's counts don't agree with its bits. Any bits at all are the matrix of
 // some series, so once this has passed, no query can leave the levels.
-pub fn Matrix.read(levels: [u8], count: Size, width: Width) -> Matrix? {
-  require levels.size == byte_size(count, width)
+pub fn Matrix.read(take file: List<u8>, levels_at: Size, count: Size, width: Width) -> Matrix? {
+  require levels_at + byte_size(count, width) <= file.size
 
   layout = bitvector.Layout.new(count)
   var zero_counts = List<Size>()
-  for vector in levels.chunks(layout.byte_size) {
+  for vector in file[levels_at..levels_at + byte_size(count, width)].chunks(layout.byte_size) {
     if not layout.is_consistent(vector) { return none }
     zero_counts.push(count - layout.ones_before(vector, count))
   }
 
-  Matrix { layout, zero_counts }
+  Matrix { file, levels_at, layout, zero_counts }
 }
 
-pub simd fn Matrix.code_at(self, levels: [u8], index: Size) -> u64 {
+// The file from a level's first byte on.
+inline fn Matrix.from_level(self, level: Int) -> [u8] {
+  @file[@levels_at + level * @layout.byte_size..]
+}
+
+pub simd fn Matrix.code_at(self, index: Size) -> u64 {
   require index < @layout.size
 
   var position = index, code = u64(0)
   for level, zero_count in @zero_counts {
-    vector = levels.chunk(level, @layout.byte_size)
+    vector = @from_level(level)
     is_one = bitvector.bit(vector, position)
     ones = @layout.ones_before(vector, position)
     position = if is_one { zero_count + ones } else { position - ones }
@@ -137,12 +148,12 @@ pub simd fn Matrix.code_at(self, levels: [u8], index: Size) -> u64 {
 // A search for the code that would be at index `rank` if those in `start..end` were sorted.
 pub data Search { start: Size, end: Size, rank: Size }
 
-pub simd fn Matrix.find(self, levels: [u8], search: Search) -> u64 {
+pub simd fn Matrix.find(self, search: Search) -> u64 {
   require search.start + search.rank < search.end <= @layout.size
 
   var remaining = search, code = u64(0)
   for level, zero_count in @zero_counts {
-    is_one = descend(edit remaining, @layout, levels.chunk(level, @layout.byte_size), zero_count)
+    is_one = descend(edit remaining, @layout, @from_level(level), zero_count)
     code = (code << 1) | u64(Int(is_one))
   }
 
@@ -155,15 +166,14 @@ pub const batch_size = 32
 // Returns what `find` would for each search. One search spends most of its time waiting for memory,
 // so these go down the levels together, and each one's next bytes load while the others take a
 // turn.
-pub simd fn Matrix.find_each(self, levels: [u8], searches: [Search]) -> [u64; batch_size] {
+pub simd fn Matrix.find_each(self, searches: [Search]) -> [u64; batch_size] {
   require searches.size <= batch_size
   require every search in searches { search.start + search.rank < search.end <= @layout.size }
 
   var remaining = [Search { start: 0, end: 0, rank: 0 }; batch_size], codes = [u64(0); batch_size]
   remaining[..searches.size].copy_from(searches)
   for level, zero_count in @zero_counts {
-    (vector, below) =
-      (levels.chunk(level, @layout.byte_size), levels[(level + 1) * @layout.byte_size..])
+    (vector, below) = (@from_level(level), @from_level(level + 1))
     for i, edit search in remaining[..searches.size] {
       is_one = descend(edit search, @layout, vector, zero_count)
       codes[i] = (codes[i] << 1) | u64(Int(is_one))

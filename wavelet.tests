@@ -20,13 +20,12 @@ type FewNumbers = List<u64> where it.size <= 12
 
 test "every search agrees with sorting" (numbers: FewNumbers, width: Width) {
   codes = numbers.map(number => low_bits(number, width))
-  levels = levels_of(codes, width)
-  matrix = try Matrix.read(levels, codes.size, width)
+  matrix = try Matrix.read(levels_of(codes, width), 0, codes.size, width)
   for start, code in codes {
-    expect matrix.code_at(levels, start) == code
+    expect matrix.code_at(start) == code
     for end in start + 1..=codes.size {
       for rank, expected in codes[start..end].sorted() {
-        expect matrix.find(levels, Search { start, end, rank }) == expected
+        expect matrix.find(Search { start, end, rank }) == expected
       }
     }
   }
@@ -36,14 +35,10 @@ test "every width gives back its codes" {
   width = each(0..65)
   var rng = random.new(width)
   codes = List.filled_by(150, _ => low_bits(rng.next(), width))
-  levels = levels_of(codes, width)
-  matrix = try Matrix.read(levels, codes.size, width)
-  expect List.filled_by(codes.size, i => matrix.code_at(levels, i)) == codes
-  expect List.filled_by(codes.size, rank => matrix.find(levels, Search {
-    start: 0,
-    end: 150,
-    rank,
-  })) == codes.sorted()
+  matrix = try Matrix.read(levels_of(codes, width), 0, codes.size, width)
+  expect List.filled_by(codes.size, i => matrix.code_at(i)) == codes
+  expect List.filled_by(codes.size, rank => matrix.find(Search { start: 0, end: 150, rank }))
+    == codes.sorted()
 }
 
 // The high bits come in runs and the low bits are noise, so both ways of reordering are used.
@@ -51,14 +46,13 @@ test "series that end at the edges of words, blocks and pieces" {
   count = each(63, 64, 65, 511, 512, 513, piece_size - 1, piece_size, 2 * piece_size + 77)
   var rng = random.new(count)
   codes = List.filled_by(count, i => u64(i / 200 % 4 * 4 + rng.below(4)))
-  levels = levels_of(codes, 4)
-  matrix = try Matrix.read(levels, count, 4)
-  expect List.filled_by(count, i => matrix.code_at(levels, i)) == codes
+  matrix = try Matrix.read(levels_of(codes, 4), 0, count, 4)
+  expect List.filled_by(count, i => matrix.code_at(i)) == codes
 
   for (start, end) in [(0, count), (count / 3, count), (count / 2, count / 2 + 30)] {
     sorted = codes[start..end].sorted()
     for rank in 0..sorted.size by sorted.size / 50 + 1 {
-      expect matrix.find(levels, Search { start, end, rank }) == sorted[rank]
+      expect matrix.find(Search { start, end, rank }) == sorted[rank]
     }
   }
 }
