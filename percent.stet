@@ -3,7 +3,10 @@
 must not panic
 
 // A decimal is exact where a float isn't: 7% of 100 readings has to be 7, and not a hair more.
-pub type Percent = Decimal(6) where 0 <= it <= 100
+pub type Percent = SixPlaces where 0 <= it <= 100
+pub type SixPlaces = Decimal(6)
+
+pub fn parse(text: Str) -> Percent? { Percent.of(try SixPlaces.read(text)) }
 
 const units_in_whole = 100_000_000
 

@@ -12,6 +12,8 @@ import ./percent { rank_of }
 import ./timeline { Timeline }
 import ./wavelet { Matrix, Search }
 
+pub type SixPlaces = percent.SixPlaces
+
 pub type Percent = percent.Percent
 pub type Period = timeline.Period
 pub type Step = timeline.Step
@@ -122,6 +124,9 @@ pub fn Archive.percentile(self, period: Period, percent: Percent) -> Int? {
 
 // The 50th percentile. For an even number of readings, that's the lower of the middle two.
 pub fn Archive.median(self, period: Period) -> Int? { @percentile(period, 50) }
+
+// Reads a percent such as "99.9". Returns none unless it's from 0 to 100, with at most six places.
+pub fn parse_percent(text: Str) -> Percent? { percent.parse(text) }
 
 pub data Query { period: Period, percent: Percent }
 

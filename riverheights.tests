@@ -99,6 +99,11 @@ test "many queries at once get their own answers, in order" {
   expect open(hourly(heights)).percentiles(queries) == expected
 }
 
+test "a percent is read from text exactly, or not at all" {
+  expect parse_percent("99.9") == 99.9 and parse_percent("0") == 0 and parse_percent("100") == 100
+  expect parse_percent(each("", "half", "-1", "100.000001", "0.0000001")) is none
+}
+
 test "percentiles, worked by hand" {
   archive = open(hourly([40, 15, 50, 20, 35, 20]))
   all = minutes(0, 360)
