@@ -12,9 +12,8 @@ import ./percent { rank_of }
 import ./timeline { Timeline }
 import ./wavelet { Matrix, Search }
 
-pub type SixPlaces = percent.SixPlaces
-
 pub type Percent = percent.Percent
+pub type SixPlaces = percent.SixPlaces  // The decimal that a Percent is a range of.
 pub type Period = timeline.Period
 pub type Step = timeline.Step
 pub type Refusal = header.Refusal

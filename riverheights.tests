@@ -158,6 +158,7 @@ test "a refusal says what's wrong" {
   expect open(with_bit_flipped(file, 7 * 8 + 1)) fails :unknown_version(3)
   expect open(with_bit_flipped(file, header.size * 8)) fails :bad_checksum
   expect open(with_new_checksum(with_bit_flipped(file, header.size * 8))) fails :inconsistent
+  expect "{Refusal.unknown_version(3)}" == "the file is in format 3, and only format 1 is known"
 }
 
 test "even with a matching checksum, a file opens only if build could have made it" {
