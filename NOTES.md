@@ -11,3 +11,8 @@
 4. A truncated or damaged file is refused when I open it, and no file crashes my program.
 5. The file is only a few percent larger than the tightly packed readings.
 6. Asking about a century takes about as long as asking about a week.
+
+## Other rules
+- Rule 5 is for records of real length. Padding makes a file of a few thousand readings more than a few percent larger.
+- A record may run past the last date that a Moment can hold, in about the year 20,000. Readings after that have no `time_of`, and are reached only by index.
+- Damage to the count or the extremes in a file's header may be reported as `truncated` or `trailing_bytes`, since the header gives the length.
