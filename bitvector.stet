@@ -20,13 +20,19 @@ const half_bytes = half_bits / 8
 // This is the most blocks whose counts fit in 16 bits.
 const group_blocks = 128
 
-// Where the parts are in a vector of `size` bits.
+// With this range, the sums that a count goes into can't overflow.
+type GroupCount = u64 where it <= 1 << 56
+
+// Where the parts are in a vector of `size` bits. The `where` spares each count three index guards.
 pub type Layout {
   pub readonly size: Size,
   block_counts_at: Size,
   group_counts_at: Size,
   pub readonly byte_size: Size,
 }
+  where block_counts_at == (size / block_bits + 1) * block_bytes,
+    group_counts_at == block_counts_at + 2 * (size / block_bits + 1),
+    byte_size >= group_counts_at + 8 * (size / block_bits / group_blocks + 1)
 
 pub fn Layout.new(size: Size) -> Layout {
   // The counts add at most 3.3%, and the padding a fixed amount.
@@ -39,14 +45,16 @@ pub fn Layout.new(size: Size) -> Layout {
   Layout { size, block_counts_at, group_counts_at, byte_size }
 }
 
-pub inline fn bit(vector: [u8], position: Size) -> Bool {
+pub inline fn bit(vector: [u8], position: Int) -> Bool {
   (vector[position / 8] >> (position % 8)) & 1 == 1
 }
 
 // Call this from a `simd fn`, where counting a word's ones is one instruction.
-pub inline fn Layout.ones_before(self, vector: [u8], position: Size) -> Int {
+pub inline fn Layout.ones_before(self, vector: [u8], position: Int) -> Int {
+  require vector.size == @byte_size, 0 <= position <= @size
+
   block = position / block_bits
-  before_group = vector.load_le64(@group_counts_at + 8 * (block / group_blocks))
+  before_group: GroupCount = vector.load_le64(@group_counts_at + 8 * (block / group_blocks))
   before_middle = Int(before_group) + Int(vector.load_le16(@block_counts_at + 2 * block))
 
   half_at = position / half_bits * half_bytes
@@ -61,11 +69,11 @@ pub inline fn Layout.ones_before(self, vector: [u8], position: Size) -> Int {
   before_middle + (2 * (offset / half_bits) - 1) * between
 }
 
-// Starts to load what `ones_before` will read. The group counts are few enough to stay in the
-// cache.
-pub inline fn Layout.prefetch(self, vector: [u8], position: Size) {
-  vector.prefetch(position / half_bits * half_bytes)
-  vector.prefetch(@block_counts_at + 2 * (position / block_bits))
+// Starts to load what `ones_before` will read, in a vector that begins `at` this byte of a file.
+// The group counts are few enough to stay in the cache.
+pub inline fn Layout.prefetch(self, file: [u8], at: Size, position: Int) {
+  file.prefetch(at + (position >> 3))
+  file.prefetch(at + @block_counts_at + (position >> 8))
 }
 
 // For each offset in a block, the bits of its half that lie between it and the middle.

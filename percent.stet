@@ -14,11 +14,13 @@ const units_in_whole = 100_000_000
 // them at or before it. This is the nearest-rank method, so a percentile is always a real reading.
 pub fn rank_of(percent: Percent, count: Size) -> Size {
   require count > 0
-  claim result < count
-  claim (result + 1) * 100_000_000 >= percent.units * count
-  claim result == 0 or result * 100_000_000 < percent.units * count
+  tested claim result < count
+  tested claim (result + 1) * 100_000_000 >= percent.units * count
+  tested claim result == 0 or result * 100_000_000 < percent.units * count
 
-  needed = count.mul_div(percent.units, units_in_whole, :ceiling) else never
+  // The count is split so that neither product can overflow.
+  needed = count / units_in_whole * percent.units
+    + (count % units_in_whole * percent.units + units_in_whole - 1) / units_in_whole
   max(needed - 1, 0)
 }
 

@@ -154,10 +154,10 @@ fn Archive.answer(self, queries: [Query], edit answers: [Int?]) {
   }
 
   for start in 0..searches.size by wavelet.batch_size {
-    end = min(start + wavelet.batch_size, searches.size)
-    codes = @matrix.find_each(searches[start..end])
-    for i, place in places[start..end] { answers[place] = @head.height_of(codes[i]) }
+    @matrix.find_each(edit searches[start..min(start + wavelet.batch_size, searches.size)])
   }
+
+  for i, place in places { answers[place] = @head.height_of(searches[i].code) }
 }
 
 fn Archive.search_for(self, period: Period, percent: Percent) -> Search? {

@@ -11,14 +11,13 @@ import ./bitvector
 
 pub type Width = Int where 0 <= it <= 64
 
-// A matrix whose levels begin at `levels_at` in a file. It owns the file, so that the bytes that
-// queries read are the ones that were checked.
-pub type Matrix {
-  file: List<u8>,
-  levels_at: Size,
-  layout: bitvector.Layout,
-  zero_counts: List<Size>,
-}
+// A matrix in a file. It owns the file, so that the bytes that queries read are the ones that were
+// checked.
+pub type Matrix { file: List<u8>, layout: bitvector.Layout, levels: List<Level> }
+  where every level in levels { level.at + layout.byte_size <= file.size }
+
+// A level's vector begins `at` this byte of the file. A one in it adds `weight` to a code.
+type Level { at: Size, weight: u64, zero_count: Size }
 
 pub fn byte_size(count: Size, width: Width) -> Int { width * bitvector.Layout.new(count).byte_size }
 
@@ -116,96 +115,101 @@ pub fn Matrix.read(take file: List<u8>, levels_at: Size, count: Size, width: Wid
   require levels_at + byte_size(count, width) <= file.size
 
   layout = bitvector.Layout.new(count)
-  var zero_counts = List<Size>()
-  for vector in file[levels_at..levels_at + byte_size(count, width)].chunks(layout.byte_size) {
+  var levels = List<Level>()
+  for number in 0..width {
+    at = levels_at + number * layout.byte_size
+    vector = file[at..at + layout.byte_size]
     if not layout.is_consistent(vector) { return none }
-    zero_counts.push(count - layout.ones_before(vector, count))
+    zero_count = count - layout.ones_before(vector, count)
+    levels.push(Level { at, weight: u64(1) << (width - 1 - number), zero_count })
   }
 
-  Matrix { file, levels_at, layout, zero_counts }
+  Matrix { file, layout, levels }
 }
 
-// The file from a level's first byte on.
-inline fn Matrix.from_level(self, level: Int) -> [u8] {
-  @file[@levels_at + level * @layout.byte_size..]
+inline fn Matrix.vector(self, level: Level) -> [u8] {
+  @file[level.at..level.at + @layout.byte_size]
+}
+
+inline fn Matrix.ones_before(self, level: Level, position: Int) -> Int {
+  @layout.ones_before(@vector(level), position)
+}
+
+// Starts to load what `ones_before` will read.
+inline fn Matrix.prefetch(self, level: Level, position: Int) {
+  @layout.prefetch(@file, level.at, position)
+}
+
+// Where a position continues on the next level, among the codes that have this bit.
+inline fn Level.follow(self, position: Int, ones_before: Int, is_one: Bool) -> Int {
+  pick(is_one, @zero_count + ones_before, position - ones_before)
+}
+
+// A code's bits can't be predicted. Since both values are ready, this doesn't take a branch.
+inline fn pick<T: Plain>(is_one: Bool, if_one: T, if_zero: T) -> T {
+  if is_one { if_one } else { if_zero }
 }
 
 pub simd fn Matrix.code_at(self, index: Size) -> u64 {
   require index < @layout.size
 
-  var position = index, code = u64(0)
-  for level, zero_count in @zero_counts {
-    vector = @from_level(level)
-    is_one = bitvector.bit(vector, position)
-    ones = @layout.ones_before(vector, position)
-    position = if is_one { zero_count + ones } else { position - ones }
-    code = (code << 1) | u64(Int(is_one))
+  var position: Int = index, code = u64(0)
+  for level in @levels {
+    ones = @ones_before(level, position)
+    is_one = bitvector.bit(@vector(level), position)
+    position = level.follow(position, ones, is_one)
+    code = pick(is_one, code | level.weight, code)
   }
 
   code
 }
 
-// A search for the code that would be at index `rank` if those in `start..end` were sorted.
-pub data Search { start: Size, end: Size, rank: Size }
+// A search for the code that would be at index `rank` if those in `start..end` were sorted. `code`
+// has the bits that the levels so far have given.
+pub data Search { start: Int, end: Int, rank: Int, code: u64 = 0 }
+
+// Takes the wanted code's bit from this level, and narrows the search to the codes of the next
+// level that share it.
+inline fn Search.descend(edit self, level: Level, ones_before: fn(Int) -> Int) {
+  (ones_to_start, ones_to_end) = (ones_before(@start), ones_before(@end))
+  zeros = (@end - ones_to_end) - (@start - ones_to_start)
+  is_one = @rank >= zeros
+  self = Search {
+    start: level.follow(@start, ones_to_start, is_one),
+    end: level.follow(@end, ones_to_end, is_one),
+    rank: pick(is_one, @rank - zeros, @rank),
+    code: pick(is_one, @code | level.weight, @code),
+  }
+}
 
 pub simd fn Matrix.find(self, search: Search) -> u64 {
-  require search.start + search.rank < search.end <= @layout.size
+  require 0 <= search.start <= search.start + search.rank < search.end <= @layout.size
 
-  var remaining = search, code = u64(0)
-  for level, zero_count in @zero_counts {
-    is_one = descend(edit remaining, @layout, @from_level(level), zero_count)
-    code = (code << 1) | u64(Int(is_one))
+  var remaining = search
+  for level in @levels {
+    remaining.descend(level, position => @ones_before(level, position))
   }
 
-  code
+  remaining.code
 }
 
-// How many searches `find_each` can take.
+// How many searches `find_each` should be given at once.
 pub const batch_size = 32
 
-// Returns what `find` would for each search. One search spends most of its time waiting for memory,
-// so these go down the levels together, and each one's next bytes load while the others take a
-// turn.
-pub simd fn Matrix.find_each(self, searches: [Search]) -> [u64; batch_size] {
-  require searches.size <= batch_size
-  require every search in searches { search.start + search.rank < search.end <= @layout.size }
+// Leaves what `find` would return in each search's `code`. One search spends most of its time
+// waiting for memory, so these go down the levels together, and each one's next bytes load while
+// the others take a turn.
+pub simd fn Matrix.find_each(self, edit searches: [Search]) {
+  require every search in searches {
+    0 <= search.start <= search.start + search.rank < search.end <= @layout.size
+  }
 
-  var remaining = [Search { start: 0, end: 0, rank: 0 }; batch_size], codes = [u64(0); batch_size]
-  remaining[..searches.size].copy_from(searches)
-  for level, zero_count in @zero_counts {
-    (vector, below) = (@from_level(level), @from_level(level + 1))
-    for i, edit search in remaining[..searches.size] {
-      is_one = descend(edit search, @layout, vector, zero_count)
-      codes[i] = (codes[i] << 1) | u64(Int(is_one))
-      @layout.prefetch(below, search.start)
-      @layout.prefetch(below, search.end)
+  for number, level in @levels {
+    below = @levels[min(number + 1, @levels.size - 1)]
+    for edit search in searches {
+      search.descend(level, position => @ones_before(level, position))
+      @prefetch(below, search.start)
+      @prefetch(below, search.end)
     }
   }
-
-  codes
-}
-
-// Returns the wanted code's bit on this level, and narrows the search to the codes of the next
-// level that share it.
-inline fn descend(
-  edit search: Search,
-  layout: bitvector.Layout,
-  vector: [u8],
-  zero_count: Size,
-) -> Bool {
-  Search { start, end, rank } = search
-  ones_to_start = layout.ones_before(vector, start)
-  ones_to_end = layout.ones_before(vector, end)
-  zeros = (end - ones_to_end) - (start - ones_to_start)
-  is_one = rank >= zeros
-
-  // The bit can't be predicted, so a mask picks the side without a branch.
-  if_one = -Int(is_one)
-  search = Search {
-    start: ((zero_count + ones_to_start) & if_one) | ((start - ones_to_start) & ~if_one),
-    end: ((zero_count + ones_to_end) & if_one) | ((end - ones_to_end) & ~if_one),
-    rank: rank - (zeros & if_one),
-  }
-
-  is_one
 }
