@@ -8,16 +8,18 @@
 import masks
 import parallel
 import ./bitvector
+import ./guide { Guide }
 
 pub type Width = Int where 0 <= it <= 64
 
 // A matrix in a file. It owns the file, so that the bytes that queries read are the ones that were
 // checked.
-pub type Matrix { file: List<u8>, layout: bitvector.Layout, levels: List<Level> }
+pub type Matrix { file: List<u8>, layout: bitvector.Layout, levels: List<Level>, is_guided: Bool }
   where every level in levels { level.at + layout.byte_size <= file.size }
 
-// A level's vector begins `at` this byte of the file. A one in it adds `weight` to a code.
-type Level { at: Size, weight: u64, zero_count: Size }
+// A level's vector begins `at` this byte of the file. A one in it adds `weight` to a code. Its
+// guide is empty unless the matrix `is_guided`.
+type Level { at: Size, weight: u64, zero_count: Size, guide: Guide }
 
 pub fn byte_size(count: Size, width: Width) -> Int { width * bitvector.Layout.new(count).byte_size }
 
@@ -109,22 +111,36 @@ simd fn keep_where<T: Plain>(codes: [T], bits: [u8], wanted: Bool, edit kept: [T
   }
 }
 
+// Levels that take fewer bytes than this stay in the cache, where guides would only slow them down.
+const cache_size = 1 << 21
+
 // Returns none if a level's counts don't agree with its bits. Any bits at all are the matrix of
 // some series, so once this has passed, no query can leave the levels.
-pub fn Matrix.read(take file: List<u8>, levels_at: Size, count: Size, width: Width) -> Matrix? {
+pub fn Matrix.read(
+  take file: List<u8>,
+  levels_at: Size,
+  count: Size,
+  width: Width,
+  guided_from: Size = cache_size,
+) -> Matrix? {
   require levels_at + byte_size(count, width) <= file.size
 
   layout = bitvector.Layout.new(count)
+  is_guided = byte_size(count, width) >= guided_from and count <= guide.max_size
   var levels = List<Level>()
-  for number in 0..width {
-    at = levels_at + number * layout.byte_size
+  for depth in 0..width {
+    at = levels_at + depth * layout.byte_size
     vector = file[at..at + layout.byte_size]
     if not layout.is_consistent(vector) { return none }
-    zero_count = count - layout.ones_before(vector, count)
-    levels.push(Level { at, weight: u64(1) << (width - 1 - number), zero_count })
+    levels.push(Level {
+      at,
+      weight: u64(1) << (width - 1 - depth),
+      zero_count: count - layout.ones_before(vector, count),
+      guide: if is_guided { Guide.of(layout, vector) } else { Guide.empty() },
+    })
   }
 
-  Matrix { file, layout, levels }
+  Matrix { file, layout, levels, is_guided }
 }
 
 inline fn Matrix.vector(self, level: Level) -> [u8] {
@@ -182,15 +198,67 @@ inline fn Search.descend(edit self, level: Level, ones_before: fn(Int) -> Int) {
   }
 }
 
-pub simd fn Matrix.find(self, search: Search) -> u64 {
+pub fn Matrix.find(self, search: Search) -> u64 {
   require 0 <= search.start <= search.start + search.rank < search.end <= @layout.size
 
+  if @is_guided { @find_with_guides(search) } else { @find_plainly(search) }
+}
+
+simd fn Matrix.find_plainly(self, search: Search) -> u64 {
   var remaining = search
   for level in @levels {
     remaining.descend(level, position => @ones_before(level, position))
   }
 
   remaining.code
+}
+
+// Each level's position depends on the last level's bytes, so a plain search of a large file waits
+// for memory on every level. This one guesses its way down first, and has them all load at once.
+simd fn Matrix.find_with_guides(self, search: Search) -> u64 {
+  var remaining = search, depth: Size = 0
+
+  // A river changes slowly, so its high bits come in runs, where a guide's count is exact.
+  while depth < @levels.size {
+    level = @levels[depth]
+    if not level.guide.is_exact_for(remaining.start, remaining.end) { break }
+    remaining.descend(level, position => level.guide.ones_before(position))
+    depth += 1
+  }
+
+  while depth < @levels.size {
+    // Guesses are no use for long after the range may have been halved down to one code.
+    last = min(depth + (remaining.end - remaining.start).bit_width(), @levels.size - 1)
+    guess = @scout(remaining, depth, last)
+    while depth <= last {
+      level = @levels[depth]
+      remaining.descend(level, position => @ones_before(level, position))
+      depth += 1
+
+      // After a wrong guess it scouts again, unless it's within a level of the bottom.
+      if (remaining.code ^ guess) & level.weight > 2 { break }
+    }
+  }
+
+  remaining.code
+}
+
+// Starts to load what a search is likely to read, from level `first` to level `last`. It returns
+// the bits that it guessed on the way.
+inline fn Matrix.scout(self, search: Search, first: Size, last: Size) -> u64 {
+  var guess = search
+  for level in @levels[first..last] {
+    @prefetch_ends(level, guess)
+    guess.descend(level, position => level.guide.ones_before(position))
+  }
+
+  @prefetch_ends(@levels[last], guess)
+  guess.code
+}
+
+inline fn Matrix.prefetch_ends(self, level: Level, search: Search) {
+  @prefetch(level, search.start)
+  @prefetch(level, search.end)
 }
 
 // How many searches `find_each` should be given at once.
@@ -204,12 +272,11 @@ pub simd fn Matrix.find_each(self, edit searches: [Search]) {
     0 <= search.start <= search.start + search.rank < search.end <= @layout.size
   }
 
-  for number, level in @levels {
-    below = @levels[min(number + 1, @levels.size - 1)]
+  for depth, level in @levels {
+    below = @levels[min(depth + 1, @levels.size - 1)]
     for edit search in searches {
       search.descend(level, position => @ones_before(level, position))
-      @prefetch(below, search.start)
-      @prefetch(below, search.end)
+      @prefetch_ends(below, search)
     }
   }
 }

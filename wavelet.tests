@@ -6,6 +6,12 @@ fn levels_of(codes: [u64], width: Width) -> List<u8> {
   levels
 }
 
+// A test that calls this runs twice, with guides and without.
+fn matrix_of(codes: [u64], width: Width) -> Matrix {
+  Matrix.read(levels_of(codes, width), 0, codes.size, width, each(0, 1 << 50))
+    else panic("the levels were just written")
+}
+
 fn low_bits(number: u64, width: Width) -> u64 {
   if width == 64 { number } else { number % (u64(1) << width) }
 }
@@ -20,7 +26,7 @@ type FewNumbers = List<u64> where it.size <= 12
 
 test "every search agrees with sorting" (numbers: FewNumbers, width: Width) {
   codes = numbers.map(number => low_bits(number, width))
-  matrix = try Matrix.read(levels_of(codes, width), 0, codes.size, width)
+  matrix = matrix_of(codes, width)
   for start, code in codes {
     expect matrix.code_at(start) == code
     for end in start + 1..=codes.size {
@@ -35,7 +41,7 @@ test "every width gives back its codes" {
   width = each(0..65)
   var rng = random.new(width)
   codes = List.filled_by(150, _ => low_bits(rng.next(), width))
-  matrix = try Matrix.read(levels_of(codes, width), 0, codes.size, width)
+  matrix = matrix_of(codes, width)
   expect List.filled_by(codes.size, i => matrix.code_at(i)) == codes
   expect List.filled_by(codes.size, rank => matrix.find(Search { start: 0, end: 150, rank }))
     == codes.sorted()
@@ -46,12 +52,41 @@ test "series that end at the edges of words, blocks and pieces" {
   count = each(63, 64, 65, 511, 512, 513, piece_size - 1, piece_size, 2 * piece_size + 77)
   var rng = random.new(count)
   codes = List.filled_by(count, i => u64(i / 200 % 4 * 4 + rng.below(4)))
-  matrix = try Matrix.read(levels_of(codes, 4), 0, count, 4)
+  matrix = matrix_of(codes, 4)
   expect List.filled_by(count, i => matrix.code_at(i)) == codes
 
   for (start, end) in [(0, count), (count / 3, count), (count / 2, count / 2 + 30)] {
     sorted = codes[start..end].sorted()
     for rank in 0..sorted.size by sorted.size / 50 + 1 {
+      expect matrix.find(Search { start, end, rank }) == sorted[rank]
+    }
+  }
+}
+
+// Long spells at one height with some noise on top, as a river has. Where it stays put, a guide is
+// exact, and a jump inside a stretch makes its guesses wrong.
+fn spells(edit rng: random.Rng, count: Size, width: Width) -> List<u64> {
+  var codes = List<u64>()
+  while codes.size < count {
+    (base, noise) = (rng.next() >> rng.below(64), rng.choice([1, 1, 3, 20]) else 1)
+    for _ in 0..min(rng.below(6000), count - codes.size) {
+      codes.push(low_bits(base +% u64(rng.below(noise)), width))
+    }
+  }
+
+  codes
+}
+
+test "searches of a series with long runs agree with sorting" (seed: u32) {
+  var rng = random.new(seed)
+  width = rng.choice([1, 2, 5, 9, 13, 18]) else 1
+  codes = spells(edit rng, rng.between(1, 12_000), width)
+  matrix = matrix_of(codes, width)
+  for _ in 0..8 {
+    start = rng.below(codes.size)
+    end = min(start + 1 + rng.below(1 << rng.below(15)), codes.size)
+    sorted = codes[start..end].sorted()
+    for rank in [0, rng.below(sorted.size), rng.below(sorted.size), sorted.size - 1] {
       expect matrix.find(Search { start, end, rank }) == sorted[rank]
     }
   }
