@@ -72,8 +72,12 @@ pub inline fn Layout.ones_before(self, vector: [u8], position: Int) -> Int {
 // Starts to load what `ones_before` will read, in a vector that begins `at` this byte of a file.
 // The group counts are few enough to stay in the cache.
 pub inline fn Layout.prefetch(self, file: [u8], at: Size, position: Int) {
-  file.prefetch(at + (position >> 3))
+  prefetch_bit(file, at, position)
   file.prefetch(at + @block_counts_at + (position >> 8))
+}
+
+pub inline fn prefetch_bit(file: [u8], at: Size, position: Int) {
+  file.prefetch(at + (position >> 3))
 }
 
 // For each offset in a block, the bits of its half that lie between it and the middle.

@@ -5,6 +5,8 @@
 // are reordered: those that had a 0 go first and those that had a 1 follow, each in the order that
 // they were in. So a range of one level continues as two ranges of the next, one for each bit.
 
+part shortcuts
+
 import masks
 import parallel
 import ./bitvector
@@ -13,12 +15,16 @@ import ./guide { Guide }
 pub type Width = Int where 0 <= it <= 64
 
 // A matrix in a file. It owns the file, so that the bytes that queries read are the ones that were
-// checked.
-pub type Matrix { file: List<u8>, layout: bitvector.Layout, levels: List<Level>, is_guided: Bool }
-  where every level in levels { level.at + layout.byte_size <= file.size }
+// checked. A large one `is_guided`: its levels have guides, and it has shortcuts.
+pub type Matrix {
+  file: List<u8>,
+  layout: bitvector.Layout,
+  levels: List<Level>,
+  is_guided: Bool,
+  shortcuts: List<Shortcut> = [],
+} where every level in levels { level.at + layout.byte_size <= file.size }
 
-// A level's vector begins `at` this byte of the file. A one in it adds `weight` to a code. Its
-// guide is empty unless the matrix `is_guided`.
+// A level's vector begins `at` this byte of the file. A one in it adds `weight` to a code.
 type Level { at: Size, weight: u64, zero_count: Size, guide: Guide }
 
 pub fn byte_size(count: Size, width: Width) -> Int { width * bitvector.Layout.new(count).byte_size }
@@ -126,7 +132,7 @@ pub fn Matrix.read(
   require levels_at + byte_size(count, width) <= file.size
 
   layout = bitvector.Layout.new(count)
-  is_guided = byte_size(count, width) >= guided_from and count <= guide.max_size
+  is_guided = width > 0 and byte_size(count, width) >= guided_from and count <= guide.max_size
   var levels = List<Level>()
   for depth in 0..width {
     at = levels_at + depth * layout.byte_size
@@ -140,7 +146,13 @@ pub fn Matrix.read(
     })
   }
 
-  Matrix { file, layout, levels, is_guided }
+  var matrix = Matrix { file, layout, levels, is_guided }
+  if is_guided {
+    matrix.shortcuts =
+      parallel.filled_by(count.ceil_div(span_size), span => matrix.shortcut_for(span))
+  }
+
+  matrix
 }
 
 inline fn Matrix.vector(self, level: Level) -> [u8] {
@@ -166,18 +178,28 @@ inline fn pick<T: Plain>(is_one: Bool, if_one: T, if_zero: T) -> T {
   if is_one { if_one } else { if_zero }
 }
 
-pub simd fn Matrix.code_at(self, index: Size) -> u64 {
+pub fn Matrix.code_at(self, index: Size) -> u64 {
   require index < @layout.size
 
-  var position: Int = index, code = u64(0)
-  for level in @levels {
-    ones = @ones_before(level, position)
-    is_one = bitvector.bit(@vector(level), position)
-    position = level.follow(position, ones, is_one)
-    code = pick(is_one, code | level.weight, code)
-  }
+  if @is_guided { @code_by_shortcut(index) } else { @code_plainly(index) }
+}
 
-  code
+simd fn Matrix.code_plainly(self, index: Size) -> u64 {
+  var cursor = Cursor { position: index, code: 0 }
+  for level in @levels { @step(edit cursor, level) }
+  cursor.code
+}
+
+// Where one code is on a level, and the bits that the levels above have given.
+type Cursor { position: Int, code: u64 }
+
+inline fn Matrix.step(self, edit cursor: Cursor, level: Level) {
+  ones = @ones_before(level, cursor.position)
+  is_one = bitvector.bit(@vector(level), cursor.position)
+  cursor = Cursor {
+    position: level.follow(cursor.position, ones, is_one),
+    code: pick(is_one, cursor.code | level.weight, cursor.code),
+  }
 }
 
 // A search for the code that would be at index `rank` if those in `start..end` were sorted. `code`

@@ -91,3 +91,35 @@ test "searches of a series with long runs agree with sorting" (seed: u32) {
     }
   }
 }
+
+test "a series with long runs gives back its codes" (seed: u32) {
+  var rng = random.new(seed)
+  width = rng.choice([1, 2, 3, 9, 13, 16, 17, 64]) else 1
+  codes = spells(edit rng, rng.between(1, 3000), width)
+  matrix = matrix_of(codes, width)
+  for i, code in codes { expect matrix.code_at(i) == code }
+}
+
+// The codes straddle a power of two, so each level is the fork in turn, with branches of every
+// length below it.
+test "a shortcut is right wherever its span forks" {
+  width = each(1, 2, 6, 18)
+  var rng = random.new(width)
+  for fork in 0..width {
+    for noise in [0, 1, 5] {
+      codes = List.filled_by(40, _ => {
+        low_bits(u64(max((1 << fork) + rng.between(-1 - noise, noise), 0)), width)
+      })
+
+      matrix = try Matrix.read(levels_of(codes, width), 0, codes.size, width, guided_from: 0)
+      expect List.filled_by(codes.size, i => matrix.code_at(i)) == codes
+    }
+  }
+}
+
+test "a shortcut passes the levels that a span's branches keep together on" {
+  codes: List<u64> = [0b0_0111_01, 0b0_1000_10, 0b0_0111_10]
+  matrix = try Matrix.read(levels_of(codes, 7), 0, codes.size, 7, guided_from: 0)
+  shortcut = matrix.shortcuts[0]
+  expect shortcut.fork == 1 and shortcut.depth == 5 and shortcut.prefixes == [0b0_0111, 0b0_1000]
+}
