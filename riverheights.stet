@@ -153,10 +153,7 @@ fn Archive.answer(self, queries: [Query], edit answers: [Int?]) {
     }
   }
 
-  for start in 0..searches.size by wavelet.batch_size {
-    @matrix.find_each(edit searches[start..min(start + wavelet.batch_size, searches.size)])
-  }
-
+  @matrix.find_each(edit searches)
   for i, place in places { answers[place] = @head.height_of(searches[i].code) }
 }
 

@@ -283,22 +283,35 @@ inline fn Matrix.prefetch_ends(self, level: Level, search: Search) {
   @prefetch(level, search.end)
 }
 
-// How many searches `find_each` should be given at once.
+// How many searches go down the levels together.
 pub const batch_size = 32
 
 // Leaves what `find` would return in each search's `code`. One search spends most of its time
-// waiting for memory, so these go down the levels together, and each one's next bytes load while
+// waiting for memory, so these go down the levels in batches, and each one's next bytes load while
 // the others take a turn.
 pub simd fn Matrix.find_each(self, edit searches: [Search]) {
   require every search in searches {
     0 <= search.start <= search.start + search.rank < search.end <= @layout.size
   }
 
-  for depth, level in @levels {
-    below = @levels[min(depth + 1, @levels.size - 1)]
+  for start in 0..searches.size by batch_size {
+    @find_together(edit searches[start..min(start + batch_size, searches.size)])
+  }
+}
+
+inline fn Matrix.find_together(self, edit searches: [Search]) {
+  if @levels.is_empty() { return }
+  for search in searches { @prefetch_ends(@levels[0], search) }
+  for depth in 1..@levels.size {
+    (level, below) = (@levels[depth - 1], @levels[depth])
     for edit search in searches {
       search.descend(level, position => @ones_before(level, position))
       @prefetch_ends(below, search)
     }
+  }
+
+  last = @levels[@levels.size - 1]
+  for edit search in searches {
+    search.descend(last, position => @ones_before(last, position))
   }
 }
