@@ -98,9 +98,13 @@ fn masks_to_middle() -> [[u64; 4]; block_bits] {
 pub fn Layout.write<T: Plain>(self, edit vector: [u8], items: [T], is_set: pure fn(T) -> Bool) {
   require vector.size == @byte_size, items.size == @size
 
-  vector[..@size.ceil_div(8)].parallel_chunks(group_blocks * block_bytes, (start, edit bytes) => {
-    pack(items[8 * start..min(8 * (start + bytes.size), items.size)], is_set, edit bytes)
-  })
+  pack(items, is_set, edit vector)
+  @write_counts(edit vector)
+}
+
+// Fills in the counts of a vector that has its bits.
+pub fn Layout.write_counts(self, edit vector: [u8]) {
+  require vector.size == @byte_size
 
   counts = count_blocks(vector[..@block_counts_at])
   vector[@block_counts_at..].copy_from(counts)

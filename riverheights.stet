@@ -7,6 +7,7 @@
 pub module
 
 import crc
+import parallel
 import ./header { Header }
 import ./percent { rank_of }
 import ./timeline { Timeline }
@@ -24,17 +25,14 @@ const checksum_size = 8
 pub fn build(heights: [Int], start: Moment, step: Step) -> List<u8> {
   // For any width that the heights could be packed in, the file is at most 3.3% larger than that,
   // plus 72 bytes and 104 for each level.
-  claim every width in 0..=64 {
+  tested claim every width in 0..=64 {
     if (heights.max() else 0) - (heights.min() else 0) < 1 << width {
       8000 * result.size <= 1033 * heights.size * width + 8000 * (72 + 104 * width)
     }
   }
 
-  head = Header {
-    timeline: Timeline { start, step, count: heights.size },
-    lowest: heights.min() else 0,
-    highest: heights.max() else 0,
-  }
+  (lowest, highest) = extremes(heights)
+  head = Header { timeline: Timeline { start, step, count: heights.size }, lowest, highest }
 
   var file = List.filled(file_size(head), u8(0))
   end = file.size - checksum_size
@@ -47,6 +45,24 @@ pub fn build(heights: [Int], start: Moment, step: Step) -> List<u8> {
   )
   file.store_le64(end, crc.crc64(0, file[..end]))
   file
+}
+
+// The lowest height and the highest, or zeros if there are none.
+fn extremes(heights: [Int]) -> (Int, Int) {
+  if heights.is_empty() { return (0, 0) }
+  parts = parallel.map(heights.chunks(1 << 16).list(), part => extremes_in(part))
+  var lowest = heights[0], highest = heights[0]
+  for (low, high) in parts { (lowest, highest) = (min(lowest, low), max(highest, high)) }
+  (lowest, highest)
+}
+
+simd fn extremes_in(heights: [Int]) -> (Int, Int) {
+  var lowest = Int.max_value(), highest = Int.min_value()
+  for height in heights {
+    (lowest, highest) = (min(lowest, height), max(highest, height))
+  }
+
+  (lowest, highest)
 }
 
 fn file_size(head: Header) -> Int {

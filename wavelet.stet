@@ -5,9 +5,8 @@
 // are reordered: those that had a 0 go first and those that had a 1 follow, each in the order that
 // they were in. So a range of one level continues as two ranges of the next, one for each bit.
 
-part shortcuts
+part shortcuts, writing
 
-import masks
 import parallel
 import ./bitvector
 import ./guide { Guide }
@@ -28,94 +27,6 @@ pub type Matrix {
 type Level { at: Size, weight: u64, zero_count: Size, guide: Guide }
 
 pub fn byte_size(count: Size, width: Width) -> Int { width * bitvector.Layout.new(count).byte_size }
-
-// Fills zeroed bytes with the matrix of `count` codes.
-pub fn write(edit levels: [u8], count: Size, width: Width, code_at: pure fn(Int) -> u64) {
-  require levels.size == byte_size(count, width)
-
-  // Every level moves every code, so they're held in the narrowest type that fits.
-  if width <= 16 {
-    write_levels(edit levels, parallel.filled_by(count, i => u16(code_at(i))), width, (code, n) => {
-      code & (u16(1) << n) != 0
-    })
-  } else if width <= 32 {
-    write_levels(edit levels, parallel.filled_by(count, i => u32(code_at(i))), width, (code, n) => {
-      code & (u32(1) << n) != 0
-    })
-  } else {
-    write_levels(edit levels, parallel.filled_by(count, code_at), width, (code, n) => {
-      code & (u64(1) << n) != 0
-    })
-  }
-}
-
-fn write_levels<T: Plain>(
-  edit levels: [u8],
-  take codes: List<T>,
-  width: Width,
-  has_bit: pure fn(T, Int) -> Bool,
-) {
-  layout = bitvector.Layout.new(codes.size)
-  var reordered = copy codes
-  for level in 0..width {
-    edit vector = levels.chunk(level, layout.byte_size)
-    layout.write(edit vector, codes, code => has_bit(code, width - 1 - level))
-    if level + 1 < width {
-      put_zeros_first(codes, layout, vector, edit reordered)
-      swap(edit codes, edit reordered)
-    }
-  }
-}
-
-// How many codes one core reorders at a time. It has to be a multiple of 64.
-const piece_size = 1 << 16
-
-// Reorders codes by their bits in the vector. Its counts say where each piece's zeros and ones
-// belong, so the pieces can be moved on all cores.
-fn put_zeros_first<T: Plain>(
-  codes: [T],
-  layout: bitvector.Layout,
-  vector: [u8],
-  edit reordered: [T],
-) {
-  pieces = codes.size.ceil_div(piece_size)
-  zero_count = codes.size - layout.ones_before(vector, codes.size)
-  var bounds = List.filled(2 * pieces + 1, codes.size)
-  for piece in 0..pieces {
-    ones = layout.ones_before(vector, piece * piece_size)
-    bounds[piece] = piece * piece_size - ones
-    bounds[pieces + piece] = zero_count + ones
-  }
-
-  parallel.parts(edit reordered, bounds, (number, edit kept) => {
-    start = number % pieces * piece_size
-    piece = codes[start..min(start + piece_size, codes.size)]
-    keep_where(piece, vector[start / 8..], number >= pieces, edit kept)
-  })
-}
-
-// Fills `kept` with the codes whose bit is `wanted`.
-simd fn keep_where<T: Plain>(codes: [T], bits: [u8], wanted: Bool, edit kept: [T]) {
-  var filled = 0
-  for start in 0..codes.size by 64 {
-    row = codes[start..min(start + 64, codes.size)]
-    word = bits.load_le64(start / 8)
-    var mask = (if wanted { word } else { ~word }) & (u64.max_value() >> (64 - row.size))
-
-    // A river changes slowly, so its high bits come in long runs.
-    if mask == u64.max_value() {
-      kept[filled..filled + 64].copy_from(row)
-      filled += 64
-      continue
-    }
-
-    while mask != 0 {
-      kept[filled] = row[masks.first_set_bit(mask)]
-      filled += 1
-      mask = masks.clear_first_set_bit(mask)
-    }
-  }
-}
 
 // Levels that take fewer bytes than this stay in the cache, where guides would only slow them down.
 const cache_size = 1 << 21

@@ -48,8 +48,8 @@ test "every width gives back its codes" {
 }
 
 // The high bits come in runs and the low bits are noise, so both ways of reordering are used.
-test "series that end at the edges of words, blocks and pieces" {
-  count = each(63, 64, 65, 511, 512, 513, piece_size - 1, piece_size, 2 * piece_size + 77)
+test "series that end at the edges of words, blocks and groups" {
+  count = each(63, 64, 65, 511, 512, 513, 65_535, 65_536, 131_149)
   var rng = random.new(count)
   codes = List.filled_by(count, i => u64(i / 200 % 4 * 4 + rng.below(4)))
   matrix = matrix_of(codes, 4)
@@ -122,4 +122,53 @@ test "a shortcut passes the levels that a span's branches keep together on" {
   matrix = try Matrix.read(levels_of(codes, 7), 0, codes.size, 7, guided_from: 0)
   shortcut = matrix.shortcuts[0]
   expect shortcut.fork == 1 and shortcut.depth == 5 and shortcut.prefixes == [0b0_0111, 0b0_1000]
+}
+
+// The plain version of `write`: each level has a bit of every code, and then puts the zeros first.
+fn plain_levels(series: [u64], width: Width) -> List<u8> {
+  layout = bitvector.Layout.new(series.size)
+  var codes = copy series, levels = List<u8>()
+  for bit in reverse 0..width {
+    var vector = List.filled(layout.byte_size, u8(0))
+    for i, code in codes { vector[i / 8] |= u8((code >> bit) & 1) << (i % 8) }
+    layout.write_counts(edit vector)
+    levels.append(vector)
+    codes =
+      codes.filter(code => (code >> bit) & 1 == 0) + codes.filter(code => (code >> bit) & 1 == 1)
+  }
+
+  levels
+}
+
+fn expect_plain_levels(codes: [u64], width: Width, piece_size: PieceSize) {
+  var levels = List.filled(byte_size(codes.size, width), u8(0))
+  write(edit levels, codes.size, width, i => codes[i], piece_size)
+  expect levels == plain_levels(codes, width)
+}
+
+test "pieces of any size are spliced into the plain version's levels" (seed: u32) {
+  var rng = random.new(seed)
+  (count, width) = (rng.below(4000), rng.between(0, 12))
+  codes = if rng.chance(0.5) {
+    spells(edit rng, count, width)
+  } else {
+    List.filled_by(count, _ => low_bits(rng.next(), width))
+  }
+
+  expect_plain_levels(codes, width, 8 * rng.between(8, 200))
+}
+
+test "so they are at the edges of pieces and waves" {
+  count = each(64, 65, 127, 128, 64 * wave_size - 1, 64 * wave_size, 64 * wave_size + 1)
+  expect_plain_levels(List.filled(count, u64(7)), 3, 64)
+  expect_plain_levels(List.filled_by(count, i => u64(i * i % 8)), 3, 64)
+}
+
+test "so they are for codes of one digit and of several" {
+  width = each(8, 9, 15, 16, 17, 32, 33, 64)
+  var rng = random.new(width)
+
+  // Some codes share their high digits, which shows whether the sorting is stable.
+  codes = List.filled_by(300, _ => low_bits(rng.next(), width) >> rng.below(width))
+  expect_plain_levels(codes, width, each(128, default_piece_size))
 }

@@ -1,0 +1,275 @@
+// Writes a matrix without moving the whole series through memory on every level.
+//
+// The series is cut into pieces that fit in the cache, and each gets a small matrix of its own. On
+// any level, the codes that agree on all earlier bits lie together, and are called a node. A node
+// of the whole matrix is that node of each piece, in order, so a level is then spliced together.
+
+part of wavelet
+
+// How many codes are in a piece. Tests pass a smaller number.
+const default_piece_size = 1 << 18
+type PieceSize = Int where 0 < it <= default_piece_size and it % 8 == 0
+
+// How many pieces are worked on at a time.
+const wave_size = 16
+
+// A piece lists the size of every node, so a wide code is written as several digits of this width.
+const digit_bits = 16
+type DigitWidth = Int where 1 <= it <= digit_bits
+
+// Fills zeroed bytes with the matrix of `count` codes.
+pub fn write(
+  edit levels: [u8],
+  count: Size,
+  width: Width,
+  code_at: pure fn(Int) -> u64,
+  piece_size: PieceSize = default_piece_size,
+) {
+  require levels.size == byte_size(count, width)
+
+  if width == 0 { return }
+  if count <= piece_size {
+    planes = List.filled_by(width.ceil_div(8), plane => {
+      gather(0, count, i => u8.wrap(code_at(i) >> (8 * plane)))
+    })
+
+    write_piece(edit levels, planes, width)
+  } else if width <= digit_bits {
+    write_digits(edit levels, count, width, i => u16(code_at(i)), piece_size)
+  } else {
+    write_wide(edit levels, count, width, code_at, piece_size)
+  }
+}
+
+// Writes one digit's levels at a time, from the highest. Only that one may be short.
+fn write_wide(
+  edit levels: [u8],
+  count: Size,
+  width: Width,
+  code_at: pure fn(Int) -> u64,
+  piece_size: PieceSize,
+) {
+  var columns = List.filled_by(width.ceil_div(digit_bits), column => {
+    parallel.filled_by(count, i => u16.wrap(code_at(i) >> (digit_bits * column)))
+  })
+
+  var depth = 0
+  while columns.pop() is some(digits) {
+    end = width - digit_bits * columns.size
+    edit part = levels[byte_size(count, depth)..byte_size(count, end)]
+    write_digits(edit part, count, end - depth, i => digits[i], piece_size)
+    columns = parallel.map(columns, column => in_order_after(digits, column))
+    depth = end
+  }
+}
+
+// Returns items in the order that the levels of their digits leave them in. Each level puts zeros
+// first, so that's a stable sort by a digit's bits in reverse.
+fn in_order_after(digits: [u16], items: [u16]) -> List<u16> {
+  require items.size == digits.size
+
+  var places = List.filled(1 << digit_bits, 0), before = 0
+  for digit in digits { places[Int(digit)] += 1 }
+  for key in 0..1 << digit_bits {
+    before += replace(edit places[Int(u16(key).reverse_bits())], before)
+  }
+
+  var sorted = List.filled(items.size, u16(0))
+  for i, digit in digits {
+    // Noisy digits send the items all over the list, so their places are loaded ahead.
+    if digits.get(i + 24) is some(later) { sorted.prefetch(places[Int(later)]) }
+    sorted[places[Int(digit)]] = items[i]
+    places[Int(digit)] += 1
+  }
+
+  sorted
+}
+
+fn write_digits(
+  edit levels: [u8],
+  count: Size,
+  width: DigitWidth,
+  digit_at: pure fn(Int) -> u16,
+  piece_size: PieceSize,
+) {
+  // The pieces' bits wait end to end in the levels that they belong to.
+  layout = bitvector.Layout.new(count)
+  var node_sizes = List<List<u32>>()
+  for first in 0..count by wave_size * piece_size {
+    pieces = parallel.filled_by(min(wave_size, (count - first).ceil_div(piece_size)), number => {
+      start = first + number * piece_size
+      Piece.of(gather(start, min(piece_size, count - start), digit_at), width)
+    })
+
+    levels.parallel_chunks(layout.byte_size, (at, edit vector) => {
+      for number, piece in pieces {
+        bits = piece.bits(at / layout.byte_size)
+        vector[(first + number * piece_size) / 8..].first_items(bits.size).copy_from(bits)
+      }
+    })
+
+    for piece in take pieces { node_sizes.push(take piece.node_sizes) }
+  }
+
+  levels.parallel_chunks(layout.byte_size, (at, edit vector) => {
+    splice(edit vector, at / layout.byte_size, node_sizes, piece_size)
+    layout.write_counts(edit vector)
+  })
+}
+
+simd fn gather<T: Plain>(start: Size, count: Size, item_at: pure fn(Int) -> T) -> List<T> {
+  List.filled_by(count, i => item_at(start + i))
+}
+
+// A piece's own matrix. Level d has 2^d nodes, whose sizes are in `node_sizes` from index 2^d on.
+type Piece { layout: bitvector.Layout, levels: List<u8>, node_sizes: List<u32> }
+
+fn Piece.of(digits: [u16], width: DigitWidth) -> Piece {
+  layout = bitvector.Layout.new(digits.size)
+  var levels = List.filled(byte_size(digits.size, width), u8(0))
+  planes = List.filled_by(width.ceil_div(8), plane => {
+    gather(0, digits.size, i => u8.wrap(digits[i] >> (8 * plane)))
+  })
+
+  write_piece(edit levels, planes, width)
+  Piece { layout, node_sizes: measure_nodes(levels, layout, width), levels }
+}
+
+fn Piece.bits(self, depth: Size) -> [u8] {
+  @levels.chunk(depth, @layout.byte_size)[..@layout.size.ceil_div(8)]
+}
+
+// Writes a matrix in the usual way, one level after another. There's a plane for each byte of the
+// codes, lowest first. Bytes are the quickest to reorder, and a plane that's written can be left.
+fn write_piece(edit levels: [u8], take planes: List<List<u8>>, width: Width) {
+  require planes.size == width.ceil_div(8), width > 0
+
+  layout = bitvector.Layout.new(planes[0].size)
+  var spare = List.filled(layout.size, u8(0))
+  for depth in 0..width {
+    edit vector = levels.chunk(depth, layout.byte_size)
+    bit = width - 1 - depth
+    weight = u8(1) << (bit % 8)
+    layout.write(edit vector, planes[bit / 8], byte => byte & weight != 0)
+    for edit plane in planes[..bit.ceil_div(8)] { put_zeros_first(edit plane, vector, edit spare) }
+  }
+}
+
+// Reorders items by their bits. The zeros close up in place, while the ones wait in `spare`.
+simd fn put_zeros_first(edit items: [u8], bits: [u8], edit spare: [u8]) {
+  require spare.size == items.size, items.size <= 8 * bits.size
+
+  var zeros: Size = 0, ones: Size = 0
+  for word in 0..items.size / 64 {
+    (start, mask) = (64 * word, bits.load_le64(8 * word))
+
+    // A river changes slowly, so its high bits come in long runs.
+    if mask == 0 {
+      if ones > 0 { items.copy_items(start, zeros, 64) }
+      zeros += 64
+    } else if mask == u64.max_value() {
+      spare[ones..ones + 64].copy_from(items[start..start + 64])
+      ones += 64
+    } else {
+      // Each side gets all eight lanes. Those past its own items are overwritten later.
+      for pair in 0..4 {
+        var row = [u8(0); 16]
+        for k in 0..16 { row[k] = items[start + 16 * pair + k] }
+        for half in 0..2 {
+          row_bits = bits[8 * word + 2 * pair + half]
+          var sorted = [u8(0); 16]
+          for k in 0..16 {
+            sorted[k] = row[Int(lanes_by_bit[half][Int(row_bits)][k] & 15)]
+          }
+
+          items[zeros..zeros + 8].copy_from(sorted[..8])
+          spare[ones..ones + 8].copy_from(sorted[8..])
+          zeros += 8 - row_bits.count_ones()
+          ones += row_bits.count_ones()
+        }
+      }
+    }
+  }
+
+  for i in items.size.round_down(64)..items.size {
+    if bitvector.bit(bits, i) {
+      spare[ones] = items[i]
+      ones += 1
+    } else {
+      items[zeros] = items[i]
+      zeros += 1
+    }
+  }
+
+  items[zeros..].copy_from(spare[..ones])
+}
+
+// For each half of a row and each byte of bits: the lanes with a zero, and from index 8 on, the
+// lanes with a one.
+const lanes_by_bit: [[[u8; 16]; 256]; 2] = [sort_lanes(0), sort_lanes(8)]
+
+fn sort_lanes(first_lane: u8) -> [[u8; 16]; 256] {
+  var lanes = [[u8(0); 16]; 256]
+  for bits in 0..256 {
+    var next = [0, 8]
+    for lane in 0..8 {
+      bit = (bits >> lane) & 1
+      lanes[bits][next[bit]] = first_lane + u8(lane)
+      next[bit] += 1
+    }
+  }
+
+  lanes
+}
+
+// Node n of level d continues as two nodes of the next level: n for its zeros, and n + 2^d for its
+// ones.
+simd fn measure_nodes(levels: [u8], layout: bitvector.Layout, width: DigitWidth) -> List<u32> {
+  var sizes = List.filled(1 << width, u32(0))
+  sizes[1] = u32(layout.size)
+  for depth in 0..width - 1 {
+    (vector, nodes) = (levels.chunk(depth, layout.byte_size), 1 << depth)
+    var end = 0, ones_to_end = 0
+    for node in 0..nodes {
+      size = sizes[nodes + node]
+      if size == 0 { continue }
+      end += Int(size)
+      ones = u32(layout.ones_before(vector, end) - ones_to_end)
+      ones_to_end += Int(ones)
+      sizes[2 * nodes + node] = size - ones
+      sizes[3 * nodes + node] = ones
+    }
+  }
+
+  sizes
+}
+
+// Rearranges a level's bits, from being in order of piece and then node, to node and then piece.
+simd fn splice(edit vector: [u8], depth: Size, node_sizes: [List<u32>], piece_size: PieceSize) {
+  source = copy vector
+  var cursors = List.filled_by(node_sizes.size, piece => piece * piece_size), filled: Size = 0
+  for node in 1 << depth..2 << depth {
+    for piece, sizes in node_sizes {
+      size = Int(sizes[node])
+      if size == 0 { continue }
+      append_bits(edit vector, filled, source, cursors[piece], size)
+      cursors[piece] += size
+      filled += size
+    }
+  }
+
+  append_bits(edit vector, filled, [0; 8], 0, 0)
+}
+
+// Copies `size` bits, and changes up to 64 after them. In a vector, the counts leave room for that.
+inline fn append_bits(edit target: [u8], to: Size, source: [u8], from: Size, size: Size) {
+  // The first word goes after the bits that are already in its first byte.
+  kept = u64(target[to / 8]) & ((u64(1) << (to % 8)) - 1)
+  target.store_le64(to / 8, kept | (source.load_le64(from / 8) >> (from % 8)) <<% (to % 8))
+
+  // Wherever seven bytes' worth of bits start, they're within one word.
+  (start, words) = (from + 56 - to % 8, (size + to % 8) / 56)
+  for word in 0..words {
+    target.store_le64(to / 8 + 7 + 7 * word, source.load_le64(start / 8 + 7 * word) >> (start % 8))
+  }
+}
