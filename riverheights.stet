@@ -6,8 +6,8 @@
 
 pub module
 
-import crc
 import parallel
+import ./checksum
 import ./header { Header }
 import ./percent { rank_of }
 import ./timeline { Timeline }
@@ -18,8 +18,6 @@ pub type SixPlaces = percent.SixPlaces  // The decimal that a Percent is a range
 pub type Period = timeline.Period
 pub type Step = timeline.Step
 pub type Refusal = header.Refusal
-
-const checksum_size = 8
 
 // Returns the bytes of a file. The first reading was taken at `start`, and the rest `step` apart.
 pub fn build(heights: [Int], start: Moment, step: Step) -> List<u8> {
@@ -35,7 +33,7 @@ pub fn build(heights: [Int], start: Moment, step: Step) -> List<u8> {
   head = Header { timeline: Timeline { start, step, count: heights.size }, lowest, highest }
 
   var file = List.filled(file_size(head), u8(0))
-  end = file.size - checksum_size
+  end = file.size - checksum.size
   file[..header.size].copy_from(head.bytes())
   wavelet.write(
     edit file[header.size..end],
@@ -43,7 +41,7 @@ pub fn build(heights: [Int], start: Moment, step: Step) -> List<u8> {
     head.width(),
     i => head.code_of(heights[i]),
   )
-  file.store_le64(end, crc.crc64(0, file[..end]))
+  file.store_le64(end, checksum.of(file[..end]))
   file
 }
 
@@ -66,7 +64,7 @@ simd fn extremes_in(heights: [Int]) -> (Int, Int) {
 }
 
 fn file_size(head: Header) -> Int {
-  header.size + wavelet.byte_size(head.timeline.count, head.width()) + checksum_size
+  header.size + wavelet.byte_size(head.timeline.count, head.width()) + checksum.size
 }
 
 // A file that has been checked. It holds the file's bytes as they are, and a number for each level.
@@ -77,8 +75,8 @@ pub fn open(take file: List<u8>) -> Archive fails Refusal {
   head = Header.read(file)
   if file.size < file_size(head) { fail :truncated }
   if file.size > file_size(head) { fail :trailing_bytes }
-  end = file.size - checksum_size
-  if file.load_le64(end) != crc.crc64(0, file[..end]) { fail :bad_checksum }
+  end = file.size - checksum.size
+  if file.load_le64(end) != checksum.of(file[..end]) { fail :bad_checksum }
 
   // A faulty writer gives wrong contents a right checksum, and queries have to trust the counts.
   matrix = Matrix.read(file, header.size, head.timeline.count, head.width()) else fail :inconsistent

@@ -1,4 +1,5 @@
 import codec
+import crc
 import random
 
 const midnight = Moment.from_seconds(1_700_006_400)

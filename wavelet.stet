@@ -31,6 +31,8 @@ pub fn byte_size(count: Size, width: Width) -> Int { width * bitvector.Layout.ne
 // Levels that take fewer bytes than this stay in the cache, where guides would only slow them down.
 const cache_size = 1 << 21
 
+type Inconsistent {}
+
 // Returns none if a level's counts don't agree with its bits. Any bits at all are the matrix of
 // some series, so once this has passed, no query can leave the levels.
 pub fn Matrix.read(
@@ -44,17 +46,18 @@ pub fn Matrix.read(
 
   layout = bitvector.Layout.new(count)
   is_guided = width > 0 and byte_size(count, width) >= guided_from and count <= guide.max_size
-  var levels = List<Level>()
-  for depth in 0..width {
+  levels = parallel.filled_by(width, depth => {
     at = levels_at + depth * layout.byte_size
     vector = file[at..at + layout.byte_size]
-    if not layout.is_consistent(vector) { return none }
-    levels.push(Level {
+    if not layout.is_consistent(vector) { fail Inconsistent {} }
+    Level {
       at,
       weight: u64(1) << (width - 1 - depth),
       zero_count: count - layout.ones_before(vector, count),
       guide: if is_guided { Guide.of(layout, vector) } else { Guide.empty() },
-    })
+    }
+  }) catch _ {
+    return none
   }
 
   var matrix = Matrix { file, layout, levels, is_guided }
