@@ -13,14 +13,15 @@ const span_size = 1 << 9
 // A shortcut goes at most this far down, so that a branch's bits fit in 16.
 const max_shortcut_depth = 16
 
-// A span begins at `fork_start` on level `fork`, after `ones_before` ones, and has `ones_inside`.
-// Its zeros and its ones come out at `starts` on level `depth`, with the bits in `prefixes`.
+// A span begins at `fork_start` on level `fork`, after `ones_before` ones. Its zeros and its ones
+// come out at `starts` on level `depth`, with the bits in `prefixes`. `share_of_ones` is out of
+// `span_size` even in a short last span, so that a guess from it stays inside its branch.
 type Shortcut {
   fork_start: u32,
   ones_before: u32,
   starts: [u32; 2],
   prefixes: [u16; 2],
-  ones_inside: u16,
+  share_of_ones: u16,
   fork: u8,
   depth: u8,
 }
@@ -53,7 +54,7 @@ simd fn Matrix.shortcut_for(self, span: Size) -> Shortcut {
     ones_before: u32(@ones_before(@levels[fork], fork_start)),
     starts: [u32(low.start), u32(high.start)],
     prefixes: [u16(low.code >> below), u16(high.code >> below)],
-    ones_inside: u16(high.size()),
+    share_of_ones: u16((high.size() * span_size).ceil_div(size)),
     fork: u8(fork),
     depth: u8(depth),
   }
@@ -76,7 +77,7 @@ simd fn Matrix.code_by_shortcut(self, index: Size) -> u64 {
   // While the fork loads, so do the first two levels of both branches.
   @prefetch(fork, at_fork)
   if below.size >= 2 {
-    likely_ones = offset * Int(shortcut.ones_inside) / span_size
+    likely_ones = offset * Int(shortcut.share_of_ones) / span_size
     @prefetch_two_levels(below, Int(shortcut.starts[0]) + offset - likely_ones)
     @prefetch_two_levels(below, Int(shortcut.starts[1]) + likely_ones)
   }

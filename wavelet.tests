@@ -172,3 +172,13 @@ test "so they are for codes of one digit and of several" {
   codes = List.filled_by(300, _ => low_bits(rng.next(), width) >> rng.below(width))
   expect_plain_levels(codes, width, each(128, default_piece_size))
 }
+
+// The low branch comes out at the very end of its level, which is also the end of a guide's
+// stretch.
+test "a guess in a short last span stays inside the level" {
+  (count, lows) = (each(2047, 2000, 1537), each(1, 11, 300))
+  codes =
+    List.filled_by(count, i => u64((if i < count - lows { 0b10_000 } else { 0b01_000 }) + i % 8))
+  matrix = matrix_of(codes, 5)
+  for i in 3 * span_size..count { expect matrix.code_at(i) == codes[i] }
+}
