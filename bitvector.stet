@@ -65,8 +65,9 @@ pub inline fn Layout.ones_before(self, vector: [u8], position: Int) -> Int {
     between += (half.load_le64(8 * word) & to_middle[offset][word]).count_ones()
   }
 
-  // The sign is worked out, since a branch on it would be mispredicted half of the time.
-  before_middle + (2 * (offset / half_bits) - 1) * between
+  // Both answers are worked out first, since a branch would be mispredicted half of the time.
+  (in_first_half, in_second_half) = (before_middle - between, before_middle + between)
+  if offset < half_bits { in_first_half } else { in_second_half }
 }
 
 // Starts to load what `ones_before` will read, in a vector that begins `at` this byte of a file.
