@@ -14,9 +14,9 @@ const units_in_whole = 100_000_000
 // them at or before it. This is the nearest-rank method, so a percentile is always a real reading.
 pub fn rank_of(percent: Percent, count: Size) -> Size {
   require count > 0
-  tested claim result < count
-  tested claim (result + 1) * 100_000_000 >= percent.units * count
-  tested claim result == 0 or result * 100_000_000 < percent.units * count
+  claim result < count
+  claim (result + 1) * 100_000_000 >= percent.units * count
+  claim result == 0 or result * 100_000_000 < percent.units * count
 
   // The count is split so that neither product can overflow.
   needed = count / units_in_whole * percent.units

@@ -23,7 +23,7 @@ pub type Refusal = header.Refusal
 pub fn build(heights: [Int], start: Moment, step: Step) -> List<u8> {
   // For any width that the heights could be packed in, the file is at most 3.3% larger than that,
   // plus 72 bytes and 104 for each level.
-  tested claim every width in 0..=64 {
+  claim every width in 0..=64 {
     if (heights.max() else 0) - (heights.min() else 0) < 1 << width {
       8000 * result.size <= 1033 * heights.size * width + 8000 * (72 + 104 * width)
     }
@@ -45,19 +45,37 @@ pub fn build(heights: [Int], start: Moment, step: Step) -> List<u8> {
   file
 }
 
+// How many heights one core looks through at a time.
+const heights_per_core = 1 << 16
+
 // The lowest height and the highest, or zeros if there are none.
 fn extremes(heights: [Int]) -> (Int, Int) {
+  claim (heights.min() else 0) <= result.0 <= result.1 <= (heights.max() else 0)
+
   if heights.is_empty() { return (0, 0) }
-  parts = parallel.map(heights.chunks(1 << 16).list(), part => extremes_in(part))
+  parts = parallel.filled_by(heights.size.ceil_div(heights_per_core), part => {
+    extremes_in(heights, part * heights_per_core, min((part + 1) * heights_per_core, heights.size))
+  })
+
   var lowest = heights[0], highest = heights[0]
-  for (low, high) in parts { (lowest, highest) = (min(lowest, low), max(highest, high)) }
+  for (low, high) in parts {
+    invariant (heights.min() else 0) <= lowest <= highest <= (heights.max() else 0)
+
+    (lowest, highest) = (min(lowest, low), max(highest, high))
+  }
+
   (lowest, highest)
 }
 
-simd fn extremes_in(heights: [Int]) -> (Int, Int) {
-  var lowest = Int.max_value(), highest = Int.min_value()
-  for height in heights {
-    (lowest, highest) = (min(lowest, height), max(highest, height))
+simd fn extremes_in(heights: [Int], start: Size, end: Size) -> (Int, Int) {
+  require start < end <= heights.size
+  claim (heights.min() else 0) <= result.0 and result.1 <= (heights.max() else 0)
+
+  var lowest = heights[start], highest = heights[start]
+  for i in start..end {
+    invariant (heights.min() else 0) <= lowest and highest <= (heights.max() else 0)
+
+    (lowest, highest) = (min(lowest, heights[i]), max(highest, heights[i]))
   }
 
   (lowest, highest)

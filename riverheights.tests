@@ -25,6 +25,13 @@ test "no readings, a level river, and the widest range" {
   expect readings_in(open(hourly(heights))) == heights
 }
 
+test "the extremes are found in whichever core's part they are" {
+  var heights = List.filled(2 * heights_per_core + 1, 5)
+  at = each(0, heights_per_core - 1, heights_per_core, 2 * heights_per_core - 1)
+  (heights[at], heights[at + 1]) = each((-3, 9), (9, -3))
+  expect extremes(heights) == (-3, 9)
+}
+
 test "a reading is found by its time" {
   archive = open(hourly([310, 325, 298]))
   expect archive.reading_at(midnight + 2h) == 298 and archive.time_of(2) == midnight + 2h
