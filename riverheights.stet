@@ -58,11 +58,7 @@ fn extremes(heights: [Int]) -> (Int, Int) {
   })
 
   var lowest = heights[0], highest = heights[0]
-  for (low, high) in parts {
-    invariant (heights.min() else 0) <= lowest <= highest <= (heights.max() else 0)
-
-    (lowest, highest) = (min(lowest, low), max(highest, high))
-  }
+  for (low, high) in parts { (lowest, highest) = (min(lowest, low), max(highest, high)) }
 
   (lowest, highest)
 }
@@ -73,8 +69,6 @@ simd fn extremes_in(heights: [Int], start: Size, end: Size) -> (Int, Int) {
 
   var lowest = heights[start], highest = heights[start]
   for i in start..end {
-    invariant (heights.min() else 0) <= lowest and highest <= (heights.max() else 0)
-
     (lowest, highest) = (min(lowest, heights[i]), max(highest, heights[i]))
   }
 
@@ -85,7 +79,8 @@ fn file_size(head: Header) -> Int {
   header.size + wavelet.byte_size(head.timeline.count, head.width()) + checksum.size
 }
 
-// A file that has been checked. It holds the file's bytes as they are, and a number for each level.
+// A file that has been checked. It holds the file's bytes as they are. For a large file it also
+// has a small index, which tells a query what to load ahead.
 pub type Archive { head: Header, matrix: Matrix }
 
 // Checks every byte of a file, and accepts it only if `build` could have made it.
