@@ -65,7 +65,8 @@ fn compare_with_sorting(archive: Archive, heights: [Int]) {
   }
 }
 
-fn try_record(name: Str, heights: [Int]) {
+// Returns the file's checksum.
+fn try_record(name: Str, heights: [Int]) -> u64 {
   Console.print("== {name}")
   file = timed("build", () => riverheights.build(heights, start, step))
   range = (heights.max() else panic("no readings")) - (heights.min() else panic("no readings"))
@@ -76,6 +77,7 @@ fn try_record(name: Str, heights: [Int]) {
   )
   if overhead > 3.3 { panic("the file is too large") }
 
+  checksum = file.load_le64(file.size - 8)
   archive = timed("open", () => riverheights.open(file))
   week = time_queries(archive, "a week", 7 * 24h / step)
   decades = time_queries(archive, "90 years", 90 * 365 * 24h / step)
@@ -87,12 +89,17 @@ fn try_record(name: Str, heights: [Int]) {
   for index in 0..count by 7 {
     if archive.reading(index) != heights[index] { panic("reading {index} is wrong") }
   }
+
+  checksum
 }
 
 fn main() {
-  try_record("a made-up river", river.made_up_heights(count, step))
+  _ = try_record("a made-up river", river.made_up_heights(count, step))
 
   // Noise has no runs to speed up the build, and its queries touch all parts of every level.
   var rng = random.new(2)
-  try_record("noise", List.filled_by(count, _ => rng.below(1 << 16)))
+  checksum = try_record("noise", List.filled_by(count, _ => rng.below(1 << 16)))
+
+  // The first version of the package wrote this, a level at a time.
+  if checksum != 0xf784_852f_fdd5_ee00 { panic("the file's bytes have changed") }
 }
