@@ -42,15 +42,19 @@ A program whose package.stet has limits needs `may edit river.bin` among them to
 - **The format** is described at the top of riverheights.stet and the files that it names.
 
 ## Speed
-test/full_size.stet measures twenty million 13-bit readings. On a four-core Xeon:
+bench/flood_study.stet measures twenty million 13-bit readings of a made-up river. Run it with `stet build bench/flood_study.stet && tmp/flood_study`. On a four-core Xeon:
 
 | | |
 |-|-|
-| Build | 0.1 s |
+| Build | 37 ms, with about 30 MB of working memory |
 | The file | 33.5 MB, which is 3.2% more than tight packing |
-| Open, checking every byte | 0.02 s |
-| A million percentiles, one at a time | 0.5 to 2 s, depending on how much of the file stays in the cache |
-| The same, through `percentiles` | 0.06 s |
+| Open, checking every byte | 6 ms |
+| A million percentiles, from a day to decades long, one at a time | 0.55 s |
+| The same, through `percentiles` | 0.04 s |
+| A million readings at scattered times | 0.19 s |
+| A year's readings in order | 12 ms |
+
+Queries read the file's own bytes. For a file of 2 MB or more, `open` also makes an index (1.4 MB for this one), with which a single query skips or loads ahead most of its levels. It relies on a river changing slowly, so on pure noise a million single queries take about a second. A record of 2^32 readings or more goes without it.
 
 ## What's proved
 - A period selects exactly the readings that were taken from its start up to its end, and a moment finds the reading taken then. Turning days into a period is only tested.
@@ -60,6 +64,7 @@ test/full_size.stet measures twenty million 13-bit readings. On a four-core Xeon
 - Reading a header, and working out dates and ranks, can't panic.
 
 ## What's only tested
-- The matrix itself: that a query gives what sorting gives, and that each reading comes back. It's compared with a plain version on generated records, at every width, at the edges of blocks, and on twenty million readings. Its indexes and sums are checked at run time.
+- The matrix itself: that a query gives what sorting gives, and that each reading comes back. It's compared with a plain version on generated records, with the index and without, at every width, at the edges of blocks, and on twenty million readings. Its indexes and sums are checked at run time.
+- Building it: the levels are compared byte for byte with a plain version's. That the header has the lowest and highest heights is tested too.
 - That a long stretch is about as quick as a short one.
 - That damage is refused without a panic. `open` checks the length, a CRC-64 and every running count. The tests try every truncation and every flipped bit of a sample file, and overwritten runs. They also flip bits and mend the checksum, after which a file may open only if `build` could have made it.
