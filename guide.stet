@@ -17,6 +17,7 @@ pub fn Guide.empty() -> Guide { Guide { counts: [] } }
 
 pub simd fn Guide.of(layout: bitvector.Layout, vector: [u8]) -> Guide {
   require vector.size == layout.byte_size, layout.size <= max_size
+  require layout.is_consistent(vector)
 
   counts = List.filled_by(layout.size / stretch_bits + 2, stretch => {
     u32(layout.ones_before(vector, min(stretch * stretch_bits, layout.size)))
