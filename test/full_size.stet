@@ -7,8 +7,9 @@ import ../demo/river
 
 const count = 20_000_000
 const query_count = 1_000_000
+const turn_size = 4000  // One core answers this many, so their time has no waits for other threads.
 const start = Moment.from_seconds(-1_420_070_400)  // The start of 1925
-const step = 150s                                  // This makes the record 95 years long.
+const step = 150s  // This makes the record 95 years long.
 
 fn timed<T: Owned, E>(what: Str, work: fn() -> T fails E) -> T fails E {
   began = Clock.monotonic()
@@ -33,18 +34,44 @@ fn random_queries(length: Size) -> List<Query> {
   })
 }
 
-// Returns how long it took to ask the queries both ways.
-fn time_queries(archive: Archive, name: Str, length: Size) -> Duration {
-  queries = random_queries(length)
-  began = Clock.monotonic()
-  answers = timed("a million percentiles of {name}", () => {
-    queries.map(query => archive.percentile(query.period, query.percent))
-  })
+// How long a turn of queries takes, asked one at a time and in one call.
+type Times { singly: Duration, together: Duration }
 
-  together = timed("the same in one call", () => archive.percentiles(queries))
+fn time_turn(archive: Archive, queries: [Query]) -> Times {
+  began = Clock.monotonic()
+  answers = queries.map(query => archive.percentile(query.period, query.percent))
+  halfway = Clock.monotonic()
+  together = archive.percentiles(queries)
+  times = Times { singly: halfway - began, together: Clock.monotonic() - halfway }
   if together != answers { panic("asking in one call changed an answer") }
   if answers.any(answer => answer is none) { panic("a stretch with readings had no answer") }
-  Clock.monotonic() - began
+  times
+}
+
+// The lengths take turns, and each keeps its best time, so a busy machine doesn't favor one.
+fn compare_lengths(archive: Archive) {
+  days = [7, 365, 30 * 365, 90 * 365]
+  queries = days.map(length => random_queries(length * 24h / step))
+  var best = days.map(_ => Times { singly: 1h, together: 1h })
+  for first in 0..query_count by turn_size {
+    for i, of_length in queries {
+      Times { singly, together } = time_turn(archive, of_length[first..first + turn_size])
+      best[i] = Times {
+        singly: min(best[i].singly, singly),
+        together: min(best[i].together, together),
+      }
+    }
+  }
+
+  week = best[0]
+  for i, times in best {
+    Console.print(
+      "{turn_size} percentiles of {days[i]} days: {times.singly}, or {times.together} in one call"
+    )
+    if times.singly > week.singly * 2 or times.together > week.together * 2 {
+      panic("a long stretch takes over twice as long as a week")
+    }
+  }
 }
 
 fn compare_with_sorting(archive: Archive, heights: [Int]) {
@@ -79,12 +106,7 @@ fn try_record(name: Str, heights: [Int]) -> u64 {
 
   checksum = file.load_le64(file.size - 8)
   archive = timed("open", () => riverheights.open(file))
-  week = time_queries(archive, "a week", 7 * 24h / step)
-  decades = time_queries(archive, "90 years", 90 * 365 * 24h / step)
-
-  // The stretch is 4,700 times as long, so this margin is only for a busy machine.
-  if decades > week * 10 { panic("a long stretch takes far longer than a short one") }
-
+  compare_lengths(archive)
   compare_with_sorting(archive, heights)
   for index in 0..count by 7 {
     if archive.reading(index) != heights[index] { panic("reading {index} is wrong") }
