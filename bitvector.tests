@@ -40,3 +40,15 @@ test "a wrong count, or a one in the padding, is inconsistent" {
     vector[position / 8] ^= u8(1) << (position % 8)
   }
 }
+
+test "so it is in any group of a long vector" {
+  layout = Layout.new(each(65_535, 65_536, 65_537, 131_400))
+  var vector = vector_of(List.filled_by(layout.size, i => i % 3 == 0))
+
+  // This flips a bit in every byte of the padding and the counts.
+  for position in layout.size..8 * vector.size by 7 {
+    vector[position / 8] ^= u8(1) << (position % 8)
+    expect not layout.is_consistent(vector)
+    vector[position / 8] ^= u8(1) << (position % 8)
+  }
+}

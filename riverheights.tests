@@ -185,6 +185,40 @@ test "even with a matching checksum, a file opens only if build could have made 
   }
 }
 
+// The counts of 70,000 readings are in two groups. At 60 bits each, 300,000 readings also get an
+// index and a checksum in three parts.
+test "a large file is refused wherever it's damaged" {
+  set_time_limit(120s)
+  (count, width) = each((70_000, 3), (300_000, 60))
+  var rng = random.new(count)
+  file = hourly(List.filled_by(count, _ => rng.below(1 << width)))
+  expect open(file).size() == count
+  expect open(copy file[..file.size - 1]) fails :truncated
+
+  // These places come from the format, as the top of bitvector.stet describes it.
+  blocks = count / 512 + 1
+  level_size = (file.size - header.size - 8) / width
+  groups_end = 8 * (66 * blocks + 8 * blocks.ceil_div(128))
+  places = [
+    count - 600,  // A reading that a count covers
+    count,        // The padding after the bits
+    512 * blocks - 1,
+    512 * blocks,  // The blocks' counts
+    528 * blocks - 1,
+    528 * blocks,  // The groups' counts
+    groups_end - 1,
+    8 * level_size - 1,  // The padding after the counts
+  ]
+
+  for level in [0, width / 2, width - 1] {
+    for place in places {
+      damaged = with_bit_flipped(file, 8 * (header.size + level * level_size) + place)
+      expect open(damaged) fails :bad_checksum
+      expect open(with_new_checksum(damaged)) fails :inconsistent
+    }
+  }
+}
+
 fn zeros(count: Size) -> Text { "00".repeat(count) }
 
 fn with_bit_flipped(file: [u8], bit: Size) -> List<u8> {
