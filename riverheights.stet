@@ -50,7 +50,8 @@ const heights_per_core = 1 << 16
 
 // The lowest height and the highest, or zeros if there are none.
 fn extremes(heights: [Int]) -> (Int, Int) {
-  claim (heights.min() else 0) <= result.0 <= result.1 <= (heights.max() else 0)
+  claim result.0 == (heights.min() else 0) and result.1 == (heights.max() else 0)
+  claim every height in heights { result.0 <= height <= result.1 }
 
   if heights.is_empty() { return (0, 0) }
   parts = parallel.filled_by(heights.size.ceil_div(heights_per_core), part => {
@@ -58,7 +59,13 @@ fn extremes(heights: [Int]) -> (Int, Int) {
   })
 
   var lowest = heights[0], highest = heights[0]
-  for (low, high) in parts { (lowest, highest) = (min(lowest, low), max(highest, high)) }
+  for part, (low, high) in parts {
+    invariant every i in 0..min(part * heights_per_core, heights.size) {
+      lowest <= heights[i] <= highest
+    }
+
+    (lowest, highest) = (min(lowest, low), max(highest, high))
+  }
 
   (lowest, highest)
 }
@@ -66,6 +73,7 @@ fn extremes(heights: [Int]) -> (Int, Int) {
 simd fn extremes_in(heights: [Int], start: Size, end: Size) -> (Int, Int) {
   require start < end <= heights.size
   claim (heights.min() else 0) <= result.0 and result.1 <= (heights.max() else 0)
+  claim every i in start..end { result.0 <= heights[i] <= result.1 }
 
   var lowest = heights[start], highest = heights[start]
   for i in start..end {

@@ -7,8 +7,36 @@ import time
 // The time from `start` up to but not including `end`. It's empty unless `end` is the later.
 pub data Period { start: Moment, end: Moment }
 
+pub spec fn Period.has(self, micros: Int) -> Bool { @start.micros() <= micros < @end.micros() }
+
+spec fn day_of(moment: Moment) -> Int { moment.micros().floor_div(86_400_000_000) }
+
+// The years 0 to 9999, as days since 1970.
+spec fn is_on_a_date(moment: Moment) -> Bool { -719_528 <= day_of(moment) <= 2_932_896 }
+
 // Whole days in UTC, including both `first` and `last`.
 pub fn Period.days(first: time.Date, last: time.Date) -> Period {
+  // It has exactly the moments that fall on those days.
+  claim every moment: Moment {
+    result.has(moment.micros()) == (is_on_a_date(moment) and first <= time.date(moment) <= last)
+  }
+
+  prove every moment: Moment {
+    if is_on_a_date(moment) { time.epoch_day(time.date(moment)) == day_of(moment) }
+  } by {
+    time.date_round_trip_from_day(day_of(moment))
+  }
+
+  prove every date: time.Date {
+    (first <= date <= last)
+      == (time.epoch_day(first) <= time.epoch_day(date) <= time.epoch_day(last))
+  } by {
+    time.epoch_day_is_monotonic(date, first)
+    time.epoch_day_is_monotonic(last, date)
+  }
+
+  proof time.epoch_day_round_trip(first)
+  proof time.epoch_day_round_trip(last)
   Period { start: first.start_of_day(), end: last.start_of_day() + 24h }
 }
 
@@ -17,14 +45,13 @@ pub type Step = Duration where it > 0s
 // There are `count` readings. The first was taken at `start`, and the rest follow `step` apart.
 pub data Timeline { start: Moment, step: Step, count: Size }
 
-spec fn Timeline.micros_of(self, index: Int) -> Int { @start.micros() + index * @step.micros() }
+pub spec fn Timeline.micros_of(self, index: Int) -> Int { @start.micros() + index * @step.micros() }
 
 // Returns the readings that were taken in the period, as the two ends of a range of indexes.
 pub fn Timeline.indexes_in(self, period: Period) -> (Size, Size) {
   claim result.0 <= result.1 <= @count
   claim every index in 0..@count {
-    (result.0 <= index < result.1)
-      == (period.start.micros() <= @micros_of(index) < period.end.micros())
+    (result.0 <= index < result.1) == period.has(@micros_of(index))
   }
 
   first = @count_before(period.start)
