@@ -97,7 +97,7 @@ simd fn Matrix.code_by_shortcut(self, index: Size) -> u64 {
     }
 
     if left % 3 == 0 { @prefetch_three_levels(below[number..], cursor.position) }
-    @step(edit cursor, level)
+    @step(edit cursor, level, proof_only(shortcut.depth + number))
   }
 
   cursor.code

@@ -5,10 +5,10 @@
 // are reordered: those that had a 0 go first and those that had a 1 follow, each in the order that
 // they were in. So a range of one level continues as two ranges of the next, one for each bit.
 
-part shortcuts, writing
+part model, shortcuts, writing, proofs/reading
 
 import parallel
-import ./bitvector
+import ./bitvector { has_one, is_vector, ones_to, vector_size }
 import ./guide { Guide }
 
 pub type Width = Int where 0 <= it <= 64
@@ -21,17 +21,36 @@ pub type Matrix {
   levels: List<Level>,
   is_guided: Bool,
   shortcuts: List<Shortcut> = [],
+  pub readonly model: ProofOnly<Model>,
 } where every level in levels { level.at + layout.byte_size <= file.size }
+  claim @model.count == @layout.size and @model.width() == @levels.size <= 64
+  claim if @is_guided { @levels.size > 0 and @layout.size <= guide.max_size }
+  claim every depth, level in @levels {
+    level.is_of(@file, @model.vectors[depth], @layout.size, @is_guided)
+      and level.weight == @model.weight(depth)
+  }
 
 // A level's vector begins `at` this byte of the file. A one in it adds `weight` to a code.
 type Level { at: Size, weight: u64, zero_count: Size, guide: Guide }
 
-pub fn byte_size(count: Size, width: Width) -> Int { width * bitvector.Layout.new(count).byte_size }
+spec fn Level.is_of(self, file: [u8], vector: [u8], count: Int, is_guided: Bool) -> Bool {
+  is_vector(vector, count)
+    and @at + vector.size <= file.size
+    and file[@at..@at + vector.size] == vector
+    and @zero_count == count - ones_to(vector, count)
+    and (not is_guided or @guide.is_of(vector, count))
+}
+
+pub fn byte_size(count: Size, width: Width) -> Int {
+  claim result == width * vector_size(count)
+  claim 0 <= result < 1 << 60
+  claim never panics
+
+  width * bitvector.Layout.new(count).byte_size
+}
 
 // Levels that take fewer bytes than this stay in the cache, where guides would only slow them down.
 const cache_size = 1 << 21
-
-type Inconsistent {}
 
 // Returns none if a level's counts don't agree with its bits. Any bits at all are the matrix of
 // some series, so once this has passed, no query can leave the levels.
@@ -43,30 +62,60 @@ pub fn Matrix.read(
   guided_from: Size = cache_size,
 ) -> Matrix? {
   require levels_at + byte_size(count, width) <= file.size
+  spec model = model_of(old file, levels_at, count, width)
+  claim (result is not none) == model.is_valid()
+  claim if result is some(matrix) { matrix.model == model }
 
   layout = bitvector.Layout.new(count)
   is_guided = width > 0 and byte_size(count, width) >= guided_from and count <= guide.max_size
-  levels = parallel.filled_by(width, depth => {
-    at = levels_at + depth * layout.byte_size
-    vector = file[at..at + layout.byte_size]
-    if not layout.is_consistent(vector) { fail Inconsistent {} }
-    Level {
-      at,
-      weight: u64(1) << (width - 1 - depth),
-      zero_count: count - layout.ones_before(vector, count),
-      guide: if is_guided { Guide.of(layout, vector) } else { Guide.empty() },
+  checked = parallel.filled_by(width, depth => {
+    Level.read(file, levels_at + depth * layout.byte_size, layout, width - 1 - depth, is_guided)
+  })
+
+  var levels = List<Level>()
+  for depth, level in take checked {
+    invariant levels.size == depth
+    invariant every done, kept in levels {
+      kept.is_of(file, model.vectors[done], count, is_guided) and kept.weight == model.weight(done)
     }
-  }) catch _ {
-    return none
+
+    prove model.vectors[depth] == file[levels_at + depth * layout.byte_size..][..layout.byte_size]
+    levels.push(try level)
   }
 
-  var matrix = Matrix { file, layout, levels, is_guided }
+  var matrix = Matrix { file, layout, levels, is_guided, model: proof_only(model) }
   if is_guided {
     matrix.shortcuts =
       parallel.filled_by(count.ceil_div(span_size), span => matrix.shortcut_for(span))
   }
 
   matrix
+}
+
+// Reads the level that has this bit of each code, or returns none if it isn't consistent.
+fn Level.read(file: [u8], at: Size, layout: bitvector.Layout, bit: Int, is_guided: Bool) -> Level? {
+  require at + layout.byte_size <= file.size, 0 <= bit < 64
+  require not is_guided or layout.size <= guide.max_size
+  spec bytes = file[at..at + layout.byte_size]
+  claim (result is not none) == is_vector(bytes, layout.size)
+  claim if result is some(level) {
+    level.is_of(file, bytes, layout.size, is_guided) and level.weight == 1 << bit
+  }
+
+  claim never panics
+
+  vector = file[at..at + layout.byte_size]
+  if not layout.is_consistent(vector) { return none }
+  Level {
+    at,
+    weight: u64(1) << bit,
+    zero_count: layout.size - layout.ones_before(vector, layout.size),
+    guide: if is_guided { Guide.of(layout, vector) } else { Guide.empty() },
+  }
+}
+
+spec fn Matrix.has_level(self, depth: Int, level: Level) -> Bool {
+  0 <= depth < @levels.size and identical(level, @levels[depth])
 }
 
 inline fn Matrix.vector(self, level: Level) -> [u8] {
@@ -99,15 +148,33 @@ pub fn Matrix.code_at(self, index: Size) -> u64 {
 }
 
 simd fn Matrix.code_plainly(self, index: Size) -> u64 {
+  proved require index < @model.count
+  claim result == @model.code(index)
+  claim never panics
+
   var cursor = Cursor { position: index, code: 0 }
-  for level in @levels { @step(edit cursor, level) }
+  proof zero_has_room(@levels.size)
+  for depth, level in @levels {
+    invariant @model.is_cursor(depth, cursor)
+    invariant @model.code_under(depth, cursor) == @model.code(index)
+
+    @step(edit cursor, level, proof_only(depth))
+  }
+
   cursor.code
 }
 
 // Where one code is on a level, and the bits that the levels above have given.
 type Cursor { position: Int, code: u64 }
 
-inline fn Matrix.step(self, edit cursor: Cursor, level: Level) {
+inline fn Matrix.step(self, edit cursor: Cursor, level: Level, depth: ProofOnly<Int>) {
+  proved require @has_level(depth, level), @model.is_cursor(depth, cursor)
+  claim @model.is_cursor(depth + 1, cursor)
+  claim @model.code_under(depth + 1, cursor) == @model.code_under(depth, old cursor)
+  claim never panics
+
+  proof follow_stays_inside(@model.vectors[depth], @model.count, cursor.position)
+  proof next_bit_is_free(cursor.code, level.weight, @levels.size - 1 - depth)
   ones = @ones_before(level, cursor.position)
   is_one = bitvector.bit(@vector(level), cursor.position)
   cursor = Cursor {

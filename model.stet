@@ -1,0 +1,61 @@
+// What a matrix's bits stand for. Reading and writing are both proved against this, and none of it
+// is compiled.
+
+part of wavelet
+
+// The levels of a matrix of `count` codes, from the highest bit down.
+pub spec data Model { vectors: List<List<u8>>, count: Int }
+
+// The model of the levels that start `at` this byte.
+pub spec fn model_of(bytes: [u8], at: Int, count: Int, width: Int) -> Model {
+  opaque
+
+  require at >= 0, count >= 0, width >= 0
+  claim result.count == count and result.vectors.size == width
+  claim every depth in 0..width { result.vectors[depth] == vector_in(bytes, at, count, depth) }
+
+  Model { vectors: range_list(0, width).map(depth => vector_in(bytes, at, count, depth)), count }
+}
+
+pub spec fn vector_in(bytes: [u8], at: Int, count: Int, depth: Int) -> List<u8> {
+  require count >= 0
+
+  start = at + depth * vector_size(count)
+  end = start + vector_size(count)
+  if 0 <= start <= end <= bytes.size { bytes[start..end] } else { [] }
+}
+
+// Whether each level has the right counts and padding.
+pub spec fn Model.is_valid(self) -> Bool {
+  every depth in 0..@vectors.size { is_vector(@vectors[depth], @count) }
+}
+
+pub spec fn Model.width(self) -> Int { @vectors.size }
+
+// What a one on this level adds to a code.
+spec fn Model.weight(self, depth: Int) -> Int {
+  require 0 <= depth < @width()
+
+  1 << (@width() - 1 - depth)
+}
+
+// Where a position continues on the next level, among the codes that have this bit.
+spec fn follow(vector: [u8], count: Int, position: Int, is_one: Bool) -> Int {
+  ones = ones_to(vector, position)
+  if is_one { count - ones_to(vector, count) + ones } else { position - ones }
+}
+
+// The bits that a code has from this level down, if it's at this position there.
+pub spec fn Model.tail(self, depth: Int, position: Int) -> Int {
+  require 0 <= depth <= @width()
+  decreases @width() - depth
+  claim 0 <= result < 1 << (@width() - depth)
+
+  if depth == @width() { return 0 }
+  is_one = has_one(@vectors[depth], position)
+  rest = @tail(depth + 1, follow(@vectors[depth], @count, position, is_one))
+  if is_one { @weight(depth) + rest } else { rest }
+}
+
+// The series' code at an index.
+pub spec fn Model.code(self, index: Int) -> Int { @tail(0, index) }
