@@ -59,3 +59,29 @@ pub spec fn Model.tail(self, depth: Int, position: Int) -> Int {
 
 // The series' code at an index.
 pub spec fn Model.code(self, index: Int) -> Int { @tail(0, index) }
+
+// Whether `value` would be at index `rank` if these were sorted.
+pub spec fn is_nth(values: [Int], rank: Int, value: Int) -> Bool {
+  values.count(each => each < value) <= rank < values.count(each => each <= value)
+}
+
+// How many of the codes in `start..end` of a level have a tail that's below `limit`.
+pub spec fn Model.count_below(self, depth: Int, start: Int, end: Int, limit: Int) -> Int {
+  require 0 <= depth <= @width()
+  decreases end - start
+
+  if end <= start { return 0 }
+  @count_below(depth, start, end - 1, limit) + Int(@tail(depth, end - 1) < limit)
+}
+
+// Whether this is the code that would be at the search's rank if those in its range were sorted.
+pub spec fn Model.is_answer(self, search: Search, code: Int) -> Bool {
+  @count_below(0, search.start, search.end, code)
+    <= search.rank
+    < @count_below(0, search.start, search.end, code + 1)
+}
+
+// Whether a search is for a rank inside a range of the series, and hasn't begun.
+pub spec fn Model.can_find(self, search: Search) -> Bool {
+  0 <= search.start <= search.start + search.rank < search.end <= @count and search.code == 0
+}

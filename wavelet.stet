@@ -5,7 +5,7 @@
 // are reordered: those that had a 0 go first and those that had a 1 follow, each in the order that
 // they were in. So a range of one level continues as two ranges of the next, one for each bit.
 
-part model, shortcuts, writing, proofs/reading
+part model, shortcuts, writing, proofs/reading, proofs/searching
 
 import parallel
 import ./bitvector { has_one, is_vector, ones_to, vector_size }
@@ -201,41 +201,94 @@ inline fn Search.descend(edit self, level: Level, ones_before: fn(Int) -> Int) {
   }
 }
 
+// Takes a search down one level, by the level's own counts.
+inline fn Matrix.descend(self, edit search: Search, level: Level, depth: ProofOnly<Int>) {
+  proved require @has_level(depth, level), @model.is_search(depth, search)
+  claim @model.is_next(depth, old search, search)
+  claim never panics
+
+  search.descend(level, position => @ones_before(level, position))
+}
+
+// The same by its guide, which may be wrong unless it says that it's exact.
+inline fn Matrix.guess(self, edit search: Search, level: Level, depth: ProofOnly<Int>) {
+  proved require @is_guided, @has_level(depth, level), @model.is_guess(depth, search)
+  claim @model.is_guess(depth + 1, search)
+  claim if level.guide.is_even_at(old search.start) and level.guide.is_even_at(old search.end) {
+    @model.is_next(depth, old search, search)
+  }
+
+  claim never panics
+
+  proof guide.estimates_fit(level.guide, @model.vectors[depth], @model.count, search.start)
+  proof guide.estimates_fit(level.guide, @model.vectors[depth], @model.count, search.end)
+  search.descend(level, position => level.guide.ones_before(position))
+}
+
 pub fn Matrix.find(self, search: Search) -> u64 {
-  require 0 <= search.start <= search.start + search.rank < search.end <= @layout.size
+  proved require @model.can_find(search)
+  claim @model.is_answer(search, result)
+  claim never panics
 
   if @is_guided { @find_with_guides(search) } else { @find_plainly(search) }
 }
 
 simd fn Matrix.find_plainly(self, search: Search) -> u64 {
+  proved require @model.can_find(search)
+  claim @model.is_answer(search, result)
+  claim never panics
+
   var remaining = search
-  for level in @levels {
-    remaining.descend(level, position => @ones_before(level, position))
+  proof search_begins(@model, search)
+  for depth, level in @levels {
+    invariant @model.continues(search, depth, remaining)
+
+    spec above = remaining
+    @descend(edit remaining, level, proof_only(depth))
+    proof search_goes_on(@model, search, depth, above, remaining)
   }
 
+  proof search_ends(@model, search, remaining)
   remaining.code
 }
 
 // Each level's position depends on the last level's bytes, so a plain search of a large file waits
 // for memory on every level. This one guesses its way down first, and has them all load at once.
 simd fn Matrix.find_with_guides(self, search: Search) -> u64 {
+  proved require @is_guided, @model.can_find(search)
+  claim @model.is_answer(search, result)
+  claim never panics
+
   var remaining = search, depth: Size = 0
+  proof search_begins(@model, search)
 
   // A river changes slowly, so its high bits come in runs, where a guide's count is exact.
   while depth < @levels.size {
+    invariant @model.continues(search, depth, remaining)
+
     level = @levels[depth]
+    spec above = remaining
+    proof guide.estimates_fit(level.guide, @model.vectors[depth], @model.count, remaining.start)
+    proof guide.estimates_fit(level.guide, @model.vectors[depth], @model.count, remaining.end)
     if not level.guide.is_exact_for(remaining.start, remaining.end) { break }
-    remaining.descend(level, position => level.guide.ones_before(position))
+    @guess(edit remaining, level, proof_only(depth))
+    proof search_goes_on(@model, search, depth, above, remaining)
     depth += 1
   }
 
   while depth < @levels.size {
+    invariant @model.continues(search, depth, remaining)
+
     // Guesses are no use for long after the range may have been halved down to one code.
     last = min(depth + (remaining.end - remaining.start).bit_width(), @levels.size - 1)
     guess = @scout(remaining, depth, last)
     while depth <= last {
+      invariant @model.continues(search, depth, remaining)
+
       level = @levels[depth]
-      remaining.descend(level, position => @ones_before(level, position))
+      spec above = remaining
+      @descend(edit remaining, level, proof_only(depth))
+      proof search_goes_on(@model, search, depth, above, remaining)
       depth += 1
 
       // After a wrong guess it scouts again, unless it's within a level of the bottom.
@@ -243,16 +296,22 @@ simd fn Matrix.find_with_guides(self, search: Search) -> u64 {
     }
   }
 
+  proof search_ends(@model, search, remaining)
   remaining.code
 }
 
 // Starts to load what a search is likely to read, from level `first` to level `last`. It returns
 // the bits that it guessed on the way.
 inline fn Matrix.scout(self, search: Search, first: Size, last: Size) -> u64 {
+  proved require @is_guided, first <= last < @levels.size, @model.is_search(first, search)
+  claim never panics
+
   var guess = search
-  for level in @levels[first..last] {
+  for number, level in @levels[first..last] {
+    invariant @model.is_guess(first + number, guess)
+
     @prefetch_ends(level, guess)
-    guess.descend(level, position => level.guide.ones_before(position))
+    @guess(edit guess, level, proof_only(first + number))
   }
 
   @prefetch_ends(@levels[last], guess)
@@ -271,28 +330,75 @@ pub const batch_size = 32
 // waiting for memory, so these go down the levels in batches, and each one's next bytes load while
 // the others take a turn.
 pub simd fn Matrix.find_each(self, edit searches: [Search]) {
-  require every search in searches {
-    0 <= search.start <= search.start + search.rank < search.end <= @layout.size
-  }
+  proved require every search in searches { @model.can_find(search) }
+  claim every i, search in old searches { @model.is_answer(search, searches[i].code) }
+  claim never panics
 
-  for start in 0..searches.size by batch_size {
+  for batch in 0..searches.size.ceil_div(batch_size) {
+    invariant every i, search in old searches {
+      if i < batch * batch_size {
+        @model.is_answer(search, searches[i].code)
+      } else {
+        searches[i] == search
+      }
+    }
+
+    start = batch * batch_size
     @find_together(edit searches[start..min(start + batch_size, searches.size)])
   }
 }
 
 inline fn Matrix.find_together(self, edit searches: [Search]) {
-  if @levels.is_empty() { return }
-  for search in searches { @prefetch_ends(@levels[0], search) }
-  for depth in 1..@levels.size {
-    (level, below) = (@levels[depth - 1], @levels[depth])
-    for edit search in searches {
-      search.descend(level, position => @ones_before(level, position))
-      @prefetch_ends(below, search)
-    }
+  proved require every search in searches { @model.can_find(search) }
+  claim every i, search in old searches { @model.is_answer(search, searches[i].code) }
+  claim never panics
+
+  prove every search in searches { @model.continues(search, 0, search) } by {
+    search_begins(@model, search)
   }
 
-  last = @levels[@levels.size - 1]
-  for edit search in searches {
-    search.descend(last, position => @ones_before(last, position))
+  if not @levels.is_empty() {
+    for search in searches { @prefetch_ends(@levels[0], search) }
+    for depth in 1..@levels.size {
+      invariant every i, first in old searches { @model.continues(first, depth - 1, searches[i]) }
+
+      below = @levels[depth]
+      @descend_each(
+        edit searches,
+        depth - 1,
+        proof_only(old searches),
+        search => @prefetch_ends(below, search),
+      )
+    }
+
+    @descend_each(edit searches, @levels.size - 1, proof_only(old searches), _ => {})
+  }
+
+  prove every i, first in old searches { @model.is_answer(first, searches[i].code) } by {
+    search_ends(@model, first, searches[i])
+  }
+}
+
+// Takes each search down one level, and then visits it.
+inline fn Matrix.descend_each(
+  self,
+  edit searches: [Search],
+  depth: Size,
+  firsts: ProofOnly<List<Search>>,
+  visit: fn(Search),
+) {
+  proved require depth < @levels.size, firsts.size == searches.size
+  proved require every i, first in firsts { @model.continues(first, depth, searches[i]) }
+  claim every i, first in firsts { @model.continues(first, depth + 1, searches[i]) }
+
+  level = @levels[depth]
+  for at, edit search in searches {
+    invariant every i in 0..at { @model.continues(firsts[i], depth + 1, searches[i]) }
+    invariant every i in at..searches.size { @model.continues(firsts[i], depth, searches[i]) }
+
+    spec above = search
+    @descend(edit search, level, proof_only(depth))
+    proof search_goes_on(@model, firsts[at], depth, above, search)
+    visit(search)
   }
 }
