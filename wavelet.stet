@@ -5,7 +5,7 @@
 // are reordered: those that had a 0 go first and those that had a 1 follow, each in the order that
 // they were in. So a range of one level continues as two ranges of the next, one for each bit.
 
-part model, shortcuts, writing, proofs/reading, proofs/searching
+part model, shortcuts, writing, proofs/reading, proofs/searching, proofs/shortcuts
 
 import parallel
 import ./bitvector { has_one, is_vector, ones_to, vector_size }
@@ -29,6 +29,8 @@ pub type Matrix {
     level.is_of(@file, @model.vectors[depth], @layout.size, @is_guided)
       and level.weight == @model.weight(depth)
   }
+  claim @is_guided or @shortcuts.is_empty()
+  claim every span, shortcut in @shortcuts { shortcut.is_for(@model, span) }
 
 // A level's vector begins `at` this byte of the file. A one in it adds `weight` to a code.
 type Level { at: Size, weight: u64, zero_count: Size, guide: Guide }
@@ -65,6 +67,7 @@ pub fn Matrix.read(
   spec model = model_of(old file, levels_at, count, width)
   claim (result is not none) == model.is_valid()
   claim if result is some(matrix) { matrix.model == model }
+  claim never panics
 
   layout = bitvector.Layout.new(count)
   is_guided = width > 0 and byte_size(count, width) >= guided_from and count <= guide.max_size
@@ -143,8 +146,10 @@ inline fn pick<T: Plain>(is_one: Bool, if_one: T, if_zero: T) -> T {
 
 pub fn Matrix.code_at(self, index: Size) -> u64 {
   require index < @layout.size
+  claim result == @model.code(index)
+  claim never panics
 
-  if @is_guided { @code_by_shortcut(index) } else { @code_plainly(index) }
+  if index / span_size < @shortcuts.size { @code_by_shortcut(index) } else { @code_plainly(index) }
 }
 
 simd fn Matrix.code_plainly(self, index: Size) -> u64 {

@@ -7,6 +7,7 @@ spec fn Model.is_search(self, depth: Int, search: Search) -> Bool {
   0 <= depth <= @width() <= 64
     and 0 <= search.start <= search.start + search.rank < search.end <= @count
     and has_room(search.code, @width() - depth)
+    and search.code + (1 << (@width() - depth)) <= 1 << @width()
 }
 
 // A guess only has to stay inside the levels. A wrong count can raise its rank by a level's length.
