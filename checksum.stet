@@ -10,6 +10,8 @@ pub const size = 8
 // Tests pass a smaller `part_size`.
 pub fn of(bytes: [u8], part_size: Size = 1 << 20) -> u64 {
   require part_size > 0
+  claim never panics
+  claim terminates
 
   if bytes.size <= part_size { return crc.crc64(0, bytes) }
   parts = bytes.chunks(part_size).list()

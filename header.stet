@@ -42,11 +42,30 @@ Refusal is Shown {
 
 pub data Header { timeline: Timeline, lowest: Int, highest: Int } where lowest <= highest
 
+// Whether a file begins with this header, as the top of this file describes it.
+pub spec fn Header.begins(self, file: [u8]) -> Bool {
+  file.size >= size
+    and file[..magic.size] == magic.bytes
+    and file[magic.size] == version
+    and file.load_le64(8) == u64.wrap(@timeline.count)
+    and file.load_le64(16) == u64.wrap(@timeline.start.micros())
+    and file.load_le64(24) == u64.wrap(@timeline.step.micros())
+    and file.load_le64(32) == u64.wrap(@lowest)
+    and file.load_le64(40) == u64.wrap(@highest)
+    and every at in padding_at..size { file[at] == 0 }
+}
+
 pub fn Header.bytes(self) -> List<u8> {
+  claim result.size == size and @begins(result)
+
   var bytes = copy magic.bytes
   bytes.push(version)
   Timeline { start, step, count } = @timeline
-  for field in [count, start.micros(), step.micros(), @lowest, @highest] {
+  fields = [count, start.micros(), step.micros(), @lowest, @highest]
+  for number, field in fields {
+    invariant bytes.size == 8 + 8 * number and bytes[..8] == magic.bytes + [version]
+    invariant every done in 0..number { bytes.load_le64(8 + 8 * done) == u64.wrap(fields[done]) }
+
     bytes.put_le64(u64.wrap(field))
   }
 
@@ -55,6 +74,11 @@ pub fn Header.bytes(self) -> List<u8> {
 }
 
 pub fn Header.read(file: [u8]) -> Header fails Refusal {
+  claim if succeeds { result.begins(file) }
+  claim every head: Header {
+    if head.begins(file) { succeeds and result == head }
+  }
+
   if not magic.bytes.starts_with(file.first_items(magic.size)) { fail :not_an_archive }
   if file.size < size { fail :truncated }
   if file[magic.size] != version { fail :unknown_version(file[magic.size]) }

@@ -60,11 +60,6 @@ pub spec fn Model.tail(self, depth: Int, position: Int) -> Int {
 // The series' code at an index.
 pub spec fn Model.code(self, index: Int) -> Int { @tail(0, index) }
 
-// Whether `value` would be at index `rank` if these were sorted.
-pub spec fn is_nth(values: [Int], rank: Int, value: Int) -> Bool {
-  values.count(each => each < value) <= rank < values.count(each => each <= value)
-}
-
 // How many of the codes in `start..end` of a level have a tail that's below `limit`.
 pub spec fn Model.count_below(self, depth: Int, start: Int, end: Int, limit: Int) -> Int {
   require 0 <= depth <= @width()

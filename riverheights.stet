@@ -6,7 +6,10 @@
 
 pub module
 
+part meaning, proofs/archive
+
 import parallel
+import ./bitvector
 import ./checksum
 import ./header { Header }
 import ./percent { rank_of }
@@ -90,9 +93,24 @@ fn file_size(head: Header) -> Int {
 // A file that has been checked. It holds the file's bytes as they are. For a large file it also
 // has a small index, which tells a query what to load ahead.
 pub type Archive { head: Header, matrix: Matrix }
+  claim @matrix.model.count == @head.timeline.count
+  claim every index in 0..@head.timeline.count {
+    @matrix.model.code(index) <= @head.highest - @head.lowest
+  }
 
 // Checks every byte of a file, and accepts it only if `build` could have made it.
 pub fn open(take file: List<u8>) -> Archive fails Refusal {
+  // It accepts exactly the files that are in the format, and keeps what they hold.
+  claim if succeeds {
+    is_file(file, result.head) and result.matrix.model == levels_in(file, result.head)
+  }
+
+  claim every head: Header {
+    if is_file(file, head) { succeeds and result.head == head }
+  }
+
+  claim never panics
+
   head = Header.read(file)
   if file.size < file_size(head) { fail :truncated }
   if file.size > file_size(head) { fail :trailing_bytes }
@@ -101,18 +119,22 @@ pub fn open(take file: List<u8>) -> Archive fails Refusal {
 
   // A faulty writer gives wrong contents a right checksum, and queries have to trust the counts.
   matrix = Matrix.read(file, header.size, head.timeline.count, head.width()) else fail :inconsistent
-  archive = Archive { head, matrix }
-  if not archive.has_stated_extremes() { fail :inconsistent }
-  archive
+  if not has_stated_extremes(matrix, head) { fail :inconsistent }
+  Archive { head, matrix }
 }
 
 // If this is so, every code stands for a height that fits in an Int.
-fn Archive.has_stated_extremes(self) -> Bool {
-  count = @size()
-  if count == 0 { return @head.lowest == 0 and @head.highest == 0 }
-  lowest = @matrix.find(Search { start: 0, end: count, rank: 0 })
-  highest = @matrix.find(Search { start: 0, end: count, rank: count - 1 })
-  lowest == 0 and highest == @head.code_of(@head.highest)
+fn has_stated_extremes(matrix: Matrix, head: Header) -> Bool {
+  proved require matrix.model.count == head.timeline.count
+  claim result == are_extremes(head, matrix.model)
+  claim never panics
+
+  count = head.timeline.count
+  if count == 0 { return head.lowest == 0 and head.highest == 0 }
+  lowest = matrix.find(Search { start: 0, end: count, rank: 0 })
+  highest = matrix.find(Search { start: 0, end: count, rank: count - 1 })
+  proof wavelet.end_ranks_enclose(matrix.model, lowest, highest)
+  lowest == 0 and highest == head.code_of(head.highest)
 }
 
 // How many readings there are.
@@ -126,38 +148,81 @@ pub fn Archive.step(self) -> Step { @head.timeline.step }
 
 // Returns a reading by its position, counting from 0, or none if there's no such reading.
 pub fn Archive.reading(self, index: Int) -> Int? {
+  claim (result is not none) == (0 <= index < @size())
+  claim if result is some(height) { height == @heights()[index] }
+  claim never panics
+
   if 0 <= index < @size() { @head.height_of(@matrix.code_at(index)) } else { none }
 }
 
 // Returns the reading that was taken at exactly this moment, if there is one.
 pub fn Archive.reading_at(self, moment: Moment) -> Int? {
+  claim every index in 0..@size() {
+    if @micros_of(index) == moment.micros() {
+      result is some(height) and height == @heights()[index]
+    }
+  }
+
+  claim if result is not none {
+    any index in 0..@size() { @micros_of(index) == moment.micros() }
+  }
+
+  claim never panics
+
   @reading(try @head.timeline.index_at(moment))
 }
 
 // Returns when a reading was taken, or none if there's no such reading or no Moment is that late.
-pub fn Archive.time_of(self, index: Int) -> Moment? { @head.timeline.time_of(index) }
+pub fn Archive.time_of(self, index: Int) -> Moment? {
+  claim if result is some(moment) {
+    0 <= index < @size() and moment.micros() == @micros_of(index)
+  }
+
+  claim if 0 <= index < @size() and @micros_of(index) <= 1 << 59 { result is not none }
+  claim never panics
+
+  @head.timeline.time_of(index)
+}
 
 // How many readings were taken in the period. Any part of it that's outside the record has none.
 pub fn Archive.count(self, period: Period) -> Size {
-  (start, end) = @head.timeline.indexes_in(period)
+  claim result == @heights_in(period).size
+  claim never panics
+
+  (start, end) = @indexes_in(period)
   end - start
 }
 
 // Returns the height at index `rank` among the period's readings, if they were sorted from the
 // lowest up, or none if there's no such index.
 pub fn Archive.nth_lowest(self, period: Period, rank: Int) -> Int? {
-  (start, end) = @head.timeline.indexes_in(period)
+  claim (result is not none) == (0 <= rank < @heights_in(period).size)
+  claim if result is some(height) { is_nth(@heights_in(period), rank, height) }
+  claim never panics
+
+  (start, end) = @indexes_in(period)
   if 0 <= rank < end - start { @find(Search { start, end, rank }) } else { none }
 }
 
 // Returns the period's lowest reading that has at least `percent` of its readings at or below it,
 // or none if it has no readings.
 pub fn Archive.percentile(self, period: Period, percent: Percent) -> Int? {
-  @find(try @search_for(period, percent))
+  claim @is_answer(period, percent, result)
+  claim never panics
+
+  search = @search_for(period, percent) else return none
+  code = @matrix.find(search)
+  proof answer_is_percentile(self, period, percent, search, code)
+  @head.height_of(code)
 }
 
 // The 50th percentile. For an even number of readings, that's the lower of the middle two.
-pub fn Archive.median(self, period: Period) -> Int? { @percentile(period, 50) }
+pub fn Archive.median(self, period: Period) -> Int? {
+  claim @is_answer(period, 50, result)
+  claim never panics
+
+  @percentile(period, 50)
+}
 
 // Reads a percent such as "99.9". Returns none unless it's from 0 to 100, with at most six places.
 pub fn parse_percent(text: Str) -> Percent? { percent.parse(text) }
@@ -167,8 +232,18 @@ pub data Query { period: Period, percent: Percent }
 // Returns what `percentile` would for each query, in order. On a large file it's several times
 // faster than asking one at a time.
 pub fn Archive.percentiles(self, queries: [Query]) -> List<Int?> {
+  claim result.size == queries.size
+  claim every i, query in queries { @is_answer(query.period, query.percent, result[i]) }
+  claim never panics
+
   var answers = List<Int?>.filled(queries.size, none)
   answers.parallel_chunks(queries_per_core, (start, edit chunk) => {
+    invariant every i in 0..min(start, queries.size) {
+      @is_answer(queries[i].period, queries[i].percent, answers[i])
+    }
+
+    invariant every i in start..queries.size { answers[i] is none }
+
     @answer(queries[start..start + chunk.size], edit chunk)
   })
 
@@ -180,21 +255,76 @@ const queries_per_core = 4096
 
 // Fills in the answer to each query whose period has readings, and leaves the others alone.
 fn Archive.answer(self, queries: [Query], edit answers: [Int?]) {
+  require answers.size == queries.size
+  claim every i, query in queries {
+    if (old answers)[i] is none { @is_answer(query.period, query.percent, answers[i]) }
+  }
+
+  claim never panics
+
   var searches = List<Search>(), places = List<Size>()
   for place, query in queries {
+    invariant searches.size == places.size <= place
+    invariant every i, at in places {
+      at < place and @is_search_for(queries[at].period, queries[at].percent, searches[i])
+    }
+
+    invariant every at in 0..place {
+      places.has(at) or @is_answer(queries[at].period, queries[at].percent, none)
+    }
+
     if @search_for(query.period, query.percent) is some(search) {
       searches.push(search)
       places.push(place)
     }
   }
 
+  spec asked = searches
   @matrix.find_each(edit searches)
-  for i, place in places { answers[place] = @head.height_of(searches[i].code) }
+  for i, place in places {
+    invariant every at, query in queries {
+      @is_answer(query.period, query.percent, answers[at])
+        or (answers[at] == (old answers)[at] and not places[..i].has(at))
+    }
+
+    proof answer_is_percentile(
+      self,
+      queries[place].period,
+      queries[place].percent,
+      asked[i],
+      searches[i].code,
+    )
+    answers[place] = @head.height_of(searches[i].code)
+  }
 }
 
 fn Archive.search_for(self, period: Period, percent: Percent) -> Search? {
-  (start, end) = @head.timeline.indexes_in(period)
+  claim if result is some(search) {
+    @is_search_for(period, percent, search)
+  } else {
+    @is_answer(period, percent, none)
+  }
+
+  claim never panics
+
+  (start, end) = @indexes_in(period)
   if start < end { Search { start, end, rank: rank_of(percent, end - start) } } else { none }
 }
 
-fn Archive.find(self, search: Search) -> Int { @head.height_of(@matrix.find(search)) }
+inline fn Archive.indexes_in(self, period: Period) -> (Size, Size) {
+  claim result.0 <= result.1 <= @size() and @heights_in(period) == @heights()[result.0..result.1]
+
+  (start, end) = @head.timeline.indexes_in(period)
+  proof stretch_is_range(self, period, start, end)
+  (start, end)
+}
+
+fn Archive.find(self, search: Search) -> Int {
+  proved require @matrix.model.can_find(search)
+  claim is_nth(@heights()[search.start..search.end], search.rank, result)
+  claim never panics
+
+  code = @matrix.find(search)
+  proof answer_is_nth(self, search, code)
+  @head.height_of(code)
+}

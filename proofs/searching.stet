@@ -162,3 +162,46 @@ pub proof fn none_or_all_below(model: Model, depth: Int, start: Int, end: Int, l
 
   if start < end { none_or_all_below(model, depth, start, end - 1, limit) }
 }
+
+// If a range has more codes below `code + 1` than below `code`, it has that code.
+pub proof fn answer_is_a_code(model: Model, start: Int, end: Int, code: Int) {
+  require model.count_below(0, start, end, code) < model.count_below(0, start, end, code + 1)
+  decreases end - start
+  claim any index in start..end { model.code(index) == code }
+
+  if start < end and model.code(end - 1) != code { answer_is_a_code(model, start, end - 1, code) }
+}
+
+// The first rank and the last are codes that enclose all the others.
+pub proof fn end_ranks_enclose(model: Model, lowest: Int, highest: Int) {
+  require model.count > 0
+  require model.count_below(0, 0, model.count, lowest)
+    <= 0
+    < model.count_below(0, 0, model.count, lowest + 1)
+  require model.count_below(0, 0, model.count, highest)
+    <= model.count - 1
+    < model.count_below(0, 0, model.count, highest + 1)
+  claim every index in 0..model.count { lowest <= model.code(index) <= highest } by {
+    code_is_counted(model, model.count, index, lowest)
+    code_is_counted(model, model.count, index, highest + 1)
+  }
+
+  claim any index in 0..model.count { model.code(index) == lowest }
+  claim any index in 0..model.count { model.code(index) == highest }
+
+  answer_is_a_code(model, 0, model.count, lowest)
+  answer_is_a_code(model, 0, model.count, highest)
+}
+
+proof fn code_is_counted(model: Model, end: Int, index: Int, limit: Int) {
+  require 0 <= index < end
+  decreases end
+  claim if model.code(index) < limit {
+    model.count_below(0, 0, end, limit) > 0
+  } else {
+    model.count_below(0, 0, end, limit) < end
+  }
+
+  none_or_all_below(model, 0, 0, end - 1, limit)
+  if index < end - 1 { code_is_counted(model, end - 1, index, limit) }
+}

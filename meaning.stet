@@ -1,0 +1,74 @@
+// The words that the claims in riverheights.stet use: what a file holds, and what the right answer
+// to a query is. None of this is compiled.
+
+part of riverheights
+
+// The readings, in the order that they were taken.
+pub spec fn Archive.heights(self) -> List<Int> {
+  opaque
+
+  claim result.size == @head.timeline.count
+  claim every index, height in result { height == @head.lowest + @matrix.model.code(index) }
+
+  range_list(0, @head.timeline.count).map(index => @head.lowest + @matrix.model.code(index))
+}
+
+// When a reading was taken, in microseconds since 1970.
+pub spec fn Archive.micros_of(self, index: Int) -> Int { @head.timeline.micros_of(index) }
+
+pub spec fn Archive.heights_in(self, period: Period) -> List<Int> {
+  taken_in(@heights(), @head.timeline, period, @size())
+}
+
+// Goes through the first `count` heights, and keeps those that were taken in the period.
+spec fn taken_in(heights: [Int], times: Timeline, period: Period, count: Int) -> List<Int> {
+  require 0 <= count <= heights.size
+
+  if count == 0 { return [] }
+  earlier = taken_in(heights, times, period, count - 1)
+  if period.has(times.micros_of(count - 1)) { earlier + [heights[count - 1]] } else { earlier }
+}
+
+// Whether `height` would be at index `rank` if these were sorted.
+pub spec fn is_nth(heights: [Int], rank: Int, height: Int) -> Bool {
+  heights.count(each => each < height) <= rank < heights.count(each => each <= height)
+}
+
+// Whether `height` is the lowest of these that has at least `percent` of them at or below it.
+pub spec fn is_percentile(heights: [Int], percent: Percent, height: Int) -> Bool {
+  (lower, needed) = (heights.count(each => each < height), percent.units * heights.size)
+  heights.has(height)
+    and heights.count(each => each <= height) * 100_000_000 >= needed
+    and (lower == 0 or lower * 100_000_000 < needed)
+}
+
+// Only a period without readings has no percentile.
+pub spec fn Archive.is_answer(self, period: Period, percent: Percent, answer: Int?) -> Bool {
+  opaque
+  heights = @heights_in(period)
+  if answer is some(height) { is_percentile(heights, percent, height) } else { heights.size == 0 }
+}
+
+// Whether these bytes are a whole and consistent file that has this header.
+spec fn is_file(file: [u8], head: Header) -> Bool {
+  end = file.size - checksum.size
+  head.begins(file)
+    and file.size <= 1 << 48
+    and end == header.size + head.width() * bitvector.vector_size(head.timeline.count)
+    and file.load_le64(end) == checksum.of(file[..end])
+    and levels_in(file, head).is_valid()
+    and are_extremes(head, levels_in(file, head))
+}
+
+spec fn levels_in(file: [u8], head: Header) -> wavelet.Model {
+  wavelet.model_of(file, header.size, head.timeline.count, head.width())
+}
+
+// Whether the header has the lowest height that the levels hold, and the highest.
+spec fn are_extremes(head: Header, levels: wavelet.Model) -> Bool {
+  range = head.highest - head.lowest
+  if levels.count == 0 { return head.lowest == 0 and head.highest == 0 }
+  (every index in 0..levels.count { levels.code(index) <= range })
+    and (any index in 0..levels.count { levels.code(index) == 0 })
+    and (any index in 0..levels.count { levels.code(index) == range })
+}

@@ -1,0 +1,108 @@
+// Why the matrix's answers about codes and indexes are the archive's about heights and dates.
+
+part of riverheights
+
+// A period's readings are those of one range of indexes.
+proof fn stretch_is_range(archive: Archive, period: Period, start: Int, end: Int) {
+  require 0 <= start <= end <= archive.size()
+  require every index in 0..archive.size() {
+    (start <= index < end) == period.has(archive.head.timeline.micros_of(index))
+  }
+
+  claim archive.heights_in(period) == archive.heights()[start..end]
+
+  taken_in_range(archive.heights(), archive.head.timeline, period, start, end, archive.size())
+}
+
+proof fn taken_in_range(
+  heights: [Int],
+  times: Timeline,
+  period: Period,
+  start: Int,
+  end: Int,
+  count: Int,
+) {
+  require 0 <= start <= end <= heights.size, 0 <= count <= heights.size
+  require every index in 0..count { (start <= index < end) == period.has(times.micros_of(index)) }
+  decreases count
+  claim taken_in(heights, times, period, count) == heights[min(start, count)..min(end, count)]
+
+  if count > 0 {
+    taken_in_range(heights, times, period, start, end, count - 1)
+  }
+}
+
+// The matrix's answer, as a height, has that rank among the range's heights.
+proof fn answer_is_nth(archive: Archive, search: Search, code: u64) {
+  require archive.matrix.model.can_find(search), archive.matrix.model.is_answer(search, code)
+  claim is_nth(
+    archive.heights()[search.start..search.end],
+    search.rank,
+    archive.head.height_of(code),
+  )
+
+  (model, lowest) = (archive.matrix.model, archive.head.lowest)
+  counts_agree(model, archive.heights(), lowest, search.start, search.end, lowest + code)
+  wavelet.answer_is_a_code(model, search.start, search.end, code)
+  prove archive.head.height_of(code) == lowest + code
+}
+
+proof fn counts_agree(
+  model: wavelet.Model,
+  heights: [Int],
+  lowest: Int,
+  start: Int,
+  end: Int,
+  height: Int,
+) {
+  require 0 <= start <= end <= heights.size
+  require every index in start..end { heights[index] == lowest + model.code(index) }
+  decreases end - start
+  claim heights[start..end].count(each => each < height)
+    == model.count_below(0, start, end, height - lowest)
+  claim heights[start..end].count(each => each <= height)
+    == model.count_below(0, start, end, height - lowest + 1)
+
+  if start < end {
+    counts_agree(model, heights, lowest, start, end - 1, height)
+    prove heights[start..end] == heights[start..end - 1] + [heights[end - 1]]
+  }
+}
+
+spec fn Archive.is_search_for(self, period: Period, percent: Percent, search: Search) -> Bool {
+  opaque
+
+  claim if result { @matrix.model.can_find(search) }
+
+  @matrix.model.can_find(search)
+    and @heights_in(period) == @heights()[search.start..search.end]
+    and search.rank == rank_of(percent, search.end - search.start)
+}
+
+// The height at the nearest rank is the percentile.
+proof fn answer_is_percentile(
+  archive: Archive,
+  period: Period,
+  percent: Percent,
+  search: Search,
+  code: u64,
+) {
+  require archive.is_search_for(period, percent, search),
+    archive.matrix.model.is_answer(search, code)
+  claim archive.is_answer(period, percent, archive.head.height_of(code))
+
+  unfold archive.is_search_for(period, percent, search)
+  answer_is_nth(archive, search, code)
+  nth_is_percentile(archive.heights_in(period), percent, search.rank, archive.head.height_of(code))
+  unfold archive.is_answer(period, percent, archive.head.height_of(code))
+}
+
+proof fn nth_is_percentile(heights: [Int], percent: Percent, rank: Int, height: Int) {
+  require is_nth(heights, rank, height), (rank + 1) * 100_000_000 >= percent.units * heights.size
+  require rank == 0 or rank * 100_000_000 < percent.units * heights.size
+  claim is_percentile(heights, percent, height)
+
+  if not heights.has(height) {
+    count_same(heights, each => each < height, each => each <= height)
+  }
+}
