@@ -80,3 +80,45 @@ pub spec fn Model.is_answer(self, search: Search, code: Int) -> Bool {
 pub spec fn Model.can_find(self, search: Search) -> Bool {
   0 <= search.start <= search.start + search.rank < search.end <= @count and search.code == 0
 }
+
+// The codes that have a one at this bit, or those that have a zero, in the order that they're in.
+spec fn with_bit(codes: [u64], bit: Int, is_one: Bool) -> List<u64> {
+  codes.filter(code => has_bit(code, bit) == is_one)
+}
+
+// The order of the codes after `depth` levels, the first of which has the bit below `top`.
+spec fn arranged(codes: [u64], top: Int, depth: Int) -> List<u64> {
+  opaque
+
+  claim result.size == codes.size
+
+  if depth <= 0 { return codes }
+  above = arranged(codes, top, depth - 1)
+  proof permutation_partition(
+    above,
+    code => has_bit(code, top - depth) == false,
+    code => has_bit(code, top - depth) == true,
+  )
+  with_bit(above, top - depth, false) + with_bit(above, top - depth, true)
+}
+
+// Whether a vector has this bit of each code, from position `at` on.
+spec fn has_bits(vector: [u8], at: Int, codes: [u64], bit: Int) -> Bool {
+  every i in 0..codes.size { has_one(vector, at + i) == has_bit(codes[i], bit) }
+}
+
+spec fn is_level(vector: [u8], codes: [u64], top: Int, depth: Int) -> Bool {
+  opaque
+
+  claim if result { is_vector(vector, codes.size) }
+
+  is_vector(vector, codes.size)
+    and has_bits(vector, 0, arranged(codes, top, depth), top - 1 - depth)
+}
+
+// Whether these bytes start with the codes' levels for the `width` bits below `top`.
+spec fn are_levels(bytes: [u8], codes: [u64], top: Int, width: Int) -> Bool {
+  every depth in 0..width {
+    is_level(vector_in(bytes, 0, codes.size, depth), codes, top, depth)
+  }
+}
