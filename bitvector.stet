@@ -178,6 +178,10 @@ fn mask_for(offset: Int, word: Int) -> u64 {
 // Fills a zeroed vector with one bit for each item, and their counts.
 pub fn Layout.write<T: Plain>(self, edit vector: [u8], items: [T], is_set: pure fn(T) -> Bool) {
   require vector.size == @byte_size, items.size == @size
+  proved require every byte in vector { byte == 0 }
+  claim is_vector(vector, @size)
+  claim every i, item in items { has_one(vector, i) == is_set(item) }
+  claim never panics
 
   pack(items, is_set, edit vector)
   @write_counts(edit vector)
@@ -198,13 +202,32 @@ pub fn Layout.write_counts(self, edit vector: [u8]) {
 }
 
 simd fn pack<T: Plain>(items: [T], is_set: pure fn(T) -> Bool, edit bytes: [u8]) {
+  proved require items.size <= 8 * bytes.size, every byte in bytes { byte == 0 }
+  claim every i in 0..8 * bytes.size { has_one(bytes, i) == (i < items.size and is_set(items[i])) }
+  claim never panics
+
+  proof zeros_have_no_ones(bytes, 0)
   words = items.size / 32
   for word in 0..words {
+    invariant every i in 0..8 * bytes.size {
+      has_one(bytes, i) == (i < 32 * word and is_set(items[i]))
+    }
+
+    spec was = bytes
     row = items[32 * word..32 * word + 32]
-    bytes.store_le32(4 * word, masks.bitmask_x32(lane => is_set(row[lane])))
+    mask = masks.bitmask_x32(lane => is_set(row[lane]))
+    bytes.store_le32(4 * word, mask)
+    proof stored_half_word(bytes, was, 4 * word, mask)
   }
 
-  for i in 32 * words..items.size { bytes[i / 8] |= u8(Int(is_set(items[i]))) << (i % 8) }
+  for at in 32 * words..items.size {
+    invariant every i in 0..8 * bytes.size { has_one(bytes, i) == (i < at and is_set(items[i])) }
+
+    spec was = bytes
+    is_one = is_set(items[at])
+    bytes[at / 8] |= u8(Int(is_one)) << (at % 8)
+    proof stored_bit(bytes, was, at, is_one)
+  }
 }
 
 // Whether the padding is zero and every count agrees with the bits.

@@ -43,6 +43,7 @@ pub fn build(heights: [Int], start: Moment, step: Step) -> List<u8> {
     heights.size,
     head.width(),
     i => head.code_of(heights[i]),
+    proof_only(heights.map(height => u64.wrap(height - lowest))),
   )
   file.store_le64(end, checksum.of(file[..end]))
   file

@@ -5,7 +5,9 @@
 // are reordered: those that had a 0 go first and those that had a 1 follow, each in the order that
 // they were in. So a range of one level continues as two ranges of the next, one for each bit.
 
-part model, shortcuts, writing, proofs/reading, proofs/searching, proofs/shortcuts, proofs/arranging
+part model, shortcuts, writing
+part proofs/reading, proofs/searching, proofs/shortcuts
+part proofs/arranging, proofs/parting
 
 import parallel
 import ./bitvector { has_one, is_vector, ones_to, vector_size }

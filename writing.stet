@@ -17,12 +17,22 @@ const wave_size = 16
 const digit_bits = 16
 type DigitWidth = Int where 1 <= it <= digit_bits
 
+// What a proof knows of some digits or planes: they're the bits of these codes from `shift` up.
+spec data Source { codes: List<u64>, shift: Int }
+
+fn part_of(source: ProofOnly<Source>, start: Int, end: Int) -> ProofOnly<Source> {
+  proved require 0 <= start <= end <= source.codes.size
+
+  proof_only(Source { ..source, codes: source.codes[start..end] })
+}
+
 // Fills zeroed bytes with the matrix of `count` codes.
 pub fn write(
   edit levels: [u8],
   count: Size,
   width: Width,
   code_at: pure fn(Int) -> u64,
+  codes: ProofOnly<List<u64>>,
   piece_size: PieceSize = default_piece_size,
 ) {
   require levels.size == byte_size(count, width)
@@ -33,11 +43,18 @@ pub fn write(
       gather(0, count, i => u8.wrap(code_at(i) >> (8 * plane)))
     })
 
-    write_piece(edit levels, planes, width)
+    write_piece(edit levels, planes, width, proof_only(Source { codes, shift: 0 }))
   } else if width <= digit_bits {
-    write_digits(edit levels, count, width, i => u16(code_at(i)), piece_size)
+    write_digits(
+      edit levels,
+      count,
+      width,
+      i => u16(code_at(i)),
+      piece_size,
+      proof_only(Source { codes, shift: 0 }),
+    )
   } else {
-    write_wide(edit levels, count, width, code_at, piece_size)
+    write_wide(edit levels, count, width, code_at, piece_size, codes)
   }
 }
 
@@ -48,6 +65,7 @@ fn write_wide(
   width: Width,
   code_at: pure fn(Int) -> u64,
   piece_size: PieceSize,
+  codes: ProofOnly<List<u64>>,
 ) {
   var columns = List.filled_by(width.ceil_div(digit_bits), column => {
     parallel.filled_by(count, i => u16.wrap(code_at(i) >> (digit_bits * column)))
@@ -57,7 +75,8 @@ fn write_wide(
   while columns.pop() is some(digits) {
     end = width - digit_bits * columns.size
     edit part = levels[byte_size(count, depth)..byte_size(count, end)]
-    write_digits(edit part, count, end - depth, i => digits[i], piece_size)
+    spec source = Source { codes: arranged(codes, width, depth), shift: width - end }
+    write_digits(edit part, count, end - depth, i => digits[i], piece_size, proof_only(source))
     columns = parallel.map(columns, column => in_order_after(digits, column))
     depth = end
   }
@@ -91,6 +110,7 @@ fn write_digits(
   width: DigitWidth,
   digit_at: pure fn(Int) -> u16,
   piece_size: PieceSize,
+  source: ProofOnly<Source>,
 ) {
   // The pieces' bits wait end to end in the levels that they belong to.
   layout = bitvector.Layout.new(count)
@@ -98,7 +118,8 @@ fn write_digits(
   for first in 0..count by wave_size * piece_size {
     pieces = parallel.filled_by(min(wave_size, (count - first).ceil_div(piece_size)), number => {
       start = first + number * piece_size
-      Piece.of(gather(start, min(piece_size, count - start), digit_at), width)
+      size = min(piece_size, count - start)
+      Piece.of(gather(start, size, digit_at), width, part_of(source, start, start + size))
     })
 
     levels.parallel_chunks(layout.byte_size, (at, edit vector) => {
@@ -124,14 +145,14 @@ simd fn gather<T: Plain>(start: Size, count: Size, item_at: pure fn(Int) -> T) -
 // A piece's own matrix. Level d has 2^d nodes, whose sizes are in `node_sizes` from index 2^d on.
 type Piece { layout: bitvector.Layout, levels: List<u8>, node_sizes: List<u32> }
 
-fn Piece.of(digits: [u16], width: DigitWidth) -> Piece {
+fn Piece.of(digits: [u16], width: DigitWidth, source: ProofOnly<Source>) -> Piece {
   layout = bitvector.Layout.new(digits.size)
   var levels = List.filled(byte_size(digits.size, width), u8(0))
   planes = List.filled_by(width.ceil_div(8), plane => {
     gather(0, digits.size, i => u8.wrap(digits[i] >> (8 * plane)))
   })
 
-  write_piece(edit levels, planes, width)
+  write_piece(edit levels, planes, width, source)
   Piece { layout, node_sizes: measure_nodes(levels, layout, width), levels }
 }
 
@@ -141,49 +162,159 @@ fn Piece.bits(self, depth: Size) -> [u8] {
 
 // Writes a matrix in the usual way, one level after another. There's a plane for each byte of the
 // codes, lowest first. Bytes are the quickest to reorder, and a plane that's written can be left.
-fn write_piece(edit levels: [u8], take planes: List<List<u8>>, width: Width) {
+fn write_piece(
+  edit levels: [u8],
+  take planes: List<List<u8>>,
+  width: Width,
+  source: ProofOnly<Source>,
+) {
   require planes.size == width.ceil_div(8), width > 0
+  spec codes = source.codes
+  spec shift = source.shift
+  proved require levels.size == width * vector_size(codes.size), is_zeroed(levels, 0)
+  proved require every k, plane in planes { is_plane(plane, codes, shift + 8 * k) }
+  claim are_levels(levels, codes, shift + width, width)
+  claim never panics
 
+  spec top = shift + width
+  prove is_plane(planes[0], codes, shift)
+  proof unfold arranged(codes, top, 0)
   layout = bitvector.Layout.new(planes[0].size)
   var spare = List.filled(layout.size, u8(0))
   for depth in 0..width {
-    edit vector = levels.chunk(depth, layout.byte_size)
-    bit = width - 1 - depth
-    weight = u8(1) << (bit % 8)
-    layout.write(edit vector, planes[bit / 8], byte => byte & weight != 0)
-    for edit plane in planes[..bit.ceil_div(8)] { put_zeros_first(edit plane, vector, edit spare) }
+    invariant are_levels(levels, codes, top, depth) and is_zeroed(levels, depth * layout.byte_size)
+    invariant planes.size == width.ceil_div(8) and spare.size == codes.size
+    invariant every k in 0..(width - depth).ceil_div(8) {
+      is_plane(planes[k], arranged(codes, top, depth), shift + 8 * k)
+    }
+
+    spec was = levels
+    prove (depth + 1) * layout.byte_size <= width * layout.byte_size
+    write_level(
+      edit levels.chunk(depth, layout.byte_size),
+      edit planes,
+      edit spare,
+      width,
+      depth,
+      source,
+    )
+    proof levels_stay(levels, was, codes, top, depth)
+    prove is_level(vector_in(levels, 0, codes.size, depth), codes, top, depth)
+  }
+}
+
+// Writes one level of a piece, and puts the planes that are still needed in the next level's order.
+inline fn write_level(
+  edit vector: [u8],
+  edit planes: [List<u8>],
+  edit spare: [u8],
+  width: Width,
+  depth: Size,
+  source: ProofOnly<Source>,
+) {
+  spec codes = source.codes
+  spec shift = source.shift
+  spec top = shift + width
+  proved require depth < width, planes.size == width.ceil_div(8), spare.size == codes.size
+  proved require vector.size == vector_size(codes.size), is_zeroed(vector, 0)
+  proved require every k in 0..(width - depth).ceil_div(8) {
+    is_plane(planes[k], arranged(codes, top, depth), shift + 8 * k)
+  }
+
+  claim is_level(vector, codes, top, depth)
+  claim every k in 0..(width - depth - 1).ceil_div(8) {
+    is_plane(planes[k], arranged(codes, top, depth + 1), shift + 8 * k)
+  }
+
+  claim never panics
+
+  bit = width - 1 - depth
+  weight = u8(1) << (bit % 8)
+  proof plane_has_bit(planes[bit / 8], arranged(codes, top, depth), shift + 8 * (bit / 8), bit % 8)
+  bitvector.Layout.new(spare.size).write(edit vector, planes[bit / 8], byte => byte & weight != 0)
+  prove is_level(vector, codes, top, depth) by { unfold is_level(vector, codes, top, depth) }
+  for plane in 0..bit.ceil_div(8) {
+    invariant every k in 0..plane {
+      is_plane(planes[k], arranged(codes, top, depth + 1), shift + 8 * k)
+    }
+
+    invariant every k in plane..bit.ceil_div(8) {
+      is_plane(planes[k], arranged(codes, top, depth), shift + 8 * k)
+    }
+
+    spec was = planes[plane]
+    put_zeros_first(edit planes[plane], vector, edit spare)
+    proof plane_follows(planes[plane], was, vector, codes, top, depth, shift + 8 * plane)
   }
 }
 
 // Reorders items by their bits. The zeros close up in place, while the ones wait in `spare`.
 simd fn put_zeros_first(edit items: [u8], bits: [u8], edit spare: [u8]) {
   require spare.size == items.size, items.size <= 8 * bits.size
+  claim has_followed(items, old items, bits)
+  claim never panics
 
+  spec source = items
+  proof unfold is_parted(items, spare, source, bits, 0)
   var zeros: Size = 0, ones: Size = 0
   for word in 0..items.size / 64 {
+    invariant zeros + ones == 64 * word
+    invariant ones == ones_to(bits, 64 * word) and is_parted(items, spare, source, bits, 64 * word)
+
     (start, mask) = (64 * word, bits.load_le64(8 * word))
+    spec was = (items, spare)
+    proof rest_is_in_place(items, spare, source, bits, start)
 
     // A river changes slowly, so its high bits come in long runs.
     if mask == 0 {
       if ones > 0 { items.copy_items(start, zeros, 64) }
+      proof {
+        even_word(bits, word, false)
+        parting_goes_on(items, spare, was, source, bits, start, 64)
+      }
+
       zeros += 64
     } else if mask == u64.max_value() {
       spare[ones..ones + 64].copy_from(items[start..start + 64])
+      proof {
+        even_word(bits, word, true)
+        parting_goes_on(items, spare, was, source, bits, start, 64)
+      }
+
       ones += 64
     } else {
-      // Each side gets all eight lanes. Those past its own items are overwritten later.
       for pair in 0..4 {
+        spec first = start + 16 * pair
+
+        invariant zeros + ones == first
+        invariant ones == ones_to(bits, first) and is_parted(items, spare, source, bits, first)
+
+        proof rest_is_in_place(items, spare, source, bits, first)
         var row = [u8(0); 16]
         for k in 0..16 { row[k] = items[start + 16 * pair + k] }
+        prove every k in 0..16 { row[k] == source[first + k] }
         for half in 0..2 {
-          row_bits = bits[8 * word + 2 * pair + half]
-          var sorted = [u8(0); 16]
-          for k in 0..16 {
-            sorted[k] = row[Int(lanes_by_bit[half][Int(row_bits)][k] & 15)]
-          }
+          spec done = first + 8 * half
 
+          invariant zeros + ones == done
+          invariant ones == ones_to(bits, done) and is_parted(items, spare, source, bits, done)
+
+          row_bits = bits[8 * word + 2 * pair + half]
+          sorted = sorted_row(row, half, row_bits)
+
+          // Each side gets all eight lanes. Those past its own items are overwritten later.
+          spec before = (items, spare)
           items[zeros..zeros + 8].copy_from(sorted[..8])
           spare[ones..ones + 8].copy_from(sorted[8..])
+          proof row_is_parted(
+            items,
+            spare,
+            before,
+            source,
+            bits,
+            8 * word + 2 * pair + half,
+            sorted,
+          )
           zeros += 8 - row_bits.count_ones()
           ones += row_bits.count_ones()
         }
@@ -192,6 +323,11 @@ simd fn put_zeros_first(edit items: [u8], bits: [u8], edit spare: [u8]) {
   }
 
   for i in items.size.round_down(64)..items.size {
+    invariant zeros + ones == i
+    invariant ones == ones_to(bits, i) and is_parted(items, spare, source, bits, i)
+
+    spec was = (items, spare)
+    proof rest_is_in_place(items, spare, source, bits, i)
     if bitvector.bit(bits, i) {
       spare[ones] = items[i]
       ones += 1
@@ -199,9 +335,28 @@ simd fn put_zeros_first(edit items: [u8], bits: [u8], edit spare: [u8]) {
       items[zeros] = items[i]
       zeros += 1
     }
+
+    proof parting_goes_on(items, spare, was, source, bits, i, 1)
   }
 
+  spec parted = items
   items[zeros..].copy_from(spare[..ones])
+  proof parting_ends(items, parted, spare, source, bits)
+}
+
+// Half of a row's items: those with a zero, and from index 8 on, those with a one.
+inline fn sorted_row(row: [u8; 16], half: Int, bits: u8) -> [u8; 16] {
+  require 0 <= half < 2
+  claim every lane in 0..8 { result[lane_place(bits, lane)] == row[8 * half + lane] }
+
+  var sorted = [u8(0); 16]
+  for k in 0..16 { sorted[k] = row[Int(lanes_by_bit[half][Int(bits)][k] & 15)] }
+  prove every k in 0..16 { sorted[k] == row[Int(lanes_by_bit[half][Int(bits)][k] & 15)] }
+  prove every lane in 0..8 { sorted[lane_place(bits, lane)] == row[8 * half + lane] } by {
+    lane_is_sorted(half, bits, lane)
+  }
+
+  sorted
 }
 
 // For each half of a row and each byte of bits: the lanes with a zero, and from index 8 on, the

@@ -142,3 +142,46 @@ pub proof fn same_start(a: [u8], b: [u8], size: Int) {
 
   claim every end in 0..8 * size + 1 { ones_to(a, end) == ones_to(b, end) }
 }
+
+pub proof fn zeros_have_no_ones(bytes: [u8], from: Int) {
+  require from >= 0, every at in from..bytes.size { bytes[at] == 0 }
+  claim every position in 8 * from..8 * bytes.size { not has_one(bytes, position) } by {
+    unfold has_one(bytes, position)
+  }
+}
+
+proof fn stored_half_word(bytes: [u8], was: [u8], at: Int, mask: u32) {
+  require 0 <= at, at + 4 <= bytes.size, was.size == bytes.size, bytes.load_le32(at) == mask
+  require every i in 0..bytes.size { at <= i < at + 4 or bytes[i] == was[i] }
+  claim every i in 0..8 * bytes.size {
+    has_one(bytes, i)
+      == if 8 * at <= i < 8 * at + 32 { has_bit(mask, i - 8 * at) } else { has_one(was, i) }
+  } by {
+    unfold has_one(bytes, i)
+    unfold has_one(was, i)
+    k = i - 8 * at
+    if 0 <= k < 32 {
+      bit_of_bytes(mask, k)
+      prove u8.wrap(u64(mask) >> (8 * (k / 8))) == bytes[at + k / 8] by { cases k / 8 }
+    }
+  }
+}
+
+proof fn stored_bit(bytes: [u8], was: [u8], position: Int, is_one: Bool) {
+  require 0 <= position < 8 * was.size
+  require bytes
+    == was.with_item_at(position / 8, was[position / 8] | (u8(Int(is_one)) << (position % 8)))
+  claim every i in 0..8 * bytes.size {
+    has_one(bytes, i) == (has_one(was, i) or (i == position and is_one))
+  } by {
+    unfold has_one(bytes, i)
+    unfold has_one(was, i)
+    bit_of_or(was[position / 8], position % 8, is_one, i % 8)
+  }
+}
+
+proof fn bit_of_or(byte: u8, set: Int, is_one: Bool, k: Int) {
+  require 0 <= set < 8, 0 <= k < 8
+  claim has_bit(byte | (u8(Int(is_one)) << set), k)
+    == (has_bit(byte, k) or (k == set and is_one)) by bits
+}
