@@ -17,8 +17,8 @@ const wave_size = 16
 const digit_bits = 16
 type DigitWidth = Int where 1 <= it <= digit_bits
 
-// What a proof knows of some digits or planes: they're the bits of these codes from `shift` up.
-spec data Source { codes: List<u64>, shift: Int }
+// What a proof knows of some digits or planes: they're the bits of these codes below `top`.
+spec data Source { codes: List<u64>, top: Int }
 
 fn part_of(source: ProofOnly<Source>, start: Int, end: Int) -> ProofOnly<Source> {
   proved require 0 <= start <= end <= source.codes.size
@@ -43,7 +43,7 @@ pub fn write(
       gather(0, count, i => u8.wrap(code_at(i) >> (8 * plane)))
     })
 
-    write_piece(edit levels, planes, width, proof_only(Source { codes, shift: 0 }))
+    write_piece(edit levels, planes, width, proof_only(Source { codes, top: width }))
   } else if width <= digit_bits {
     write_digits(
       edit levels,
@@ -51,7 +51,7 @@ pub fn write(
       width,
       i => u16(code_at(i)),
       piece_size,
-      proof_only(Source { codes, shift: 0 }),
+      proof_only(Source { codes, top: width }),
     )
   } else {
     write_wide(edit levels, count, width, code_at, piece_size, codes)
@@ -75,7 +75,7 @@ fn write_wide(
   while columns.pop() is some(digits) {
     end = width - digit_bits * columns.size
     edit part = levels[byte_size(count, depth)..byte_size(count, end)]
-    spec source = Source { codes: arranged(codes, width, depth), shift: width - end }
+    spec source = Source { codes: arranged(codes, width, depth), top: width - depth }
     write_digits(edit part, count, end - depth, i => digits[i], piece_size, proof_only(source))
     columns = parallel.map(columns, column => in_order_after(digits, column))
     depth = end
@@ -153,7 +153,7 @@ fn Piece.of(digits: [u16], width: DigitWidth, source: ProofOnly<Source>) -> Piec
   })
 
   write_piece(edit levels, planes, width, source)
-  Piece { layout, node_sizes: measure_nodes(levels, layout, width), levels }
+  Piece { layout, node_sizes: measure_nodes(levels, layout, width, source), levels }
 }
 
 fn Piece.bits(self, depth: Size) -> [u8] {
@@ -170,13 +170,13 @@ fn write_piece(
 ) {
   require planes.size == width.ceil_div(8), width > 0
   spec codes = source.codes
-  spec shift = source.shift
+  spec top = source.top
+  spec shift = top - width
   proved require levels.size == width * vector_size(codes.size), is_zeroed(levels, 0)
   proved require every k, plane in planes { is_plane(plane, codes, shift + 8 * k) }
-  claim are_levels(levels, codes, shift + width, width)
+  claim are_levels(levels, codes, top, width)
   claim never panics
 
-  spec top = shift + width
   prove is_plane(planes[0], codes, shift)
   proof unfold arranged(codes, top, 0)
   layout = bitvector.Layout.new(planes[0].size)
@@ -213,8 +213,8 @@ inline fn write_level(
   source: ProofOnly<Source>,
 ) {
   spec codes = source.codes
-  spec shift = source.shift
-  spec top = shift + width
+  spec top = source.top
+  spec shift = top - width
   proved require depth < width, planes.size == width.ceil_div(8), spare.size == codes.size
   proved require vector.size == vector_size(codes.size), is_zeroed(vector, 0)
   proved require every k in 0..(width - depth).ceil_div(8) {
@@ -379,24 +379,94 @@ fn sort_lanes(first_lane: u8) -> [[u8; 16]; 256] {
 
 // Node n of level d continues as two nodes of the next level: n for its zeros, and n + 2^d for its
 // ones.
-simd fn measure_nodes(levels: [u8], layout: bitvector.Layout, width: DigitWidth) -> List<u32> {
+fn measure_nodes(
+  levels: [u8],
+  layout: bitvector.Layout,
+  width: DigitWidth,
+  source: ProofOnly<Source>,
+) -> List<u32> {
+  spec top = source.top
+  proved require layout.size == source.codes.size <= default_piece_size
+  proved require levels.size == width * layout.byte_size,
+    are_levels(levels, source.codes, top, width)
+  claim every depth in 0..width { has_sizes(result, source.codes, top, depth) }
+  claim never panics
+
   var sizes = List.filled(1 << width, u32(0))
   sizes[1] = u32(layout.size)
+  proof {
+    first_node_is_all(source.codes, top)
+    unfold node_size(source.codes, top, 0, 0)
+  }
+
   for depth in 0..width - 1 {
-    (vector, nodes) = (levels.chunk(depth, layout.byte_size), 1 << depth)
-    var end = 0, ones_to_end = 0
-    for node in 0..nodes {
-      size = sizes[nodes + node]
-      if size == 0 { continue }
-      end += Int(size)
-      ones = u32(layout.ones_before(vector, end) - ones_to_end)
-      ones_to_end += Int(ones)
-      sizes[2 * nodes + node] = size - ones
-      sizes[3 * nodes + node] = ones
+    invariant sizes.size == 1 << width
+    invariant every done in 0..depth + 1 { has_sizes(sizes, source.codes, top, done) }
+    invariant every at in 2 << depth..sizes.size { sizes[at] == 0 }
+
+    spec was = sizes
+    prove (depth + 1) * layout.byte_size <= width * layout.byte_size and 4 << depth <= 1 << width
+    vector = levels.chunk(depth, layout.byte_size)
+    prove vector == vector_in(levels, 0, layout.size, depth)
+    measure_children(edit sizes, vector, layout, depth, source)
+    prove every done in 0..depth + 1 { has_sizes(sizes, source.codes, top, done) } by {
+      prove 2 << done <= 2 << depth and has_sizes(was, source.codes, top, done)
     }
   }
 
   sizes
+}
+
+simd fn measure_children(
+  edit sizes: [u32],
+  vector: [u8],
+  layout: bitvector.Layout,
+  depth: Size,
+  source: ProofOnly<Source>,
+) {
+  require depth < digit_bits, 4 << depth <= sizes.size, vector.size == layout.byte_size
+  spec codes = source.codes
+  spec top = source.top
+  proved require layout.size == codes.size <= default_piece_size,
+    is_level(vector, codes, top, depth)
+  proved require has_sizes(sizes, codes, top, depth),
+    every at in 2 << depth..sizes.size { sizes[at] == 0 }
+  claim has_sizes(sizes, codes, top, depth + 1)
+  claim every at in 0..sizes.size {
+    2 << depth <= at < 4 << depth or sizes[at] == (old sizes)[at]
+  }
+
+  claim never panics
+
+  nodes = 1 << depth
+  var end = 0, ones_to_end = 0
+  for number in 0..nodes {
+    invariant end == node_start(codes, top, depth, number) and ones_to_end == ones_to(vector, end)
+    invariant every at in 0..sizes.size {
+      sizes[at]
+        == if 2 * nodes <= at < 2 * nodes + number or 3 * nodes <= at < 3 * nodes + number {
+          node_size(codes, top, depth + 1, at - 2 * nodes)
+        } else {
+          (old sizes)[at]
+        }
+    }
+
+    proof {
+      node_has_ones(vector, codes, top, depth, number)
+      unfold node_size(codes, top, depth, number)
+      unfold node_size(codes, top, depth + 1, number)
+      unfold node_size(codes, top, depth + 1, nodes + number)
+    }
+
+    size = sizes[nodes + number]
+    prove size == node_size(codes, top, depth, number)
+    if size == 0 { continue }
+    end += Int(size)
+    ones = u32(layout.ones_before(vector, end) - ones_to_end)
+    ones_to_end += Int(ones)
+    sizes[2 * nodes + number] = size - ones
+    sizes[3 * nodes + number] = ones
+  }
 }
 
 // Rearranges a level's bits, from being in order of piece and then node, to node and then piece.
