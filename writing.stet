@@ -112,29 +112,147 @@ fn write_digits(
   piece_size: PieceSize,
   source: ProofOnly<Source>,
 ) {
-  // The pieces' bits wait end to end in the levels that they belong to.
+  spec codes = source.codes
+  spec shift = source.top - width
+  proved require codes.size == count, 0 <= shift, source.top <= 64
+  proved require every i in 0..count { digit_at(i) == u16.wrap(codes[i] >> shift) }
+  proved require levels.size == width * vector_size(count), is_zeroed(levels, 0)
+  claim are_levels(levels, codes, source.top, width)
+
   layout = bitvector.Layout.new(count)
+  piece_count = count.ceil_div(piece_size)
   var node_sizes = List<List<u32>>()
-  for first in 0..count by wave_size * piece_size {
-    pieces = parallel.filled_by(min(wave_size, (count - first).ceil_div(piece_size)), number => {
-      start = first + number * piece_size
-      size = min(piece_size, count - start)
-      Piece.of(gather(start, size, digit_at), width, part_of(source, start, start + size))
+  proof no_pieces_yet(levels, source, width, piece_size)
+  while node_sizes.size < piece_count {
+    invariant node_sizes.size <= piece_count
+      and have_pieces(levels, source, width, piece_size, node_sizes.size)
+    invariant every piece, sizes in node_sizes {
+      has_all_sizes(sizes, piece_of(codes, piece_size, piece), source.top, width)
+    }
+
+    first = node_sizes.size
+    pieces = parallel.filled_by(min(wave_size, piece_count - first), number => {
+      proof piece_bounds(count, piece_size, first + number)
+      start = (first + number) * piece_size
+      digits = gather(start, min(piece_size, count - start), digit_at)
+      proof unfold are_digits(digits, codes[start..start + digits.size], shift)
+      Piece.of(digits, width, part_of(source, start, start + digits.size))
     })
 
-    levels.parallel_chunks(layout.byte_size, (at, edit vector) => {
-      for number, piece in pieces {
-        bits = piece.bits(at / layout.byte_size)
-        vector[(first + number * piece_size) / 8..].first_items(bits.size).copy_from(bits)
+    spec wave = pieces
+    prove every number, piece in wave {
+      piece.is_of(piece_of(codes, piece_size, first + number), source.top, width)
+    } by {
+      piece_bounds(count, piece_size, first + number)
+    }
+
+    place_wave(edit levels, layout, width, pieces, first, piece_size, source)
+    for number, piece in take pieces {
+      invariant node_sizes.size == first + number
+      invariant every done, sizes in node_sizes {
+        has_all_sizes(sizes, piece_of(codes, piece_size, done), source.top, width)
       }
-    })
 
-    for piece in take pieces { node_sizes.push(take piece.node_sizes) }
+      proof unfold piece.is_of(piece_of(codes, piece_size, first + number), source.top, width)
+      node_sizes.push(take piece.node_sizes)
+    }
   }
 
-  levels.parallel_chunks(layout.byte_size, (at, edit vector) => {
-    splice(edit vector, at / layout.byte_size, node_sizes, piece_size, source)
+  splice_levels(edit levels, layout, width, node_sizes, piece_size, source)
+}
+
+// The pieces' bits wait end to end in the levels that they belong to.
+fn place_wave(
+  edit levels: [u8],
+  layout: bitvector.Layout,
+  width: DigitWidth,
+  pieces: [Piece],
+  first: Size,
+  piece_size: PieceSize,
+  source: ProofOnly<Source>,
+) {
+  spec count = source.codes.size
+  proved require layout.size == count, is_wave(pieces, first, source, width, piece_size)
+  proved require have_pieces(levels, source, width, piece_size, first)
+  claim have_pieces(levels, source, width, piece_size, first + pieces.size)
+  claim never panics
+
+  size = layout.byte_size
+  parallel.each_index(width, depth => {
+    invariant is_same_from(levels, old levels, depth * size)
+    invariant every done in 0..depth {
+      has_pieces(vector_in(levels, 0, count, done), source, done, piece_size, first + pieces.size)
+    }
+
+    spec was = levels
+    proof level_is_slice(old levels, count, width, depth)
+    edit vector = levels.chunk(depth, size)
+    prove vector == vector_in(old levels, 0, count, depth)
+    place_pieces(edit vector, width, depth, pieces, first, piece_size, source)
+    proof earlier_levels_stay(levels, was, count, depth)
+    proof level_is_slice(levels, count, width, depth)
+    prove vector_in(levels, 0, count, depth) == vector
+  })
+}
+
+fn place_pieces(
+  edit vector: [u8],
+  width: DigitWidth,
+  depth: Size,
+  pieces: [Piece],
+  first: Size,
+  piece_size: PieceSize,
+  source: ProofOnly<Source>,
+) {
+  require depth < width
+  proved require is_wave(pieces, first, source, width, piece_size)
+  proved require has_pieces(vector, source, depth, piece_size, first)
+  claim has_pieces(vector, source, depth, piece_size, first + pieces.size)
+  claim never panics
+
+  for number, piece in pieces {
+    invariant has_pieces(vector, source, depth, piece_size, first + number)
+
+    piece.place(edit vector, width, depth, first + number, piece_size, source)
+  }
+}
+
+fn splice_levels(
+  edit levels: [u8],
+  layout: bitvector.Layout,
+  width: DigitWidth,
+  node_sizes: [List<u32>],
+  piece_size: PieceSize,
+  source: ProofOnly<Source>,
+) {
+  spec codes = source.codes
+  proved require layout.size == codes.size, node_sizes.size == codes.size.ceil_div(piece_size)
+  proved require have_pieces(levels, source, width, piece_size, node_sizes.size)
+  proved require every piece, sizes in node_sizes {
+    has_all_sizes(sizes, piece_of(codes, piece_size, piece), source.top, width)
+  }
+
+  claim are_levels(levels, codes, source.top, width)
+  claim never panics
+
+  size = layout.byte_size
+  parallel.each_index(width, depth => {
+    invariant is_same_from(levels, old levels, depth * size)
+      and are_levels(levels, codes, source.top, depth)
+
+    spec was = levels
+    proof level_is_slice(old levels, codes.size, width, depth)
+    edit vector = levels.chunk(depth, size)
+    prove vector == vector_in(old levels, 0, codes.size, depth)
+    splice(edit vector, depth, node_sizes, piece_size, source)
     layout.write_counts(edit vector)
+    prove is_level(vector, codes, source.top, depth) by {
+      unfold is_level(vector, codes, source.top, depth)
+    }
+
+    proof earlier_levels_stay(levels, was, codes.size, depth)
+    proof level_is_slice(levels, codes.size, width, depth)
+    prove vector_in(levels, 0, codes.size, depth) == vector
   })
 }
 
@@ -146,18 +264,58 @@ simd fn gather<T: Plain>(start: Size, count: Size, item_at: pure fn(Int) -> T) -
 type Piece { layout: bitvector.Layout, levels: List<u8>, node_sizes: List<u32> }
 
 fn Piece.of(digits: [u16], width: DigitWidth, source: ProofOnly<Source>) -> Piece {
+  spec shift = source.top - width
+  proved require digits.size <= default_piece_size,
+    source.top <= 64,
+    are_digits(digits, source.codes, shift)
+  claim result.is_of(source.codes, source.top, width)
+  claim never panics
+
   layout = bitvector.Layout.new(digits.size)
   var levels = List.filled(byte_size(digits.size, width), u8(0))
   planes = List.filled_by(width.ceil_div(8), plane => {
     gather(0, digits.size, i => u8.wrap(digits[i] >> (8 * plane)))
   })
 
+  prove every k, plane in planes { is_plane(plane, source.codes, shift + 8 * k) } by {
+    digit_has_planes(plane, digits, source.codes, shift, k)
+  }
+
   write_piece(edit levels, planes, width, source)
   Piece { layout, node_sizes: measure_nodes(levels, layout, width, source), levels }
 }
 
-fn Piece.bits(self, depth: Size) -> [u8] {
-  @levels.chunk(depth, @layout.byte_size)[..@layout.size.ceil_div(8)]
+// Copies one level of the piece that has this `number` to its place in the whole level.
+fn Piece.place(
+  self,
+  edit vector: [u8],
+  width: DigitWidth,
+  depth: Size,
+  number: Size,
+  piece_size: PieceSize,
+  source: ProofOnly<Source>,
+) {
+  require depth < width
+  spec own = piece_of(source.codes, piece_size, number)
+  proved require number < source.codes.size.ceil_div(piece_size), @is_of(own, source.top, width)
+  proved require has_pieces(vector, source, depth, piece_size, number)
+  claim has_pieces(vector, source, depth, piece_size, number + 1)
+  claim never panics
+
+  proof {
+    piece_bounds(source.codes.size, piece_size, number)
+    unfold @is_of(own, source.top, width)
+    level_is_slice(@levels, own.size, width, depth)
+    unfold is_level(vector_in(@levels, 0, own.size, depth), own, source.top, depth)
+  }
+
+  level = @levels.chunk(depth, @layout.byte_size)
+  bits = level[..@layout.size.ceil_div(8)]
+  prove level == vector_in(@levels, 0, own.size, depth)
+  proof bitvector.same_start(bits, level, bits.size)
+  at = number * piece_size / 8
+  vector[at..at + bits.size].copy_from(bits)
+  proof piece_is_placed(vector, old vector, bits, source, depth, piece_size, number)
 }
 
 // Writes a matrix in the usual way, one level after another. There's a plane for each byte of the
@@ -198,7 +356,7 @@ fn write_piece(
       depth,
       source,
     )
-    proof levels_stay(levels, was, codes, top, depth)
+    proof earlier_levels_stay(levels, was, codes.size, depth)
     prove is_level(vector_in(levels, 0, codes.size, depth), codes, top, depth)
   }
 }
@@ -353,7 +511,8 @@ inline fn sorted_row(row: [u8; 16], half: Int, bits: u8) -> [u8; 16] {
   for k in 0..16 { sorted[k] = row[Int(lanes_by_bit[half][Int(bits)][k] & 15)] }
   prove every k in 0..16 { sorted[k] == row[Int(lanes_by_bit[half][Int(bits)][k] & 15)] }
   prove every lane in 0..8 { sorted[lane_place(bits, lane)] == row[8 * half + lane] } by {
-    lane_is_sorted(half, bits, lane)
+    table_is_sorted()
+    lane_is_sorted(lanes_by_bit, half, bits, lane)
   }
 
   sorted

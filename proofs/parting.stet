@@ -141,12 +141,15 @@ proof fn whole_byte(byte: u8) {
 // The build tries every entry of the table, so that the proofs can rely on it.
 const lanes_are_sorted: Bool = are_sorted(lanes_by_bit)
 
-fn are_sorted(table: [[[u8; 16]; 256]; 2]) -> Bool {
-  claim if result {
-    every half in 0..2 {
-      every byte: u8 { is_sorted_row(table[half][byte], half, byte) }
-    }
+spec fn is_sorted_table(table: [[[u8; 16]; 256]; 2]) -> Bool {
+  opaque
+  every half in 0..2 {
+    every byte in 0..256 { is_sorted_row(table[half][byte], half, u8(byte)) }
   }
+}
+
+fn are_sorted(table: [[[u8; 16]; 256]; 2]) -> Bool {
+  claim if result { is_sorted_table(table) }
 
   for half in 0..2 {
     for byte in 0..256 {
@@ -179,14 +182,15 @@ fn has_sorted_lanes(lanes: [u8; 16], half: Int, byte: u8) -> Bool {
   true
 }
 
-proof fn lane_is_sorted(half: Int, byte: u8, lane: Int) {
-  require 0 <= half < 2, 0 <= lane < 8
-  claim lanes_by_bit[half][byte][lane_place(byte, lane)] == 8 * half + lane
+proof fn table_is_sorted() { claim lanes_are_sorted and is_sorted_table(lanes_by_bit) }
 
-  prove lanes_are_sorted
-  prove is_sorted_row(lanes_by_bit[half][byte], half, byte)
+proof fn lane_is_sorted(table: [[[u8; 16]; 256]; 2], half: Int, byte: u8, lane: Int) {
+  require is_sorted_table(table), 0 <= half < 2, 0 <= lane < 8
+  claim table[half][byte][lane_place(byte, lane)] == 8 * half + lane
 
-  unfold is_sorted_row(lanes_by_bit[half][byte], half, byte)
+  unfold is_sorted_table(table)
+  prove is_sorted_row(table[half][byte], half, byte)
+  unfold is_sorted_row(table[half][byte], half, byte)
 }
 
 proof fn row_is_parted(
@@ -310,15 +314,12 @@ spec fn is_zeroed(bytes: [u8], from: Int) -> Bool {
 }
 
 // Writing to later bytes leaves the earlier levels alone.
-proof fn levels_stay(bytes: [u8], was: [u8], codes: [u64], top: Int, done: Int) {
-  require done >= 0, bytes.size == was.size, done * vector_size(codes.size) <= was.size
-  require every at in 0..done * vector_size(codes.size) { bytes[at] == was[at] }
-  require are_levels(was, codes, top, done)
-  claim are_levels(bytes, codes, top, done)
-
-  prove every depth in 0..done {
-    vector_in(bytes, 0, codes.size, depth) == vector_in(was, 0, codes.size, depth)
+proof fn earlier_levels_stay(bytes: [u8], was: [u8], count: Int, done: Int) {
+  require count >= 0, done >= 0, bytes.size == was.size, done * vector_size(count) <= was.size
+  require every at in 0..done * vector_size(count) { bytes[at] == was[at] }
+  claim every depth in 0..done {
+    vector_in(bytes, 0, count, depth) == vector_in(was, 0, count, depth)
   } by {
-    prove (depth + 1) * vector_size(codes.size) <= done * vector_size(codes.size)
+    prove (depth + 1) * vector_size(count) <= done * vector_size(count)
   }
 }
