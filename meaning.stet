@@ -49,6 +49,11 @@ pub spec fn Archive.is_answer(self, period: Period, percent: Percent, answer: In
   if answer is some(height) { is_percentile(heights, percent, height) } else { heights.size == 0 }
 }
 
+spec fn header_for(heights: [Int], start: Moment, step: Step) -> Header {
+  timeline = Timeline { start, step, count: heights.size }
+  Header { timeline, lowest: heights.min() else 0, highest: heights.max() else 0 }
+}
+
 // Whether these bytes are a whole and consistent file that has this header.
 spec fn is_file(file: [u8], head: Header) -> Bool {
   end = file.size - checksum.size

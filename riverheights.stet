@@ -24,6 +24,13 @@ pub type Refusal = header.Refusal
 
 // Returns the bytes of a file. The first reading was taken at `start`, and the rest `step` apart.
 pub fn build(heights: [Int], start: Moment, step: Step) -> List<u8> {
+  // The file is in the format that `open` accepts, and it holds these heights.
+  spec wanted = header_for(heights, start, step)
+  claim is_file(result, wanted)
+  claim every index, height in heights {
+    wanted.lowest + levels_in(result, wanted).code(index) == height
+  }
+
   // For any width that the heights could be packed in, the file is at most 3.3% larger than that,
   // plus 72 bytes and 104 for each level.
   claim every width in 0..=64 {
@@ -34,18 +41,24 @@ pub fn build(heights: [Int], start: Moment, step: Step) -> List<u8> {
 
   (lowest, highest) = extremes(heights)
   head = Header { timeline: Timeline { start, step, count: heights.size }, lowest, highest }
+  codes: ProofOnly<List<u64>> = proof_only(heights.map(height => u64.wrap(height - lowest)))
 
   var file = List.filled(file_size(head), u8(0))
   end = file.size - checksum.size
   file[..header.size].copy_from(head.bytes())
   wavelet.write(
     edit file[header.size..end],
-    heights.size,
+    heights,
     head.width(),
-    i => head.code_of(heights[i]),
-    proof_only(heights.map(height => u64.wrap(height - lowest))),
+    height => head.code_of(height),
+    codes,
   )
+  spec written = file
   file.store_le64(end, checksum.of(file[..end]))
+  prove file[..end] == written[..end] and head.begins(file)
+  prove file[header.size..end] == written[header.size..end]
+  proof wavelet.model_in_slice(file, header.size, end, heights.size, head.width())
+  proof built_extremes(heights, head, levels_in(file, head))
   file
 }
 

@@ -7,7 +7,7 @@
 
 part model, shortcuts, writing
 part proofs/reading, proofs/searching, proofs/shortcuts
-part proofs/arranging, proofs/parting, proofs/nodes, proofs/splicing, proofs/pieces
+part proofs/arranging, proofs/parting, proofs/nodes, proofs/splicing, proofs/pieces, proofs/digits
 
 import parallel
 import ./bitvector { has_one, is_vector, ones_to, vector_size }

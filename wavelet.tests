@@ -2,7 +2,7 @@ import random
 
 fn levels_of(codes: [u64], width: Width) -> List<u8> {
   var levels = List.filled(byte_size(codes.size, width), u8(0))
-  write(edit levels, codes.size, width, i => codes[i], proof_only(codes))
+  write(edit levels, codes, width, code => code, proof_only(codes))
   levels
 }
 
@@ -142,7 +142,7 @@ fn plain_levels(series: [u64], width: Width) -> List<u8> {
 
 fn expect_plain_levels(codes: [u64], width: Width, piece_size: PieceSize) {
   var levels = List.filled(byte_size(codes.size, width), u8(0))
-  write(edit levels, codes.size, width, i => codes[i], proof_only(codes), piece_size)
+  write(edit levels, codes, width, code => code, proof_only(codes), piece_size)
   expect levels == plain_levels(codes, width)
 }
 

@@ -20,105 +20,232 @@ type DigitWidth = Int where 1 <= it <= digit_bits
 // What a proof knows of some digits or planes: they're the bits of these codes below `top`.
 spec data Source { codes: List<u64>, top: Int }
 
-fn part_of(source: ProofOnly<Source>, start: Int, end: Int) -> ProofOnly<Source> {
-  proved require 0 <= start <= end <= source.codes.size
-
-  proof_only(Source { ..source, codes: source.codes[start..end] })
-}
-
-// Fills zeroed bytes with the matrix of `count` codes.
-pub fn write(
+// Fills zeroed bytes with the matrix of the items' codes.
+pub fn write<T: Plain>(
   edit levels: [u8],
-  count: Size,
+  items: [T],
   width: Width,
-  code_at: pure fn(Int) -> u64,
+  code_of: pure fn(T) -> u64,
   codes: ProofOnly<List<u64>>,
   piece_size: PieceSize = default_piece_size,
 ) {
-  require levels.size == byte_size(count, width)
+  require levels.size == byte_size(items.size, width)
+  proved require codes.size == items.size, every byte in levels { byte == 0 }
+  proved require every i, code in codes { code_of(items[i]) == code and code < 1 << width }
+  claim model_of(levels, 0, codes.size, width).is_valid()
+  claim every i, code in codes { model_of(levels, 0, codes.size, width).code(i) == code }
+  claim never panics
 
-  if width == 0 { return }
-  if count <= piece_size {
+  source: ProofOnly<Source> = proof_only(Source { codes, top: width })
+  if width == 0 {
+    // Codes that are all the same have no levels.
+  } else if items.size <= piece_size {
     planes = List.filled_by(width.ceil_div(8), plane => {
-      gather(0, count, i => u8.wrap(code_at(i) >> (8 * plane)))
+      gather(items, item => u8.wrap(code_of(item) >> (8 * plane)))
     })
 
-    write_piece(edit levels, planes, width, proof_only(Source { codes, top: width }))
+    prove every k, plane in planes { is_plane(plane, codes, 8 * k) } by {
+      unfold is_plane(plane, codes, 8 * k)
+    }
+
+    write_piece(edit levels, planes, width, source)
   } else if width <= digit_bits {
-    write_digits(
-      edit levels,
-      count,
-      width,
-      i => u16(code_at(i)),
-      piece_size,
-      proof_only(Source { codes, top: width }),
-    )
+    write_digits(edit levels, items, width, item => u16.wrap(code_of(item)), piece_size, source)
   } else {
-    write_wide(edit levels, count, width, code_at, piece_size, codes)
+    write_wide(edit levels, items, width, code_of, piece_size, codes)
   }
+
+  proof levels_hold_codes(levels, codes, width)
 }
 
 // Writes one digit's levels at a time, from the highest. Only that one may be short.
-fn write_wide(
+fn write_wide<T: Plain>(
   edit levels: [u8],
-  count: Size,
+  items: [T],
   width: Width,
-  code_at: pure fn(Int) -> u64,
+  code_of: pure fn(T) -> u64,
   piece_size: PieceSize,
   codes: ProofOnly<List<u64>>,
 ) {
+  spec count = codes.size
+  proved require items.size == count,
+    levels.size == width * vector_size(count),
+    is_zeroed(levels, 0)
+  proved require every i, code in codes { code_of(items[i]) == code and code < 1 << width }
+  claim are_levels(levels, codes, width, width)
+  claim never panics
+
   var columns = List.filled_by(width.ceil_div(digit_bits), column => {
-    parallel.filled_by(count, i => u16.wrap(code_at(i) >> (digit_bits * column)))
+    parallel.map(items, item => u16.wrap(code_of(item) >> (digit_bits * column)))
   })
 
+  proof unfold arranged(codes, width, 0)
+  prove every k, column in columns { are_digits(column, codes, digit_bits * k) } by {
+    unfold are_digits(column, codes, digit_bits * k)
+  }
+
   var depth = 0
-  while columns.pop() is some(digits) {
+  while not columns.is_empty() {
+    invariant columns.size <= width.ceil_div(digit_bits)
+      and depth == max(width - digit_bits * columns.size, 0)
+    invariant are_levels(levels, codes, width, depth)
+      and is_zeroed(levels, depth * vector_size(count))
+    invariant every k, column in columns {
+      are_digits(column, arranged(codes, width, depth), digit_bits * k)
+    }
+
+    digits = columns.pop() else never
     end = width - digit_bits * columns.size
-    edit part = levels[byte_size(count, depth)..byte_size(count, end)]
-    spec source = Source { codes: arranged(codes, width, depth), top: width - depth }
-    write_digits(edit part, count, end - depth, i => digits[i], piece_size, proof_only(source))
-    columns = parallel.map(columns, column => in_order_after(digits, column))
+    write_column(edit levels, digits, width, depth, end, piece_size, codes)
+
+    spec shift = digit_bits * columns.size
+    source: ProofOnly<Source> =
+      proof_only(Source { codes: arranged(codes, width, depth), top: shift + digit_bits })
+    proof digit_arranges(codes, width, depth, shift)
+    columns =
+      parallel.filled_by(columns.size, k => in_order_after(digits, columns[k], source, shift_of(k)))
     depth = end
   }
 }
 
+fn shift_of(column: Int) -> ProofOnly<Int> {
+  proved require 0 <= column < 4
+
+  proof_only(digit_bits * column)
+}
+
+// Writes the levels from `depth` up to `end`, which have the bits of these digits.
+fn write_column(
+  edit levels: [u8],
+  digits: [u16],
+  width: Width,
+  depth: Size,
+  end: Size,
+  piece_size: PieceSize,
+  codes: ProofOnly<List<u64>>,
+) {
+  spec size = vector_size(codes.size)
+  proved require depth < end <= min(depth + digit_bits, width), levels.size == width * size
+  proved require are_digits(digits, arranged(codes, width, depth), width - end)
+  proved require are_levels(levels, codes, width, depth), is_zeroed(levels, depth * size)
+  claim are_levels(levels, codes, width, end) and is_zeroed(levels, end * size)
+  claim never panics
+
+  prove 0 <= depth * size <= end * size <= width * size
+  proof unfold are_digits(digits, arranged(codes, width, depth), width - end)
+  spec source = Source { codes: arranged(codes, width, depth), top: width - depth }
+  edit part = levels[byte_size(digits.size, depth)..byte_size(digits.size, end)]
+  write_digits(edit part, digits, end - depth, digit => digit, piece_size, proof_only(source))
+  proof earlier_levels_stay(levels, old levels, codes.size, depth)
+  proof levels_join(levels, codes, width, depth, end)
+}
+
 // Returns items in the order that the levels of their digits leave them in. Each level puts zeros
 // first, so that's a stable sort by a digit's bits in reverse.
-fn in_order_after(digits: [u16], items: [u16]) -> List<u16> {
+fn in_order_after(
+  digits: [u16],
+  items: [u16],
+  source: ProofOnly<Source>,
+  shift: ProofOnly<Int>,
+) -> List<u16> {
   require items.size == digits.size
+  spec order = arranged(source.codes, source.top, digit_bits)
+  proved require source.top <= 64, are_digits(digits, source.codes, source.top - digit_bits)
+  proved require are_digits(items, source.codes, shift)
+  claim are_digits(result, order, shift)
+  claim never panics
 
-  var places = List.filled(1 << digit_bits, 0), before = 0
-  for digit in digits { places[Int(digit)] += 1 }
-  for key in 0..1 << digit_bits {
-    before += replace(edit places[Int(u16(key).reverse_bits())], before)
+  proof {
+    unfold are_digits(digits, source.codes, source.top - digit_bits)
+    unfold are_digits(items, source.codes, shift)
+    places_are_owned(source)
   }
 
-  var sorted = List.filled(items.size, u16(0))
+  var places = first_places(digits, source), sorted = List.filled(items.size, u16(0))
   for i, digit in digits {
+    invariant places.size == 1 << digit_bits and sorted.size == items.size
+    invariant every each in 0..places.size {
+      places[each] == first_place(source, each) + seen(source, i, each)
+    }
+
+    invariant every place, code in order {
+      if place < places[digit_of(code, source.top)] { sorted[place] == u16.wrap(code >> shift) }
+    }
+
+    proof {
+      code_has_place(source, i)
+      one_more_seen(source, i)
+    }
+
     // Noisy digits send the items all over the list, so their places are loaded ahead.
     if digits.get(i + 24) is some(later) { sorted.prefetch(places[Int(later)]) }
     sorted[places[Int(digit)]] = items[i]
     places[Int(digit)] += 1
   }
 
+  proof unfold are_digits(sorted, order, shift)
   sorted
 }
 
-fn write_digits(
+// For each digit, where the first item that has it goes.
+fn first_places(digits: [u16], source: ProofOnly<Source>) -> List<Int> {
+  proved require source.top <= 64, are_digits(digits, source.codes, source.top - digit_bits)
+  claim result.size == 1 << digit_bits
+  claim every digit, place in result { place == first_place(source, digit) }
+  claim never panics
+
+  proof {
+    unfold are_digits(digits, source.codes, source.top - digit_bits)
+    reversed_twice()
+  }
+
+  var places = List.filled(1 << digit_bits, 0), before = 0
+  for i, digit in digits {
+    invariant places.size == 1 << digit_bits
+    invariant every each in 0..places.size { places[each] == seen(source, i, each) }
+
+    proof one_more_seen(source, i)
+    places[Int(digit)] += 1
+  }
+
+  for number in 0..1 << digit_bits {
+    invariant places.size == 1 << digit_bits
+      and before == node_start(source.codes, source.top, digit_bits, number)
+    invariant every each in 0..places.size {
+      places[each]
+        == if reversed(each) < number {
+          first_place(source, each)
+        } else {
+          seen(source, digits.size, each)
+        }
+    }
+
+    digit = Int(u16(number).reverse_bits())
+    prove digit == reversed(number) and reversed(digit) == number by { unfold reversed(number) }
+    proof all_seen(source, digit)
+    before += replace(edit places[digit], before)
+  }
+
+  places
+}
+
+fn write_digits<T: Plain>(
   edit levels: [u8],
-  count: Size,
+  items: [T],
   width: DigitWidth,
-  digit_at: pure fn(Int) -> u16,
+  digit_for: pure fn(T) -> u16,
   piece_size: PieceSize,
   source: ProofOnly<Source>,
 ) {
   spec codes = source.codes
   spec shift = source.top - width
-  proved require codes.size == count, 0 <= shift, source.top <= 64
-  proved require every i in 0..count { digit_at(i) == u16.wrap(codes[i] >> shift) }
-  proved require levels.size == width * vector_size(count), is_zeroed(levels, 0)
+  proved require codes.size == items.size, 0 <= shift, source.top <= 64
+  proved require every i, item in items { digit_for(item) == u16.wrap(codes[i] >> shift) }
+  proved require levels.size == width * vector_size(codes.size), is_zeroed(levels, 0)
   claim are_levels(levels, codes, source.top, width)
+  claim never panics
 
+  count = items.size
   layout = bitvector.Layout.new(count)
   piece_count = count.ceil_div(piece_size)
   var node_sizes = List<List<u32>>()
@@ -131,21 +258,7 @@ fn write_digits(
     }
 
     first = node_sizes.size
-    pieces = parallel.filled_by(min(wave_size, piece_count - first), number => {
-      proof piece_bounds(count, piece_size, first + number)
-      start = (first + number) * piece_size
-      digits = gather(start, min(piece_size, count - start), digit_at)
-      proof unfold are_digits(digits, codes[start..start + digits.size], shift)
-      Piece.of(digits, width, part_of(source, start, start + digits.size))
-    })
-
-    spec wave = pieces
-    prove every number, piece in wave {
-      piece.is_of(piece_of(codes, piece_size, first + number), source.top, width)
-    } by {
-      piece_bounds(count, piece_size, first + number)
-    }
-
+    pieces = cut_wave(items, width, digit_for, first, piece_size, source)
     place_wave(edit levels, layout, width, pieces, first, piece_size, source)
     for number, piece in take pieces {
       invariant node_sizes.size == first + number
@@ -159,6 +272,54 @@ fn write_digits(
   }
 
   splice_levels(edit levels, layout, width, node_sizes, piece_size, source)
+}
+
+// Makes the next few pieces, from number `first` on.
+fn cut_wave<T: Plain>(
+  items: [T],
+  width: DigitWidth,
+  digit_for: pure fn(T) -> u16,
+  first: Size,
+  piece_size: PieceSize,
+  source: ProofOnly<Source>,
+) -> List<Piece> {
+  spec shift = source.top - width
+  proved require first < items.size.ceil_div(piece_size),
+    source.codes.size == items.size,
+    0 <= shift,
+    source.top <= 64
+  proved require every i, item in items { digit_for(item) == u16.wrap(source.codes[i] >> shift) }
+  claim result.size > 0 and is_wave(result, first, source, width, piece_size)
+  claim never panics
+
+  parallel.filled_by(min(wave_size, items.size.ceil_div(piece_size) - first), number => {
+    cut_piece(items, width, digit_for, first + number, piece_size, source)
+  })
+}
+
+fn cut_piece<T: Plain>(
+  items: [T],
+  width: DigitWidth,
+  digit_for: pure fn(T) -> u16,
+  number: Size,
+  piece_size: PieceSize,
+  source: ProofOnly<Source>,
+) -> Piece {
+  spec shift = source.top - width
+  proved require number < items.size.ceil_div(piece_size),
+    source.codes.size == items.size,
+    0 <= shift,
+    source.top <= 64
+  proved require every i, item in items { digit_for(item) == u16.wrap(source.codes[i] >> shift) }
+  claim result.is_of(piece_of(source.codes, piece_size, number), source.top, width)
+  claim never panics
+
+  proof piece_bounds(items.size, piece_size, number)
+  start = number * piece_size
+  end = min(start + piece_size, items.size)
+  digits = gather(items[start..end], digit_for)
+  proof unfold are_digits(digits, source.codes[start..end], shift)
+  Piece.of(digits, width, proof_only(Source { ..source, codes: source.codes[start..end] }))
 }
 
 // The pieces' bits wait end to end in the levels that they belong to.
@@ -256,8 +417,8 @@ fn splice_levels(
   })
 }
 
-simd fn gather<T: Plain>(start: Size, count: Size, item_at: pure fn(Int) -> T) -> List<T> {
-  List.filled_by(count, i => item_at(start + i))
+simd fn gather<T: Plain, U: Plain>(items: [T], convert: pure fn(T) -> U) -> List<U> {
+  List.filled_by(items.size, i => convert(items[i]))
 }
 
 // A piece's own matrix. Level d has 2^d nodes, whose sizes are in `node_sizes` from index 2^d on.
@@ -274,7 +435,7 @@ fn Piece.of(digits: [u16], width: DigitWidth, source: ProofOnly<Source>) -> Piec
   layout = bitvector.Layout.new(digits.size)
   var levels = List.filled(byte_size(digits.size, width), u8(0))
   planes = List.filled_by(width.ceil_div(8), plane => {
-    gather(0, digits.size, i => u8.wrap(digits[i] >> (8 * plane)))
+    gather(digits, digit => u8.wrap(digit >> (8 * plane)))
   })
 
   prove every k, plane in planes { is_plane(plane, source.codes, shift + 8 * k) } by {

@@ -106,3 +106,15 @@ proof fn nth_is_percentile(heights: [Int], percent: Percent, rank: Int, height: 
     count_same(heights, each => each < height, each => each <= height)
   }
 }
+
+proof fn built_extremes(heights: [Int], head: Header, levels: wavelet.Model) {
+  require head.lowest == (heights.min() else 0), head.highest == (heights.max() else 0)
+  require levels.count == heights.size
+  require every index, height in heights { levels.code(index) == height - head.lowest }
+  claim are_extremes(head, levels)
+
+  if heights.find(head.lowest) is some(index) { prove levels.code(index) == 0 }
+  if heights.find(head.highest) is some(index) {
+    prove levels.code(index) == head.highest - head.lowest
+  }
+}

@@ -134,3 +134,21 @@ proof fn piece_is_placed(
 
   unfold has_pieces(vector, source, depth, piece_size, piece + 1)
 }
+
+// The levels are the same, whether they're seen by themselves or inside a file.
+pub proof fn model_in_slice(file: [u8], start: Int, end: Int, count: Int, width: Int) {
+  require count >= 0,
+    width >= 0,
+    0 <= start <= end <= file.size,
+    end - start == width * vector_size(count)
+  claim model_of(file, start, count, width) == model_of(file[start..end], 0, count, width)
+
+  prove every depth in 0..width {
+    vector_in(file, start, count, depth) == vector_in(file[start..end], 0, count, depth)
+  } by {
+    level_is_slice(file[start..end], count, width, depth)
+  }
+
+  prove model_of(file, start, count, width).vectors
+    == model_of(file[start..end], 0, count, width).vectors
+}
