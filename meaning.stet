@@ -17,16 +17,21 @@ pub spec fn Archive.heights(self) -> List<Int> {
 pub spec fn Archive.micros_of(self, index: Int) -> Int { @head.timeline.micros_of(index) }
 
 pub spec fn Archive.heights_in(self, period: Period) -> List<Int> {
-  taken_in(@heights(), @head.timeline, period, @size())
+  taken_in(@heights(), @start(), @step(), period)
 }
 
-// Goes through the first `count` heights, and keeps those that were taken in the period.
-spec fn taken_in(heights: [Int], times: Timeline, period: Period, count: Int) -> List<Int> {
-  require 0 <= count <= heights.size
+// Goes through a series, and keeps the heights that were taken in the period.
+pub spec fn taken_in(heights: [Int], start: Moment, step: Step, period: Period) -> List<Int> {
+  claim result.size <= heights.size and every height in result { heights.has(height) }
 
-  if count == 0 { return [] }
-  earlier = taken_in(heights, times, period, count - 1)
-  if period.has(times.micros_of(count - 1)) { earlier + [heights[count - 1]] } else { earlier }
+  if heights.is_empty() { return [] }
+  last = heights.size - 1
+  earlier = taken_in(heights[..last], start, step, period)
+  if period.has(start.micros() + last * step.micros()) {
+    earlier + [heights[last]]
+  } else {
+    earlier
+  }
 }
 
 // Whether `height` would be at index `rank` if these were sorted.

@@ -12,6 +12,7 @@ proof fn stretch_is_range(archive: Archive, period: Period, start: Int, end: Int
   claim archive.heights_in(period) == archive.heights()[start..end]
 
   taken_in_range(archive.heights(), archive.head.timeline, period, start, end, archive.size())
+  prove archive.heights()[..archive.size()] == archive.heights()
 }
 
 proof fn taken_in_range(
@@ -25,7 +26,8 @@ proof fn taken_in_range(
   require 0 <= start <= end <= heights.size, 0 <= count <= heights.size
   require every index in 0..count { (start <= index < end) == period.has(times.micros_of(index)) }
   decreases count
-  claim taken_in(heights, times, period, count) == heights[min(start, count)..min(end, count)]
+  claim taken_in(heights[..count], times.start, times.step, period)
+    == heights[min(start, count)..min(end, count)]
 
   if count > 0 {
     taken_in_range(heights, times, period, start, end, count - 1)
