@@ -8,6 +8,7 @@ pub module
 
 part meaning, proofs/archive
 
+import cost
 import parallel
 import ./bitvector
 import ./checksum
@@ -30,6 +31,9 @@ pub fn build(heights: [Int], start: Moment, step: Step) -> List<u8> {
   claim every index, height in heights {
     wanted.lowest + levels_in(result, wanted).code(index) == height
   }
+
+  claim never panics
+  claim terminates
 
   // For any width that the heights could be packed in, the file is at most 3.3% larger than that,
   // plus 72 bytes and 104 for each level.
@@ -107,7 +111,7 @@ fn file_size(head: Header) -> Int {
 // A file that has been checked. It holds the file's bytes as they are. For a large file it also
 // has a small index, which tells a query what to load ahead.
 pub type Archive { head: Header, matrix: Matrix }
-  claim @matrix.model.count == @head.timeline.count
+  claim @matrix.model.count == @head.timeline.count and @matrix.model.width() == @head.width()
   claim every index in 0..@head.timeline.count {
     @matrix.model.code(index) <= @head.highest - @head.lowest
   }
@@ -124,6 +128,7 @@ pub fn open(take file: List<u8>) -> Archive fails Refusal {
   }
 
   claim never panics
+  claim terminates
 
   head = Header.read(file)
   if file.size < file_size(head) { fail :truncated }
@@ -164,6 +169,7 @@ pub fn Archive.step(self) -> Step { @head.timeline.step }
 pub fn Archive.reading(self, index: Int) -> Int? {
   claim (result is not none) == (0 <= index < @size())
   claim if result is some(height) { height == @heights()[index] }
+  claim cost.steps() <= @steps_per_query()
   claim never panics
 
   if 0 <= index < @size() { @head.height_of(@matrix.code_at(index)) } else { none }
@@ -212,6 +218,7 @@ pub fn Archive.count(self, period: Period) -> Size {
 pub fn Archive.nth_lowest(self, period: Period, rank: Int) -> Int? {
   claim (result is not none) == (0 <= rank < @heights_in(period).size)
   claim if result is some(height) { is_nth(@heights_in(period), rank, height) }
+  claim cost.steps() <= @steps_per_query()
   claim never panics
 
   (start, end) = @indexes_in(period)
@@ -222,6 +229,7 @@ pub fn Archive.nth_lowest(self, period: Period, rank: Int) -> Int? {
 // or none if it has no readings.
 pub fn Archive.percentile(self, period: Period, percent: Percent) -> Int? {
   claim @is_answer(period, percent, result)
+  claim cost.steps() <= @steps_per_query()
   claim never panics
 
   search = @search_for(period, percent) else return none
@@ -233,6 +241,7 @@ pub fn Archive.percentile(self, period: Period, percent: Percent) -> Int? {
 // The 50th percentile. For an even number of readings, that's the lower of the middle two.
 pub fn Archive.median(self, period: Period) -> Int? {
   claim @is_answer(period, 50, result)
+  claim cost.steps() <= @steps_per_query()
   claim never panics
 
   @percentile(period, 50)
@@ -247,6 +256,7 @@ pub data Query { period: Period, percent: Percent }
 // faster than asking one at a time.
 pub fn Archive.percentiles(self, queries: [Query]) -> List<Int?> {
   claim result.size == queries.size
+  claim cost.steps() <= (queries.size + 1) * @steps_per_query()
   claim every i, query in queries { @is_answer(query.period, query.percent, result[i]) }
   claim never panics
 
@@ -270,6 +280,7 @@ const queries_per_core = 4096
 // Fills in the answer to each query whose period has readings, and leaves the others alone.
 fn Archive.answer(self, queries: [Query], edit answers: [Int?]) {
   require answers.size == queries.size
+  claim cost.steps() <= queries.size * (20 * @head.width() + 60)
   claim every i, query in queries {
     if (old answers)[i] is none { @is_answer(query.period, query.percent, answers[i]) }
   }
