@@ -104,7 +104,9 @@ pub fn Layout.new(size: Size) -> Layout {
 }
 
 pub inline fn bit(vector: [u8], position: Int) -> Bool {
+  proved require 0 <= position < 8 * vector.size
   claim result == has_one(vector, position)
+  claim never panics
 
   (vector[position / 8] >> (position % 8)) & 1 == 1
 }
@@ -112,9 +114,11 @@ pub inline fn bit(vector: [u8], position: Int) -> Bool {
 // Call this from a `simd fn`, where counting a word's ones is one instruction.
 pub inline fn Layout.ones_before(self, vector: [u8], position: Int) -> Int {
   require vector.size == @byte_size, 0 <= position <= @size
-  claim if is_vector(vector, @size) { result == ones_to(vector, position) }
+  proved require is_vector(vector, @size)
+  claim result == ones_to(vector, position)
+  claim never panics
 
-  proof if is_vector(vector, @size) { counts_at(vector, @size, position / block_bits) }
+  proof counts_at(vector, @size, position / block_bits)
   block = position / block_bits
   before_group: GroupCount = vector.load_le64(@group_counts_at + 8 * (block / group_blocks))
   before_middle = Int(before_group) + Int(vector.load_le16(@block_counts_at + 2 * block))

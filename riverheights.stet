@@ -6,6 +6,9 @@
 
 pub module
 
+// This covers all that the package does, including any method that's added later.
+must not panic
+
 part meaning, proofs/archive
 
 import cost

@@ -684,6 +684,8 @@ inline fn sorted_row(row: [u8; 16], half: Int, bits: u8) -> [u8; 16] {
 const lanes_by_bit: [[[u8; 16]; 256]; 2] = [sort_lanes(0), sort_lanes(8)]
 
 fn sort_lanes(first_lane: u8) -> [[u8; 16]; 256] {
+  require first_lane <= 8
+
   var lanes = [[u8(0); 16]; 256]
   for bits in 0..256 {
     var next = [0, 8]
