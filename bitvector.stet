@@ -133,7 +133,6 @@ pub inline fn Layout.ones_before(self, vector: [u8], position: Int) -> Int {
     invariant between
       == ones_to(vector, (8 * half_at + 64 * word).clamp(from, to)) - ones_to(vector, from)
 
-    prove half.load_le64(8 * word) == vector.load_le64(half_at + 8 * word)
     proof mask_to_middle(position, word)
     proof masked_word(vector, half_at + 8 * word, to_middle[offset][word], from, to)
     between += (half.load_le64(8 * word) & to_middle[offset][word]).count_ones()
@@ -201,8 +200,6 @@ pub fn Layout.write_counts(self, edit vector: [u8]) {
   counts = count_blocks(vector, @block_counts_at / block_bytes)
   vector[@block_counts_at..].copy_from(counts)
   proof same_start(vector, old vector, @block_counts_at)
-  prove are_counts(counts, vector, @block_counts_at / block_bytes)
-  prove vector[@block_counts_at..] == counts
 }
 
 simd fn pack<T: Plain>(items: [T], is_set: pure fn(T) -> Bool, edit bytes: [u8]) {
@@ -210,27 +207,22 @@ simd fn pack<T: Plain>(items: [T], is_set: pure fn(T) -> Bool, edit bytes: [u8])
   claim every i in 0..8 * bytes.size { has_one(bytes, i) == (i < items.size and is_set(items[i])) }
   claim never panics
 
-  proof zeros_have_no_ones(bytes, 0)
   words = items.size / 32
   for word in 0..words {
     invariant every i in 0..8 * bytes.size {
       has_one(bytes, i) == (i < 32 * word and is_set(items[i]))
     }
 
-    spec was = bytes
     row = items[32 * word..32 * word + 32]
     mask = masks.bitmask_x32(lane => is_set(row[lane]))
     bytes.store_le32(4 * word, mask)
-    proof stored_half_word(bytes, was, 4 * word, mask)
   }
 
   for at in 32 * words..items.size {
     invariant every i in 0..8 * bytes.size { has_one(bytes, i) == (i < at and is_set(items[i])) }
 
-    spec was = bytes
     is_one = is_set(items[at])
     bytes[at / 8] |= u8(Int(is_one)) << (at % 8)
-    proof stored_bit(bytes, was, at, is_one)
   }
 }
 
@@ -277,7 +269,6 @@ simd fn count_blocks(vector: [u8], blocks: Size) -> List<u8> {
     var ones = 0
     for block in group * group_blocks..min((group + 1) * group_blocks, blocks) {
       invariant before_group + ones == ones_to(vector, block_bits * block)
-      invariant 0 <= ones <= block_bits * (block - group * group_blocks)
       invariant block_counts.size == 2 * block
       invariant every done in 0..block {
         block_counts.load_le16(2 * done) == block_count(vector, done)

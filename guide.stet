@@ -96,18 +96,11 @@ pub proof fn estimates_fit(guide: Guide, vector: [u8], size: Int, position: Int)
   claim 0 <= guide.estimate(position) <= min(position, ones_to(vector, size))
   claim if guide.is_even_at(position) { guide.estimate(position) == ones_to(vector, position) }
 
-  unfold guide.is_of(vector, size)
   start = position / stretch_bits * stretch_bits
   end = min(start + stretch_bits, size)
-  prove guide.before(position) == ones_to(vector, start)
-  prove guide.before(position + stretch_bits) == ones_to(vector, end)
   bitvector.ones_rise(vector, start, position)
   bitvector.ones_rise(vector, position, end)
-  bitvector.ones_rise(vector, end, size)
   share_fits(guide.inside(position), position % stretch_bits)
-  unfold guide.estimate(position)
-  unfold guide.is_even_at(position)
-  unfold guide.covers(position)
 }
 
 proof fn share_fits(inside: Int, offset: Int) {

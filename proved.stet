@@ -46,7 +46,6 @@ pub proof fn percentiles_are_by_sorting(
     answers[i]
       == counted_along(taken_in(heights, start, step, query.period).sorted(), query.percent)
   } by {
-    same_stretch(heights, start, step, query.period)
     answer_is_counted(
       archive,
       taken_in(heights, start, step, query.period),
@@ -96,9 +95,7 @@ proof fn answer_is_counted(
   require archive.is_answer(period, percent, answer), archive.heights_in(period) == taken
   claim answer == counted_along(taken.sorted(), percent)
 
-  unfold archive.is_answer(period, percent, answer)
   if answer is some(height) {
-    prove taken.count(each => each <= height) > 0
     nth_is_sorted(taken, max((percent.units * taken.size).ceil_div(100_000_000), 1) - 1, height)
   }
 }
@@ -108,8 +105,6 @@ proof fn nth_is_sorted(heights: [Int], rank: Int, height: Int) {
   claim 0 <= rank < heights.size and heights.sorted()[rank] == height
 
   sorted = heights.sorted()
-  prove sorted.count(each => each < height) == heights.count(each => each < height)
-  prove sorted.count(each => each <= height) == heights.count(each => each <= height)
   counts_in_sorted(sorted, rank, height)
 }
 
@@ -120,9 +115,5 @@ proof fn counts_in_sorted(sorted: [Int], rank: Int, height: Int) {
   claim if sorted[rank] < height { sorted.count(each => each < height) > rank }
   claim if sorted[rank] > height { sorted.count(each => each <= height) <= rank }
 
-  prove sorted == sorted[..rank + 1] + sorted[rank + 1..]
-    and sorted == sorted[..rank] + sorted[rank..]
-
-  count_join(sorted[..rank + 1], sorted[rank + 1..], each => each < height)
   count_join(sorted[..rank], sorted[rank..], each => each <= height)
 }

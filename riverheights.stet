@@ -63,7 +63,6 @@ pub fn build(heights: [Int], start: Moment, step: Step) -> List<u8> {
   spec written = file
   file.store_le64(end, checksum.of(file[..end]))
   prove file[..end] == written[..end] and head.begins(file)
-  prove file[header.size..end] == written[header.size..end]
   proof wavelet.model_in_slice(file, header.size, end, heights.size, head.width())
   proof built_extremes(heights, head, levels_in(file, head))
   file
@@ -265,10 +264,6 @@ pub fn Archive.percentiles(self, queries: [Query]) -> List<Int?> {
 
   var answers = List<Int?>.filled(queries.size, none)
   answers.parallel_chunks(queries_per_core, (start, edit chunk) => {
-    invariant every i in 0..min(start, queries.size) {
-      @is_answer(queries[i].period, queries[i].percent, answers[i])
-    }
-
     invariant every i in start..queries.size { answers[i] is none }
 
     @answer(queries[start..start + chunk.size], edit chunk)

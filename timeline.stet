@@ -21,22 +21,6 @@ pub fn Period.days(first: time.Date, last: time.Date) -> Period {
     result.has(moment.micros()) == (is_on_a_date(moment) and first <= time.date(moment) <= last)
   }
 
-  prove every moment: Moment {
-    if is_on_a_date(moment) { time.epoch_day(time.date(moment)) == day_of(moment) }
-  } by {
-    time.date_round_trip_from_day(day_of(moment))
-  }
-
-  prove every date: time.Date {
-    (first <= date <= last)
-      == (time.epoch_day(first) <= time.epoch_day(date) <= time.epoch_day(last))
-  } by {
-    time.epoch_day_is_monotonic(date, first)
-    time.epoch_day_is_monotonic(last, date)
-  }
-
-  proof time.epoch_day_round_trip(first)
-  proof time.epoch_day_round_trip(last)
   Period { start: first.start_of_day(), end: last.start_of_day() + 24h }
 }
 

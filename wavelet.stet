@@ -17,7 +17,8 @@ import ./guide { Guide }
 pub type Width = Int where 0 <= it <= 64
 
 // A matrix in a file. It owns the file, so that the bytes that queries read are the ones that were
-// checked. A large one `is_guided`: its levels have guides, and it has shortcuts.
+// checked. A large one `is_guided`: its levels have guides, and it has shortcuts. The `where` is
+// tested once, when a file is opened, and spares each query a guard on every level.
 pub type Matrix {
   file: List<u8>,
   layout: bitvector.Layout,
@@ -161,13 +162,7 @@ simd fn Matrix.code_plainly(self, index: Size) -> u64 {
   claim never panics
 
   var cursor = Cursor { position: index, code: 0 }
-  proof zero_has_room(@levels.size)
-  for depth, level in @levels {
-    invariant @model.is_cursor(depth, cursor)
-    invariant @model.code_under(depth, cursor) == @model.code(index)
-
-    @step(edit cursor, level, proof_only(depth))
-  }
+  for depth, level in @levels { @step(edit cursor, level, proof_only(depth)) }
 
   cursor.code
 }
@@ -247,10 +242,7 @@ simd fn Matrix.find_plainly(self, search: Search) -> u64 {
   claim never panics
 
   var remaining = search
-  proof search_begins(@model, search)
   for depth, level in @levels {
-    invariant @model.continues(search, depth, remaining)
-
     spec above = remaining
     @descend(edit remaining, level, proof_only(depth))
     proof search_goes_on(@model, search, depth, above, remaining)
@@ -268,12 +260,9 @@ simd fn Matrix.find_with_guides(self, search: Search) -> u64 {
   claim never panics
 
   var remaining = search, depth: Size = 0
-  proof search_begins(@model, search)
 
   // A river changes slowly, so its high bits come in runs, where a guide's count is exact.
   while depth < @levels.size {
-    invariant @model.continues(search, depth, remaining)
-
     level = @levels[depth]
     spec above = remaining
     proof guide.estimates_fit(level.guide, @model.vectors[depth], @model.count, remaining.start)
@@ -363,15 +352,9 @@ inline fn Matrix.find_together(self, edit searches: [Search]) {
   claim cost.steps() <= searches.size * (10 * @model.width() + 10) + 2 * @model.width()
   claim never panics
 
-  prove every search in searches { @model.continues(search, 0, search) } by {
-    search_begins(@model, search)
-  }
-
   if not @levels.is_empty() {
     for search in searches { @prefetch_ends(@levels[0], search) }
     for depth in 1..@levels.size {
-      invariant every i, first in old searches { @model.continues(first, depth - 1, searches[i]) }
-
       below = @levels[depth]
       @descend_each(
         edit searches,
@@ -403,9 +386,6 @@ inline fn Matrix.descend_each(
 
   level = @levels[depth]
   for at, edit search in searches {
-    invariant every i in 0..at { @model.continues(firsts[i], depth + 1, searches[i]) }
-    invariant every i in at..searches.size { @model.continues(firsts[i], depth, searches[i]) }
-
     spec above = search
     @descend(edit search, level, proof_only(depth))
     proof search_goes_on(@model, firsts[at], depth, above, search)

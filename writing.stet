@@ -44,10 +44,6 @@ pub fn write<T: Plain>(
       gather(items, item => u8.wrap(code_of(item) >> (8 * plane)))
     })
 
-    prove every k, plane in planes { is_plane(plane, codes, 8 * k) } by {
-      unfold is_plane(plane, codes, 8 * k)
-    }
-
     write_piece(edit levels, planes, width, source)
   } else if width <= digit_bits {
     write_digits(edit levels, items, width, item => u16.wrap(code_of(item)), piece_size, source)
@@ -79,10 +75,7 @@ fn write_wide<T: Plain>(
     parallel.map(items, item => u16.wrap(code_of(item) >> (digit_bits * column)))
   })
 
-  proof unfold arranged(codes, width, 0)
-  prove every k, column in columns { are_digits(column, codes, digit_bits * k) } by {
-    unfold are_digits(column, codes, digit_bits * k)
-  }
+  prove every k, column in columns { are_digits(column, codes, digit_bits * k) }
 
   var depth = 0
   while not columns.is_empty() {
@@ -132,11 +125,9 @@ fn write_column(
   claim never panics
 
   prove 0 <= depth * size <= end * size <= width * size
-  proof unfold are_digits(digits, arranged(codes, width, depth), width - end)
   spec source = Source { codes: arranged(codes, width, depth), top: width - depth }
   edit part = levels[byte_size(digits.size, depth)..byte_size(digits.size, end)]
   write_digits(edit part, digits, end - depth, digit => digit, piece_size, proof_only(source))
-  proof earlier_levels_stay(levels, old levels, codes.size, depth)
   proof levels_join(levels, codes, width, depth, end)
 }
 
@@ -155,15 +146,10 @@ fn in_order_after(
   claim are_digits(result, order, shift)
   claim never panics
 
-  proof {
-    unfold are_digits(digits, source.codes, source.top - digit_bits)
-    unfold are_digits(items, source.codes, shift)
-    places_are_owned(source)
-  }
+  proof places_are_owned(source)
 
   var places = first_places(digits, source), sorted = List.filled(items.size, u16(0))
   for i, digit in digits {
-    invariant places.size == 1 << digit_bits and sorted.size == items.size
     invariant every each in 0..places.size {
       places[each] == first_place(source, each) + seen(source, i, each)
     }
@@ -183,7 +169,6 @@ fn in_order_after(
     places[Int(digit)] += 1
   }
 
-  proof unfold are_digits(sorted, order, shift)
   sorted
 }
 
@@ -194,14 +179,10 @@ fn first_places(digits: [u16], source: ProofOnly<Source>) -> List<Int> {
   claim every digit, place in result { place == first_place(source, digit) }
   claim never panics
 
-  proof {
-    unfold are_digits(digits, source.codes, source.top - digit_bits)
-    reversed_twice()
-  }
+  proof reversed_twice()
 
   var places = List.filled(1 << digit_bits, 0), before = 0
   for i, digit in digits {
-    invariant places.size == 1 << digit_bits
     invariant every each in 0..places.size { places[each] == seen(source, i, each) }
 
     proof one_more_seen(source, i)
@@ -249,14 +230,7 @@ fn write_digits<T: Plain>(
   layout = bitvector.Layout.new(count)
   piece_count = count.ceil_div(piece_size)
   var node_sizes = List<List<u32>>()
-  proof no_pieces_yet(levels, source, width, piece_size)
   while node_sizes.size < piece_count {
-    invariant node_sizes.size <= piece_count
-      and have_pieces(levels, source, width, piece_size, node_sizes.size)
-    invariant every piece, sizes in node_sizes {
-      has_all_sizes(sizes, piece_of(codes, piece_size, piece), source.top, width)
-    }
-
     first = node_sizes.size
     pieces = cut_wave(items, width, digit_for, first, piece_size, source)
     place_wave(edit levels, layout, width, pieces, first, piece_size, source)
@@ -266,7 +240,6 @@ fn write_digits<T: Plain>(
         has_all_sizes(sizes, piece_of(codes, piece_size, done), source.top, width)
       }
 
-      proof unfold piece.is_of(piece_of(codes, piece_size, first + number), source.top, width)
       node_sizes.push(take piece.node_sizes)
     }
   }
@@ -314,11 +287,9 @@ fn cut_piece<T: Plain>(
   claim result.is_of(piece_of(source.codes, piece_size, number), source.top, width)
   claim never panics
 
-  proof piece_bounds(items.size, piece_size, number)
   start = number * piece_size
   end = min(start + piece_size, items.size)
   digits = gather(items[start..end], digit_for)
-  proof unfold are_digits(digits, source.codes[start..end], shift)
   Piece.of(digits, width, proof_only(Source { ..source, codes: source.codes[start..end] }))
 }
 
@@ -372,8 +343,6 @@ fn place_pieces(
   claim never panics
 
   for number, piece in pieces {
-    invariant has_pieces(vector, source, depth, piece_size, first + number)
-
     piece.place(edit vector, width, depth, first + number, piece_size, source)
   }
 }
@@ -401,19 +370,12 @@ fn splice_levels(
     invariant is_same_from(levels, old levels, depth * size)
       and are_levels(levels, codes, source.top, depth)
 
-    spec was = levels
     proof level_is_slice(old levels, codes.size, width, depth)
     edit vector = levels.chunk(depth, size)
     prove vector == vector_in(old levels, 0, codes.size, depth)
     splice(edit vector, depth, node_sizes, piece_size, source)
     layout.write_counts(edit vector)
-    prove is_level(vector, codes, source.top, depth) by {
-      unfold is_level(vector, codes, source.top, depth)
-    }
-
-    proof earlier_levels_stay(levels, was, codes.size, depth)
-    proof level_is_slice(levels, codes.size, width, depth)
-    prove vector_in(levels, 0, codes.size, depth) == vector
+    prove is_level(vector, codes, source.top, depth)
   })
 }
 
@@ -465,14 +427,11 @@ fn Piece.place(
 
   proof {
     piece_bounds(source.codes.size, piece_size, number)
-    unfold @is_of(own, source.top, width)
     level_is_slice(@levels, own.size, width, depth)
-    unfold is_level(vector_in(@levels, 0, own.size, depth), own, source.top, depth)
   }
 
   level = @levels.chunk(depth, @layout.byte_size)
   bits = level[..@layout.size.ceil_div(8)]
-  prove level == vector_in(@levels, 0, own.size, depth)
   proof bitvector.same_start(bits, level, bits.size)
   at = number * piece_size / 8
   vector[at..at + bits.size].copy_from(bits)
@@ -497,18 +456,10 @@ fn write_piece(
   claim never panics
 
   prove is_plane(planes[0], codes, shift)
-  proof unfold arranged(codes, top, 0)
   layout = bitvector.Layout.new(planes[0].size)
   var spare = List.filled(layout.size, u8(0))
   for depth in 0..width {
-    invariant are_levels(levels, codes, top, depth) and is_zeroed(levels, depth * layout.byte_size)
-    invariant planes.size == width.ceil_div(8) and spare.size == codes.size
-    invariant every k in 0..(width - depth).ceil_div(8) {
-      is_plane(planes[k], arranged(codes, top, depth), shift + 8 * k)
-    }
-
     spec was = levels
-    prove (depth + 1) * layout.byte_size <= width * layout.byte_size
     write_level(
       edit levels.chunk(depth, layout.byte_size),
       edit planes,
@@ -551,16 +502,7 @@ inline fn write_level(
   weight = u8(1) << (bit % 8)
   proof plane_has_bit(planes[bit / 8], arranged(codes, top, depth), shift + 8 * (bit / 8), bit % 8)
   bitvector.Layout.new(spare.size).write(edit vector, planes[bit / 8], byte => byte & weight != 0)
-  prove is_level(vector, codes, top, depth) by { unfold is_level(vector, codes, top, depth) }
   for plane in 0..bit.ceil_div(8) {
-    invariant every k in 0..plane {
-      is_plane(planes[k], arranged(codes, top, depth + 1), shift + 8 * k)
-    }
-
-    invariant every k in plane..bit.ceil_div(8) {
-      is_plane(planes[k], arranged(codes, top, depth), shift + 8 * k)
-    }
-
     spec was = planes[plane]
     put_zeros_first(edit planes[plane], vector, edit spare)
     proof plane_follows(planes[plane], was, vector, codes, top, depth, shift + 8 * plane)
@@ -574,32 +516,21 @@ simd fn put_zeros_first(edit items: [u8], bits: [u8], edit spare: [u8]) {
   claim never panics
 
   spec source = items
-  proof unfold is_parted(items, spare, source, bits, 0)
   var zeros: Size = 0, ones: Size = 0
   for word in 0..items.size / 64 {
     invariant zeros + ones == 64 * word
     invariant ones == ones_to(bits, 64 * word) and is_parted(items, spare, source, bits, 64 * word)
 
     (start, mask) = (64 * word, bits.load_le64(8 * word))
-    spec was = (items, spare)
-    proof rest_is_in_place(items, spare, source, bits, start)
 
     // A river changes slowly, so its high bits come in long runs.
     if mask == 0 {
       if ones > 0 { items.copy_items(start, zeros, 64) }
-      proof {
-        even_word(bits, word, false)
-        parting_goes_on(items, spare, was, source, bits, start, 64)
-      }
-
+      proof even_word(bits, word, false)
       zeros += 64
     } else if mask == u64.max_value() {
       spare[ones..ones + 64].copy_from(items[start..start + 64])
-      proof {
-        even_word(bits, word, true)
-        parting_goes_on(items, spare, was, source, bits, start, 64)
-      }
-
+      proof even_word(bits, word, true)
       ones += 64
     } else {
       for pair in 0..4 {
@@ -608,10 +539,8 @@ simd fn put_zeros_first(edit items: [u8], bits: [u8], edit spare: [u8]) {
         invariant zeros + ones == first
         invariant ones == ones_to(bits, first) and is_parted(items, spare, source, bits, first)
 
-        proof rest_is_in_place(items, spare, source, bits, first)
         var row = [u8(0); 16]
         for k in 0..16 { row[k] = items[start + 16 * pair + k] }
-        prove every k in 0..16 { row[k] == source[first + k] }
         for half in 0..2 {
           spec done = first + 8 * half
 
@@ -645,8 +574,6 @@ simd fn put_zeros_first(edit items: [u8], bits: [u8], edit spare: [u8]) {
     invariant zeros + ones == i
     invariant ones == ones_to(bits, i) and is_parted(items, spare, source, bits, i)
 
-    spec was = (items, spare)
-    proof rest_is_in_place(items, spare, source, bits, i)
     if bitvector.bit(bits, i) {
       spare[ones] = items[i]
       ones += 1
@@ -654,13 +581,9 @@ simd fn put_zeros_first(edit items: [u8], bits: [u8], edit spare: [u8]) {
       items[zeros] = items[i]
       zeros += 1
     }
-
-    proof parting_goes_on(items, spare, was, source, bits, i, 1)
   }
 
-  spec parted = items
   items[zeros..].copy_from(spare[..ones])
-  proof parting_ends(items, parted, spare, source, bits)
 }
 
 // Half of a row's items: those with a zero, and from index 8 on, those with a one.
@@ -670,10 +593,8 @@ inline fn sorted_row(row: [u8; 16], half: Int, bits: u8) -> [u8; 16] {
 
   var sorted = [u8(0); 16]
   for k in 0..16 { sorted[k] = row[Int(lanes_by_bit[half][Int(bits)][k] & 15)] }
-  prove every k in 0..16 { sorted[k] == row[Int(lanes_by_bit[half][Int(bits)][k] & 15)] }
   prove every lane in 0..8 { sorted[lane_place(bits, lane)] == row[8 * half + lane] } by {
     table_is_sorted()
-    lane_is_sorted(lanes_by_bit, half, bits, lane)
   }
 
   sorted
@@ -716,24 +637,11 @@ fn measure_nodes(
 
   var sizes = List.filled(1 << width, u32(0))
   sizes[1] = u32(layout.size)
-  proof {
-    first_node_is_all(source.codes, top)
-    unfold node_size(source.codes, top, 0, 0)
-  }
 
   for depth in 0..width - 1 {
-    invariant sizes.size == 1 << width
-    invariant every done in 0..depth + 1 { has_sizes(sizes, source.codes, top, done) }
-    invariant every at in 2 << depth..sizes.size { sizes[at] == 0 }
-
-    spec was = sizes
-    prove (depth + 1) * layout.byte_size <= width * layout.byte_size and 4 << depth <= 1 << width
     vector = levels.chunk(depth, layout.byte_size)
     prove vector == vector_in(levels, 0, layout.size, depth)
     measure_children(edit sizes, vector, layout, depth, source)
-    prove every done in 0..depth + 1 { has_sizes(sizes, source.codes, top, done) } by {
-      prove 2 << done <= 2 << depth and has_sizes(was, source.codes, top, done)
-    }
   }
 
   sizes
@@ -781,7 +689,6 @@ simd fn measure_children(
     }
 
     size = sizes[nodes + number]
-    prove size == node_size(codes, top, depth, number)
     if size == 0 { continue }
     end += Int(size)
     ones = u32(layout.ones_before(vector, end) - ones_to_end)
@@ -826,7 +733,6 @@ simd fn splice(
     for piece, sizes in node_sizes {
       invariant filled == part_to(source, depth, piece_size, number, piece)
         and is_filled(vector, source, depth, filled)
-      invariant cursors.size == pieces
       invariant every done in 0..piece {
         cursors[done] == part_from(source, depth, piece_size, number + 1, done)
       }
@@ -839,9 +745,7 @@ simd fn splice(
       size = Int(sizes[(1 << depth) + number])
       prove size == node_size(piece_of(codes, piece_size, piece), source.top, depth, number)
       if size == 0 { continue }
-      spec was = vector
       append_bits(edit vector, filled, waiting, cursors[piece], size)
-      proof filling_goes_on(vector, was, waiting, source, depth, filled, cursors[piece], size)
       cursors[piece] += size
       filled += size
     }
@@ -849,13 +753,14 @@ simd fn splice(
     proof node_ends(source, depth, piece_size, number)
   }
 
-  proof nodes_end(source, depth, piece_size)
-  spec was = vector
-  append_word(edit vector, filled, 0)
-  proof {
-    zero_has_no_bits()
-    filling_ends(vector, was, source, depth)
+  // The last node has filled the level, and what the appends spilled past its end is cleared.
+  prove filled == codes.size by {
+    pieces_cover(codes.size, piece_size)
+    unfold part_to(source, depth, piece_size, 1 << depth, 0)
+    level_is_nodes(codes, source.top, depth)
   }
+
+  append_word(edit vector, filled, 0)
 }
 
 // Copies `size` bits, and changes up to 64 after them. In a vector, the counts leave room for that.
@@ -869,7 +774,6 @@ inline fn append_bits(edit target: [u8], to: Size, bits: [u8], from: Size, size:
   (start, words) = (from + 56 - to % 8, (size + to % 8) / 56)
   for word in 0..words {
     invariant is_appended(target, old target, to, bits, from, 56 * (word + 1) - to % 8)
-    invariant is_same_from(target, old target, to / 8 + 7 * word + 8)
 
     spec was = target
     next = bits_at(bits, start / 8 + 7 * word, start % 8)
@@ -903,8 +807,5 @@ inline fn append_word(edit target: [u8], to: Size, word: u64) {
   proof stored_word(target, was, to / 8, kept | word <<% (to % 8))
   prove every i in 8 * (to / 8)..8 * (to / 8 + 8) {
     has_one(target, i) == if i < to { has_one(was, i) } else { has_bit(word, i - to) }
-  } by {
-    merged_bit(was[to / 8], word, to % 8, i - 8 * (to / 8))
-    unfold has_one(was, i)
   }
 }

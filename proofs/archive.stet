@@ -12,7 +12,6 @@ proof fn stretch_is_range(archive: Archive, period: Period, start: Int, end: Int
   claim archive.heights_in(period) == archive.heights()[start..end]
 
   taken_in_range(archive.heights(), archive.head.timeline, period, start, end, archive.size())
-  prove archive.heights()[..archive.size()] == archive.heights()
 }
 
 proof fn taken_in_range(
@@ -42,33 +41,6 @@ proof fn answer_is_nth(archive: Archive, search: Search, code: u64) {
     search.rank,
     archive.head.height_of(code),
   )
-
-  (model, lowest) = (archive.matrix.model, archive.head.lowest)
-  counts_agree(model, archive.heights(), lowest, search.start, search.end, lowest + code)
-  wavelet.answer_is_a_code(model, search.start, search.end, code)
-  prove archive.head.height_of(code) == lowest + code
-}
-
-proof fn counts_agree(
-  model: wavelet.Model,
-  heights: [Int],
-  lowest: Int,
-  start: Int,
-  end: Int,
-  height: Int,
-) {
-  require 0 <= start <= end <= heights.size
-  require every index in start..end { heights[index] == lowest + model.code(index) }
-  decreases end - start
-  claim heights[start..end].count(each => each < height)
-    == model.count_below(0, start, end, height - lowest)
-  claim heights[start..end].count(each => each <= height)
-    == model.count_below(0, start, end, height - lowest + 1)
-
-  if start < end {
-    counts_agree(model, heights, lowest, start, end - 1, height)
-    prove heights[start..end] == heights[start..end - 1] + [heights[end - 1]]
-  }
 }
 
 spec fn Archive.is_search_for(self, period: Period, percent: Percent, search: Search) -> Bool {
@@ -93,20 +65,7 @@ proof fn answer_is_percentile(
     archive.matrix.model.is_answer(search, code)
   claim archive.is_answer(period, percent, archive.head.height_of(code))
 
-  unfold archive.is_search_for(period, percent, search)
   answer_is_nth(archive, search, code)
-  nth_is_percentile(archive.heights_in(period), percent, search.rank, archive.head.height_of(code))
-  unfold archive.is_answer(period, percent, archive.head.height_of(code))
-}
-
-proof fn nth_is_percentile(heights: [Int], percent: Percent, rank: Int, height: Int) {
-  require is_nth(heights, rank, height), (rank + 1) * 100_000_000 >= percent.units * heights.size
-  require rank == 0 or rank * 100_000_000 < percent.units * heights.size
-  claim is_percentile(heights, percent, height)
-
-  if not heights.has(height) {
-    count_same(heights, each => each < height, each => each <= height)
-  }
 }
 
 proof fn built_extremes(heights: [Int], head: Header, levels: wavelet.Model) {
@@ -114,9 +73,4 @@ proof fn built_extremes(heights: [Int], head: Header, levels: wavelet.Model) {
   require levels.count == heights.size
   require every index, height in heights { levels.code(index) == height - head.lowest }
   claim are_extremes(head, levels)
-
-  if heights.find(head.lowest) is some(index) { prove levels.code(index) == 0 }
-  if heights.find(head.highest) is some(index) {
-    prove levels.code(index) == head.highest - head.lowest
-  }
 }

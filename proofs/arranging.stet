@@ -9,12 +9,7 @@ proof fn ones_are_codes(vector: [u8], codes: [u64], bit: Int, end: Int) {
   claim with_bit(codes[..end], bit, true).size == ones_to(vector, end)
   claim with_bit(codes[..end], bit, false).size == end - ones_to(vector, end)
 
-  if end > 0 {
-    ones_are_codes(vector, codes, bit, end - 1)
-    prove codes[..end] == codes[..end - 1] + [codes[end - 1]]
-    with_bit_joins(codes[..end - 1], [codes[end - 1]], bit, true)
-    with_bit_joins(codes[..end - 1], [codes[end - 1]], bit, false)
-  }
+  if end > 0 { ones_are_codes(vector, codes, bit, end - 1) }
 }
 
 proof fn with_bit_joins(a: [u64], b: [u64], bit: Int, is_one: Bool) {
@@ -30,8 +25,6 @@ proof fn place_among_equals(codes: [u64], bit: Int, i: Int) {
     and with_bit(codes, bit, is_one)[place] == codes[i]
 
   prove codes == codes[..i] + [codes[i]] + codes[i + 1..]
-  with_bit_joins(codes[..i], [codes[i]], bit, is_one)
-  with_bit_joins(codes[..i] + [codes[i]], codes[i + 1..], bit, is_one)
 }
 
 // Following a position to the next level finds the same code there.
@@ -44,13 +37,9 @@ proof fn code_follows(vector: [u8], codes: [u64], top: Int, depth: Int, position
   claim 0 <= next < codes.size and arranged(codes, top, depth + 1)[next] == code
 
   (order, bit) = (arranged(codes, top, depth), top - 1 - depth)
-  unfold is_level(vector, codes, top, depth)
-  unfold arranged(codes, top, depth + 1)
   ones_are_codes(vector, order, bit, position)
   ones_are_codes(vector, order, bit, codes.size)
-  prove order[..codes.size] == order
   place_among_equals(order, bit, position)
-  cases has_one(vector, position)
 }
 
 spec fn lowest_bits(code: u64, count: Int) -> u64 {
@@ -65,17 +54,11 @@ proof fn one_more_bit(code: u64, bit: Int) {
   require 0 <= bit < 64
   claim lowest_bits(code, bit + 1)
     == lowest_bits(code, bit) + if has_bit(code, bit) { 1 << bit } else { 0 }
-
-  unfold lowest_bits(code, bit + 1)
-  unfold lowest_bits(code, bit)
-  cases bit
 }
 
 proof fn all_bits(code: u64, width: Int) {
   require 0 <= width <= 64, code < 1 << width
   claim lowest_bits(code, width) == code
-
-  unfold lowest_bits(code, width)
 }
 
 proof fn tail_is_code(model: Model, codes: [u64], depth: Int, position: Int) {
@@ -96,8 +79,6 @@ proof fn tail_is_code(model: Model, codes: [u64], depth: Int, position: Int) {
       follow(vector, codes.size, position, has_one(vector, position)),
     )
     one_more_bit(code, model.width() - 1 - depth)
-  } else {
-    unfold lowest_bits(code, 0)
   }
 }
 
@@ -109,7 +90,6 @@ proof fn levels_hold_codes(bytes: [u8], codes: [u64], width: Int) {
   claim model.is_valid()
   claim every i, code in codes { model.code(i) == code } by {
     tail_is_code(model, codes, 0, i)
-    unfold arranged(codes, width, 0)
     all_bits(code, width)
   }
 }

@@ -14,8 +14,6 @@ pub proof fn word_bit(bytes: [u8], at: Int, k: Int) {
   claim has_bit(bytes.load_le64(at), k) == has_one(bytes, 8 * at + k)
 
   bit_of_bytes(bytes.load_le64(at), k)
-  prove u8.wrap(bytes.load_le64(at) >> (8 * (k / 8))) == bytes[at + k / 8] by { cases k / 8 }
-  unfold has_one(bytes, 8 * at + k)
 }
 
 proof fn bit_of_bytes(word: u64, k: Int) {
@@ -34,10 +32,7 @@ proof fn word_count(bytes: [u8], first: Int, word: u64, from: Int, to: Int, n: I
   claim count_ones(word, n)
     == ones_to(bytes, (first + n).clamp(from, to)) - ones_to(bytes, first.clamp(from, to))
 
-  if n > 0 {
-    word_count(bytes, first, word, from, to, n - 1)
-    prove Int((word >> (n - 1)) & 1) == Int(has_bit(word, n - 1))
-  }
+  if n > 0 { word_count(bytes, first, word, from, to, n - 1) }
 }
 
 proof fn masked_word(bytes: [u8], at: Int, mask: u64, from: Int, to: Int) {
@@ -47,19 +42,8 @@ proof fn masked_word(bytes: [u8], at: Int, mask: u64, from: Int, to: Int) {
     == ones_to(bytes, (8 * at + 64).clamp(from, to)) - ones_to(bytes, (8 * at).clamp(from, to))
 
   word = bytes.load_le64(at)
-  prove every k in 0..64 {
-    has_bit(word & mask, k) == (from <= 8 * at + k < to and has_one(bytes, 8 * at + k))
-  } by {
-    word_bit(bytes, at, k)
-    bit_of_and(word, mask, k)
-  }
 
   word_count(bytes, 8 * at, word & mask, from, to, 64)
-}
-
-proof fn bit_of_and(a: u64, b: u64, k: Int) {
-  require 0 <= k < 64
-  claim has_bit(a & b, k) == (has_bit(a, k) and has_bit(b, k)) by bits
 }
 
 pub proof fn whole_word(bytes: [u8], at: Int) {
@@ -67,17 +51,8 @@ pub proof fn whole_word(bytes: [u8], at: Int) {
   claim bytes.load_le64(at).count_ones() == ones_to(bytes, 8 * at + 64) - ones_to(bytes, 8 * at)
 
   word = bytes.load_le64(at)
-  prove every k in 0..64 { has_bit(word, k) == has_one(bytes, 8 * at + k) } by {
-    word_bit(bytes, at, k)
-  }
 
   word_count(bytes, 8 * at, word, 8 * at, 8 * at + 64, 64)
-}
-
-proof fn mask_bit(offset: Int, word: Int, k: Int) {
-  require 0 <= offset < block_bits, 0 <= word < 4, 0 <= k < 64
-  claim has_bit(mask_for(offset, word), k)
-    == ((64 * word + k < offset % half_bits) == (offset >= half_bits))
 }
 
 proof fn mask_to_middle(position: Int, word: Int) {
@@ -90,13 +65,7 @@ proof fn mask_to_middle(position: Int, word: Int) {
       == (min(position, middle) <= first + k < max(position, middle))
   } by {
     prove to_middle[position % block_bits][word] == mask_for(position % block_bits, word)
-    mask_bit(position % block_bits, word, k)
   }
-}
-
-proof fn word_in_slice(bytes: [u8], start: Int, at: Int) {
-  require 0 <= start, 0 <= at, start + at + 8 <= bytes.size
-  claim bytes[start..].load_le64(at) == bytes.load_le64(start + at)
 }
 
 proof fn counts_at(vector: [u8], size: Int, block: Int) {
@@ -105,14 +74,6 @@ proof fn counts_at(vector: [u8], size: Int, block: Int) {
   spec blocks = size / block_bits + 1
   claim vector.load_le16(64 * blocks + 2 * block) == block_count(vector, block)
   claim vector.load_le64(66 * blocks + 8 * (block / 128)) == ones_to(vector, 65_536 * (block / 128))
-
-  unfold is_vector(vector, size)
-  counts = vector[64 * blocks..]
-  prove are_counts(counts, vector, blocks)
-  prove block / 128 < (blocks + 127) / 128
-  word_in_slice(vector, 64 * blocks, 2 * blocks + 8 * (block / 128))
-  prove counts.load_le16(2 * block) == block_count(vector, block)
-  prove counts.load_le64(2 * blocks + 8 * (block / 128)) == ones_to(vector, 65_536 * (block / 128))
 }
 
 proof fn counts_are_unique(a: [u8], b: [u8], bits: [u8], blocks: Int) {
@@ -122,11 +83,8 @@ proof fn counts_are_unique(a: [u8], b: [u8], bits: [u8], blocks: Int) {
   if are_counts(b, bits, blocks) {
     prove every at in 0..a.size { a[at] == b[at] } by {
       group = (at - 2 * blocks) / 8
-      if at < 2 * blocks {
-        prove a.load_le16(2 * (at / 2)) == b.load_le16(2 * (at / 2))
-      } else if group < (blocks + 127) / 128 {
+      if at >= 2 * blocks and group < (blocks + 127) / 128 {
         prove a.load_le64(2 * blocks + 8 * group) == b.load_le64(2 * blocks + 8 * group)
-        loads_same(a, 2 * blocks + 8 * group, b, 2 * blocks + 8 * group)
       }
     }
   }
@@ -135,53 +93,7 @@ proof fn counts_are_unique(a: [u8], b: [u8], bits: [u8], blocks: Int) {
 // Vectors that start with the same bytes have the same bits and counts there.
 pub proof fn same_start(a: [u8], b: [u8], size: Int) {
   require 0 <= size <= a.size, size <= b.size, every at in 0..size { a[at] == b[at] }
-  claim every position in 0..8 * size { has_one(a, position) == has_one(b, position) } by {
-    unfold has_one(a, position)
-    unfold has_one(b, position)
-  }
+  claim every position in 0..8 * size { has_one(a, position) == has_one(b, position) }
 
   claim every end in 0..8 * size + 1 { ones_to(a, end) == ones_to(b, end) }
-}
-
-pub proof fn zeros_have_no_ones(bytes: [u8], from: Int) {
-  require from >= 0, every at in from..bytes.size { bytes[at] == 0 }
-  claim every position in 8 * from..8 * bytes.size { not has_one(bytes, position) } by {
-    unfold has_one(bytes, position)
-  }
-}
-
-proof fn stored_half_word(bytes: [u8], was: [u8], at: Int, mask: u32) {
-  require 0 <= at, at + 4 <= bytes.size, was.size == bytes.size, bytes.load_le32(at) == mask
-  require every i in 0..bytes.size { at <= i < at + 4 or bytes[i] == was[i] }
-  claim every i in 0..8 * bytes.size {
-    has_one(bytes, i)
-      == if 8 * at <= i < 8 * at + 32 { has_bit(mask, i - 8 * at) } else { has_one(was, i) }
-  } by {
-    unfold has_one(bytes, i)
-    unfold has_one(was, i)
-    k = i - 8 * at
-    if 0 <= k < 32 {
-      bit_of_bytes(mask, k)
-      prove u8.wrap(u64(mask) >> (8 * (k / 8))) == bytes[at + k / 8] by { cases k / 8 }
-    }
-  }
-}
-
-proof fn stored_bit(bytes: [u8], was: [u8], position: Int, is_one: Bool) {
-  require 0 <= position < 8 * was.size
-  require bytes
-    == was.with_item_at(position / 8, was[position / 8] | (u8(Int(is_one)) << (position % 8)))
-  claim every i in 0..8 * bytes.size {
-    has_one(bytes, i) == (has_one(was, i) or (i == position and is_one))
-  } by {
-    unfold has_one(bytes, i)
-    unfold has_one(was, i)
-    bit_of_or(was[position / 8], position % 8, is_one, i % 8)
-  }
-}
-
-proof fn bit_of_or(byte: u8, set: Int, is_one: Bool, k: Int) {
-  require 0 <= set < 8, 0 <= k < 8
-  claim has_bit(byte | (u8(Int(is_one)) << set), k)
-    == (has_bit(byte, k) or (k == set and is_one)) by bits
 }

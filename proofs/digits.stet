@@ -9,11 +9,7 @@ proof fn arranged_twice(codes: [u64], top: Int, first: Int, more: Int) {
   claim arranged(arranged(codes, top, first), top - first, more)
     == arranged(codes, top, first + more)
 
-  unfold arranged(arranged(codes, top, first), top - first, more)
-  if more > 0 {
-    arranged_twice(codes, top, first, more - 1)
-    unfold arranged(codes, top, first + more)
-  }
+  if more > 0 { arranged_twice(codes, top, first, more - 1) }
 }
 
 // Levels of bits that no code has change nothing.
@@ -25,21 +21,7 @@ proof fn empty_levels(codes: [u64], width: Int, top: Int, depth: Int) {
   decreases depth
   claim arranged(codes, top, depth) == codes
 
-  unfold arranged(codes, top, depth)
-  if depth > 0 {
-    empty_levels(codes, width, top, depth - 1)
-    prove every code in codes { not has_bit(code, top - depth) } by {
-      no_higher_bit(code, width, top - depth)
-    }
-
-    filter_all(codes, code => has_bit(code, top - depth) == false)
-    filter_none(codes, code => has_bit(code, top - depth) == true)
-  }
-}
-
-proof fn no_higher_bit(code: u64, width: Int, bit: Int) {
-  require 0 <= width <= bit < 64, code < 1 << width
-  claim not has_bit(code, bit)
+  if depth > 0 { empty_levels(codes, width, top, depth - 1) }
 }
 
 // Sorting by a whole digit is what its levels do, even if it's the short one.
@@ -52,7 +34,6 @@ proof fn digit_arranges(codes: [u64], width: Int, depth: Int, shift: Int) {
   if depth > 0 {
     arranged_twice(codes, width, depth, 16)
   } else {
-    unfold arranged(codes, width, 0)
     empty_levels(codes, width, shift + 16, shift + 16 - width)
     arranged_twice(codes, shift + 16, shift + 16 - width, width - shift)
   }
@@ -77,14 +58,8 @@ proof fn levels_join(levels: [u8], codes: [u64], width: Int, depth: Int, end: In
   prove every d in depth..end {
     is_level(vector_in(levels, 0, codes.size, d), codes, width, d)
   } by {
-    vector = vector_in(levels[depth * size..end * size], 0, codes.size, d - depth)
-    level_is_slice(levels, codes.size, width, d)
     level_is_slice(levels[depth * size..end * size], codes.size, end - depth, d - depth)
-    prove vector == vector_in(levels, 0, codes.size, d)
-    prove is_level(vector, arranged(codes, width, depth), width - depth, d - depth)
-    unfold is_level(vector, arranged(codes, width, depth), width - depth, d - depth)
     arranged_twice(codes, width, depth, d - depth)
-    unfold is_level(vector, codes, width, d)
   }
 }
 
@@ -99,8 +74,6 @@ spec fn reversed(digit: Int) -> Int {
 
 proof fn reversed_twice() {
   claim every digit in 0..1 << 16 { reversed(reversed(digit)) == digit } by {
-    unfold reversed(digit)
-    unfold reversed(reversed(digit))
     bits_reversed_twice(u16(digit))
   }
 }
@@ -140,8 +113,6 @@ proof fn digit_has_node(code: u64, top: Int) {
   claim node_number(code, top, 16) == reversed(digit_of(code, top))
 
   number_is_reversed(code, top, 16)
-  all_bits(digit_of(code, top).reverse_bits(), 16)
-  unfold reversed(digit_of(code, top))
 }
 
 // How many of the first `end` codes have this digit, and where their node starts.
@@ -167,12 +138,7 @@ proof fn one_more_seen(source: Source, i: Int) {
   } by {
     reversed_twice()
     digit_has_node(code, source.top)
-    prove source.codes[..i + 1] == source.codes[..i] + [code]
     node_joins(source.codes[..i], [code], source.top, 16, reversed(digit))
-    unfold seen(source, i + 1, digit)
-    unfold seen(source, i, digit)
-    prove reversed(reversed(digit)) == digit
-      and reversed(reversed(digit_of(code, source.top))) == digit_of(code, source.top)
   }
 }
 
@@ -183,8 +149,6 @@ proof fn all_seen(source: Source, digit: Int) {
     <= source.codes.size
 
   node_in_level(source.codes, source.top, 16, reversed(digit))
-  unfold seen(source, source.codes.size, digit)
-  prove source.codes[..source.codes.size] == source.codes
 }
 
 // A code goes after the earlier ones that have its digit.
@@ -197,11 +161,7 @@ proof fn code_has_place(source: Source, i: Int) {
     and arranged(source.codes, source.top, 16)[place] == source.codes[i]
 
   digit_has_node(source.codes[i], source.top)
-  unfold seen(source, i, digit)
   part_in_level(source.codes, source.top, 16, reversed(digit), i, i + 1)
-  prove source.codes[i..i + 1] == [source.codes[i]]
-  prove node([source.codes[i]], source.top, 16, reversed(digit)) == [source.codes[i]]
-  prove arranged(source.codes, source.top, 16)[place..place + 1][0] == source.codes[i]
 }
 
 proof fn in_own_node(codes: [u64], top: Int, depth: Int, end: Int, place: Int) {
@@ -213,8 +173,6 @@ proof fn in_own_node(codes: [u64], top: Int, depth: Int, end: Int, place: Int) {
 
   if place < node_start(codes, top, depth, end - 1) {
     in_own_node(codes, top, depth, end - 1, place)
-  } else {
-    filter_is(codes, code => node_number(code, top, depth) == end - 1)
   }
 }
 
@@ -230,6 +188,5 @@ proof fn places_are_owned(source: Source) {
     level_is_nodes(source.codes, source.top, 16)
     in_own_node(source.codes, source.top, 16, 1 << 16, place)
     digit_has_node(code, source.top)
-    all_seen(source, digit_of(code, source.top))
   }
 }

@@ -50,8 +50,6 @@ proof fn node_parts(codes: [u64], top: Int, depth: Int, number: Int, is_one: Boo
   if codes.size > 0 {
     (rest, last) = (codes[..codes.size - 1], codes[codes.size - 1])
     node_parts(rest, top, depth, number, is_one)
-    prove codes == rest + [last]
-    node_joins(rest, [last], top, depth, number)
     node_joins(rest, [last], top, depth + 1, child)
     with_bit_joins(
       node(rest, top, depth, number),
@@ -59,8 +57,6 @@ proof fn node_parts(codes: [u64], top: Int, depth: Int, number: Int, is_one: Boo
       top - 1 - depth,
       is_one,
     )
-    unfold node_number(last, top, depth + 1)
-    cases node_number(last, top, depth) == number, has_bit(last, top - 1 - depth)
   }
 }
 
@@ -77,19 +73,6 @@ proof fn nodes_part(codes: [u64], top: Int, depth: Int, end: Int) {
     nodes_part(codes, top, depth, end - 1)
     node_parts(codes, top, depth, end - 1, false)
     node_parts(codes, top, depth, end - 1, true)
-    with_bit_joins(
-      nodes_before(codes, top, depth, end - 1),
-      node(codes, top, depth, end - 1),
-      bit,
-      false,
-    )
-    with_bit_joins(
-      nodes_before(codes, top, depth, end - 1),
-      node(codes, top, depth, end - 1),
-      bit,
-      true,
-    )
-    unfold nodes_before(codes, top, depth + 1, (1 << depth) + end)
   }
 }
 
@@ -98,20 +81,10 @@ proof fn level_is_nodes(codes: [u64], top: Int, depth: Int) {
   decreases depth
   claim arranged(codes, top, depth) == nodes_before(codes, top, depth, 1 << depth)
 
-  unfold arranged(codes, top, depth)
   if depth > 0 {
     level_is_nodes(codes, top, depth - 1)
     nodes_part(codes, top, depth - 1, 1 << (depth - 1))
-  } else {
-    first_node_is_all(codes, top)
-    unfold nodes_before(codes, top, 0, 1) 2
   }
-}
-
-proof fn first_node_is_all(codes: [u64], top: Int) {
-  claim node(codes, top, 0, 0) == codes
-
-  filter_all(codes, code => node_number(code, top, 0) == 0)
 }
 
 proof fn earlier_nodes_come_first(codes: [u64], top: Int, depth: Int, end: Int, later: Int) {
@@ -134,7 +107,6 @@ proof fn node_in_level(codes: [u64], top: Int, depth: Int, number: Int) {
 
   level_is_nodes(codes, top, depth)
   earlier_nodes_come_first(codes, top, depth, number + 1, 1 << depth)
-  unfold nodes_before(codes, top, depth, number + 1)
 }
 
 // Where the part of a node that comes from `from..to` of the series is on its level.
@@ -149,9 +121,6 @@ proof fn part_in_level(codes: [u64], top: Int, depth: Int, number: Int, from: In
     and arranged(codes, top, depth)[start..start + own.size] == own
 
   node_in_level(codes, top, depth, number)
-  prove codes[..to] == codes[..from] + codes[from..to] and codes == codes[..to] + codes[to..]
-  node_joins(codes[..from], codes[from..to], top, depth, number)
-  node_joins(codes[..to], codes[to..], top, depth, number)
 }
 
 // A level's counts give the sizes of the next level's nodes.
@@ -166,13 +135,9 @@ proof fn node_has_ones(vector: [u8], codes: [u64], top: Int, depth: Int, number:
   claim node(codes, top, depth + 1, number).size == end - start - ones
 
   (order, bit) = (arranged(codes, top, depth), top - 1 - depth)
-  unfold is_level(vector, codes, top, depth)
   node_in_level(codes, top, depth, number)
   ones_are_codes(vector, order, bit, start)
   ones_are_codes(vector, order, bit, end)
-  prove order[..end] == order[..start] + order[start..end]
-  with_bit_joins(order[..start], order[start..end], bit, false)
-  with_bit_joins(order[..start], order[start..end], bit, true)
   node_parts(codes, top, depth, number, false)
   node_parts(codes, top, depth, number, true)
 }

@@ -76,25 +76,9 @@ proof fn parting_goes_on(
   claim is_parted(items, spare, source, bits, done + size)
 
   (end, ones_then) = (done + size, ones_to(bits, done + size))
-  unfold is_parted(was.0, was.1, source, bits, done)
-  bitvector.ones_rise(bits, done, end)
   prove every i in 0..end {
     is_placed(items[..end - ones_then], spare[..ones_then], bits, i, source[i])
-  } by {
-    bitvector.ones_rise(bits, i + 1, end)
-    if i < done {
-      prove is_placed(was.0[..done - ones], was.1[..ones], bits, i, source[i])
-    }
   }
-
-  unfold is_parted(items, spare, source, bits, end)
-}
-
-proof fn rest_is_in_place(items: [u8], spare: [u8], source: [u8], bits: [u8], done: Int) {
-  require is_parted(items, spare, source, bits, done)
-  claim items.size == source.size and every i in max(done, 0)..source.size { items[i] == source[i] }
-
-  unfold is_parted(items, spare, source, bits, done)
 }
 
 // Where a word is all zeros or all ones, the count stays level or rises at every step.
@@ -103,9 +87,7 @@ proof fn even_word(bits: [u8], word: Int, is_one: Bool) {
   require bits.load_le64(8 * word) == if is_one { u64.max_value() } else { 0 }
 
   spec start = 64 * word
-  claim every i in start..start + 64 { has_one(bits, i) == is_one } by {
-    bitvector.word_bit(bits, 8 * word, i - start)
-  }
+  claim every i in start..start + 64 { has_one(bits, i) == is_one }
 
   claim every i in start..start + 65 {
     ones_to(bits, i) == ones_to(bits, start) + if is_one { i - start } else { 0 }
@@ -125,17 +107,7 @@ proof fn byte_counts(bits: [u8], at: Int, lane: Int) {
   decreases lane
   claim ones_to(bits, 8 * at + lane) == ones_to(bits, 8 * at) + count_ones(bits[at], lane)
 
-  if lane > 0 {
-    byte_counts(bits, at, lane - 1)
-    unfold has_one(bits, 8 * at + lane - 1)
-    prove Int((u64(bits[at]) >> (lane - 1)) & 1) == Int(has_bit(bits[at], lane - 1))
-  }
-}
-
-proof fn whole_byte(byte: u8) {
-  claim byte.count_ones() == count_ones(byte, 8)
-
-  unfold count_ones(byte, 8) 9
+  if lane > 0 { byte_counts(bits, at, lane - 1) }
 }
 
 // The build tries every entry of the table, so that the proofs can rely on it.
@@ -172,7 +144,6 @@ fn has_sorted_lanes(lanes: [u8; 16], half: Int, byte: u8) -> Bool {
   var ones = 0
   for lane in 0..8 {
     invariant ones == count_ones(byte, lane)
-    invariant every done in 0..lane { lanes[lane_place(byte, done)] == 8 * half + done }
 
     bit = Int((u64(byte) >> lane) & 1)
     if lanes[if bit == 1 { 8 + ones } else { lane - ones }] != 8 * half + lane { return false }
@@ -183,15 +154,6 @@ fn has_sorted_lanes(lanes: [u8; 16], half: Int, byte: u8) -> Bool {
 }
 
 proof fn table_is_sorted() { claim lanes_are_sorted and is_sorted_table(lanes_by_bit) }
-
-proof fn lane_is_sorted(table: [[[u8; 16]; 256]; 2], half: Int, byte: u8, lane: Int) {
-  require is_sorted_table(table), 0 <= half < 2, 0 <= lane < 8
-  claim table[half][byte][lane_place(byte, lane)] == 8 * half + lane
-
-  unfold is_sorted_table(table)
-  prove is_sorted_row(table[half][byte], half, byte)
-  unfold is_sorted_row(table[half][byte], half, byte)
-}
 
 proof fn row_is_parted(
   items: [u8],
@@ -218,13 +180,10 @@ proof fn row_is_parted(
 
   prove every i in done..done + 8 { is_placed(items, spare, bits, i, source[i]) } by {
     byte_counts(bits, at, i - done)
-    unfold has_one(bits, i)
-    prove sorted[lane_place(bits[at], i - done)] == source[i]
   }
 
   parting_goes_on(items, spare, was, source, bits, done, 8)
   byte_counts(bits, at, 8)
-  whole_byte(bits[at])
 }
 
 // Whether each item has moved to where its position continues on the next level.
@@ -233,26 +192,6 @@ spec fn has_followed(items: [u8], source: [u8], bits: [u8]) -> Bool {
   items.size == source.size and every i in 0..source.size {
     items.get(follow(bits, source.size, i, has_one(bits, i))) == source[i]
   }
-}
-
-proof fn parting_ends(joined: [u8], items: [u8], spare: [u8], source: [u8], bits: [u8]) {
-  spec ones = ones_to(bits, source.size)
-
-  require items.size == source.size,
-    spare.size == source.size,
-    is_parted(items, spare, source, bits, source.size)
-  require joined == items[..source.size - ones] + spare[..ones]
-
-  claim has_followed(joined, source, bits)
-
-  unfold is_parted(items, spare, source, bits, source.size)
-  prove every i in 0..source.size {
-    joined.get(follow(bits, source.size, i, has_one(bits, i))) == source[i]
-  } by {
-    prove is_placed(items[..source.size - ones], spare[..ones], bits, i, source[i])
-  }
-
-  unfold has_followed(joined, source, bits)
 }
 
 // Every position on the next level is where one of this level's continues.
@@ -284,28 +223,16 @@ proof fn plane_follows(
   spec next = arranged(codes, top, depth + 1)
   claim is_plane(plane, next, shift)
 
-  unfold is_plane(source, arranged(codes, top, depth), shift)
-  unfold has_followed(plane, source, vector)
   prove every i in 0..codes.size { plane[i] == u8.wrap(next[i] >> shift) } by {
     code_follows(vector, codes, top, depth, source_of(vector, codes.size, codes.size, i))
   }
-
-  unfold is_plane(plane, next, shift)
 }
 
 proof fn plane_has_bit(plane: [u8], codes: [u64], shift: Int, bit: Int) {
   require is_plane(plane, codes, shift), 0 <= bit < 8
   claim every i in 0..codes.size {
     (plane[i] & (u8(1) << bit) != 0) == has_bit(codes[i], shift + bit)
-  } by {
-    unfold is_plane(plane, codes, shift)
-    bit_of_byte(codes[i], shift, bit)
   }
-}
-
-proof fn bit_of_byte(code: u64, shift: Int, bit: Int) {
-  require 0 <= shift < 64, 0 <= bit < 8
-  claim (u8.wrap(code >> shift) & (u8(1) << bit) != 0) == has_bit(code, shift + bit) by bits
 }
 
 // Whether a level's bytes, or all of them from this level on, are still zeros.
@@ -319,7 +246,5 @@ proof fn earlier_levels_stay(bytes: [u8], was: [u8], count: Int, done: Int) {
   require every at in 0..done * vector_size(count) { bytes[at] == was[at] }
   claim every depth in 0..done {
     vector_in(bytes, 0, count, depth) == vector_in(was, 0, count, depth)
-  } by {
-    prove (depth + 1) * vector_size(count) <= done * vector_size(count)
   }
 }

@@ -22,12 +22,9 @@ proof fn digit_has_planes(plane: [u8], digits: [u16], codes: [u64], shift: Int, 
   require every i in 0..plane.size { plane[i] == u8.wrap(digits[i] >> (8 * k)) }
   claim is_plane(plane, codes, shift + 8 * k)
 
-  unfold are_digits(digits, codes, shift)
   prove every i in 0..plane.size { plane[i] == u8.wrap(codes[i] >> (shift + 8 * k)) } by {
     byte_of_digit(codes[i], shift, k)
   }
-
-  unfold is_plane(plane, codes, shift + 8 * k)
 }
 
 proof fn byte_of_digit(code: u64, shift: Int, k: Int) {
@@ -63,21 +60,6 @@ spec fn have_pieces(levels: [u8], source: Source, width: Int, piece_size: Int, d
   }
 }
 
-proof fn no_pieces_yet(levels: [u8], source: Source, width: Int, piece_size: Int) {
-  spec count = source.codes.size
-
-  require levels.size == width * vector_size(count), is_zeroed(levels, 0)
-
-  claim have_pieces(levels, source, width, piece_size, 0)
-
-  prove every depth in 0..width {
-    has_pieces(vector_in(levels, 0, count, depth), source, depth, piece_size, 0)
-  } by {
-    level_is_slice(levels, count, width, depth)
-    unfold has_pieces(vector_in(levels, 0, count, depth), source, depth, piece_size, 0)
-  }
-}
-
 proof fn level_is_slice(levels: [u8], count: Int, width: Int, depth: Int) {
   require count >= 0, levels.size == width * vector_size(count), 0 <= depth < width
 
@@ -85,8 +67,6 @@ proof fn level_is_slice(levels: [u8], count: Int, width: Int, depth: Int) {
   claim 0 <= start
     and start + vector_size(count) <= levels.size
     and vector_in(levels, 0, count, depth) == levels[start..start + vector_size(count)]
-
-  prove (depth + 1) * vector_size(count) <= width * vector_size(count)
 }
 
 // Copying in the next piece's bytes leaves the earlier pieces and the padding alone.
@@ -115,24 +95,9 @@ proof fn piece_is_placed(
 
   piece_bounds(count, piece_size, piece)
   unfold has_pieces(was, source, depth, piece_size, piece)
-  bitvector.same_start(vector, was, at)
   prove every earlier in 0..piece { has_piece(vector, source, depth, piece_size, earlier) } by {
     piece_bounds(count, piece_size, earlier)
-    prove (earlier + 1) * piece_size <= piece * piece_size
-    unfold has_piece(was, source, depth, piece_size, earlier)
-    unfold has_piece(vector, source, depth, piece_size, earlier)
   }
-
-  prove every i in 0..own.size { has_one(vector, 8 * at + i) == has_one(bits, i) } by {
-    unfold has_one(vector, 8 * at + i)
-    unfold has_one(bits, i)
-  }
-
-  prove has_piece(vector, source, depth, piece_size, piece) by {
-    unfold has_piece(vector, source, depth, piece_size, piece)
-  }
-
-  unfold has_pieces(vector, source, depth, piece_size, piece + 1)
 }
 
 // The levels are the same, whether they're seen by themselves or inside a file.
@@ -142,13 +107,4 @@ pub proof fn model_in_slice(file: [u8], start: Int, end: Int, count: Int, width:
     0 <= start <= end <= file.size,
     end - start == width * vector_size(count)
   claim model_of(file, start, count, width) == model_of(file[start..end], 0, count, width)
-
-  prove every depth in 0..width {
-    vector_in(file, start, count, depth) == vector_in(file[start..end], 0, count, depth)
-  } by {
-    level_is_slice(file[start..end], count, width, depth)
-  }
-
-  prove model_of(file, start, count, width).vectors
-    == model_of(file[start..end], 0, count, width).vectors
 }

@@ -17,28 +17,6 @@ proof fn next_bit_is_free(code: u64, weight: u64, bit: Int) {
   require 0 <= bit < 64, has_room(code, bit + 1), weight == 1 << bit
   claim code | weight == code + weight
   claim has_room(code, bit) and has_room(code | weight, bit)
-
-  unfold has_room(code, bit + 1)
-  unfold has_room(code, bit)
-  unfold has_room(code | weight, bit)
-  prove weight == u64(1) <<% bit
-  free_bit(code, bit)
-  sum_of_apart(code, weight)
-}
-
-proof fn free_bit(code: u64, bit: Int) {
-  require 0 <= bit < 64,
-    if bit == 63 { code == 0 } else { (code >> (bit + 1)) <<% (bit + 1) == code }
-
-  spec with_one = code | (u64(1) <<% bit)
-  claim code & (u64(1) <<% bit) == 0 by bits
-  claim (code >> bit) <<% bit == code by bits
-  claim (with_one >> bit) <<% bit == with_one by bits
-}
-
-proof fn sum_of_apart(a: u64, b: u64) {
-  require a & b == 0
-  claim a | b == a + b by bits
 }
 
 // A position continues inside the next level, among the zeros or among the ones.
@@ -51,8 +29,6 @@ proof fn follow_stays_inside(vector: [u8], count: Int, position: Int) {
   } else {
     0 <= follow(vector, count, position, false) < zeros
   }
-
-  bitvector.ones_rise(vector, position + 1, count)
 }
 
 spec fn Model.is_cursor(self, depth: Int, cursor: Cursor) -> Bool {

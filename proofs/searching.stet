@@ -50,19 +50,6 @@ spec fn Model.continues(self, first: Search, depth: Int, search: Search) -> Bool
   }
 }
 
-proof fn search_begins(model: Model, search: Search) {
-  require model.width() <= 64, model.can_find(search)
-  claim model.continues(search, 0, search)
-
-  zero_has_room(model.width())
-  unfold model.continues(search, 0, search)
-  prove every code: u64 {
-    if model.leads_to(0, search, code) { model.is_answer(search, code) }
-  } by {
-    unfold model.leads_to(0, search, code)
-  }
-}
-
 proof fn search_goes_on(model: Model, first: Search, depth: Int, search: Search, next: Search) {
   require model.continues(first, depth, search),
     depth < model.width(),
@@ -70,8 +57,6 @@ proof fn search_goes_on(model: Model, first: Search, depth: Int, search: Search,
   claim model.continues(first, depth + 1, next)
 
   search_stays_inside(model, depth, search, next)
-  unfold model.continues(first, depth, search)
-  unfold model.continues(first, depth + 1, next)
   prove every code: u64 {
     if model.leads_to(depth + 1, next, code) { model.leads_to(depth, search, code) }
   } by {
@@ -82,12 +67,6 @@ proof fn search_goes_on(model: Model, first: Search, depth: Int, search: Search,
 proof fn search_ends(model: Model, first: Search, search: Search) {
   require model.continues(first, model.width(), search)
   claim model.is_answer(first, search.code)
-
-  unfold model.continues(first, model.width(), search)
-  unfold model.leads_to(model.width(), search, search.code)
-  none_or_all_below(model, model.width(), search.start, search.end, 0)
-  none_or_all_below(model, model.width(), search.start, search.end, 1)
-  prove model.leads_to(model.width(), search, search.code)
 }
 
 proof fn search_stays_inside(model: Model, depth: Int, search: Search, next: Search) {
@@ -96,7 +75,6 @@ proof fn search_stays_inside(model: Model, depth: Int, search: Search, next: Sea
   claim next.end - next.start <= search.end - search.start
 
   bitvector.ones_rise(model.vectors[depth], search.start, search.end)
-  bitvector.ones_rise(model.vectors[depth], search.end, model.count)
   next_bit_is_free(search.code, u64(model.weight(depth)), model.width() - 1 - depth)
 }
 
@@ -114,12 +92,9 @@ proof fn same_answer(model: Model, depth: Int, search: Search, next: Search, cod
     (follow(vector, model.count, search.start, true), follow(vector, model.count, search.end, true))
   bitvector.ones_rise(vector, search.start, search.end)
   next_bit_is_free(search.code, u64(weight), model.width() - 1 - depth)
-  unfold model.leads_to(depth, search, code)
-  unfold model.leads_to(depth + 1, next, code)
   below_splits(model, depth, search.start, search.end, tail)
   below_splits(model, depth, search.start, search.end, tail + 1)
   none_or_all_below(model, depth + 1, zeros_start, zeros_end, tail)
-  none_or_all_below(model, depth + 1, zeros_start, zeros_end, tail + 1)
   none_or_all_below(model, depth + 1, ones_start, ones_end, tail - weight)
   none_or_all_below(model, depth + 1, ones_start, ones_end, tail + 1 - weight)
 }
@@ -147,7 +122,6 @@ proof fn below_splits(model: Model, depth: Int, start: Int, end: Int, limit: Int
   if start < end {
     below_splits(model, depth, start, end - 1, limit)
     bitvector.ones_rise(vector, start, end - 1)
-    cases has_one(vector, end - 1)
   }
 }
 
@@ -188,9 +162,6 @@ pub proof fn end_ranks_enclose(model: Model, lowest: Int, highest: Int) {
 
   claim any index in 0..model.count { model.code(index) == lowest }
   claim any index in 0..model.count { model.code(index) == highest }
-
-  answer_is_a_code(model, 0, model.count, lowest)
-  answer_is_a_code(model, 0, model.count, highest)
 }
 
 proof fn code_is_counted(model: Model, end: Int, index: Int, limit: Int) {
@@ -202,6 +173,5 @@ proof fn code_is_counted(model: Model, end: Int, index: Int, limit: Int) {
     model.count_below(0, 0, end, limit) < end
   }
 
-  none_or_all_below(model, 0, 0, end - 1, limit)
   if index < end - 1 { code_is_counted(model, end - 1, index, limit) }
 }

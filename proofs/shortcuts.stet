@@ -48,8 +48,6 @@ proof fn run_goes_on(
     model.is_same_run(first_depth, first, depth + 1, next)
   }
 
-  unfold model.is_same_run(first_depth, first, depth, search)
-  unfold model.is_same_run(first_depth, first, depth + 1, next)
   if next.end - next.start == search.end - search.start {
     prove every offset in 0..search.end - search.start {
       model.code_in(depth, search, offset) == model.code_in(depth + 1, next, offset)
@@ -68,7 +66,6 @@ proof fn code_goes_on(model: Model, depth: Int, search: Search, next: Search, of
   bitvector.ones_rise(model.vectors[depth], search.start, search.start + offset)
   bitvector.ones_rise(model.vectors[depth], search.start + offset + 1, search.end)
   next_bit_is_free(search.code, u64(model.weight(depth)), model.width() - 1 - depth)
-  cases has_one(model.vectors[depth], search.start + offset)
 }
 
 // Whether a range parts on this level into `low` and `high`. If it has only one bit there, both of
@@ -107,7 +104,6 @@ proof fn code_takes_a_branch(
   bitvector.ones_rise(model.vectors[depth], top.start, top.start + offset)
   bitvector.ones_rise(model.vectors[depth], top.start + offset + 1, top.end)
   next_bit_is_free(top.code, u64(model.weight(depth)), model.width() - 1 - depth)
-  cases has_one(model.vectors[depth], top.start + offset)
 }
 
 // Whether a shortcut has what `code_by_shortcut` needs for the code at an offset in its span.
@@ -172,8 +168,6 @@ proof fn descent_fits(model: Model, descent: Descent) {
   claim high.code >> below < 1 << 16 and Int(high.code >> below) << below == high.code
 
   bitvector.ones_rise(model.vectors[descent.fork], descent.top.start, descent.top.end)
-  prove high.end - high.start <= size <= low.end - low.start + high.end - high.start
-  guess_stays_inside(size, high.end - high.start, 0)
   prefix_fits(low.code, below, descent.depth)
   prefix_fits(high.code, below, descent.depth)
 }
@@ -181,8 +175,6 @@ proof fn descent_fits(model: Model, descent: Descent) {
 proof fn prefix_fits(code: u64, below: Int, depth: Int) {
   require 0 <= below < 64, 0 <= depth <= 16, has_room(code, below), code < 1 << (below + depth)
   claim code >> below < 1 << 16 and Int(code >> below) << below == code
-
-  unfold has_room(code, below)
 }
 
 // A guess by the share of ones is inside both branches, even in a short span.
@@ -192,11 +184,6 @@ proof fn guess_stays_inside(size: Int, ones: Int, offset: Int) {
   spec share = (ones * span_size).ceil_div(size)
   claim 0 <= share <= span_size
   claim max(offset - (size - ones), 0) <= offset * share / span_size <= min(ones, offset)
-
-  prove ones * span_size <= share * size < ones * span_size + size
-  prove 0 <= share <= span_size
-  prove offset * share <= size * share and offset * share <= offset * span_size
-  prove offset * (span_size - share) <= size * (span_size - share)
 }
 
 proof fn descent_serves(model: Model, descent: Descent, shortcut: Shortcut, offset: Int) {
@@ -223,8 +210,6 @@ proof fn descent_serves(model: Model, descent: Descent, shortcut: Shortcut, offs
   same_code(model, 0, descent.span, fork, top, offset)
   code_takes_a_branch(model, fork, top, descent.forked.0, descent.forked.1, offset)
   same_code(model, fork + 1, forked, descent.depth, branch, place)
-  prove Int(shortcut.prefixes[Int(is_one)]) << below == branch.code
-  unfold shortcut.serves(model, descent.span.start + offset, offset)
 }
 
 proof fn same_code(
@@ -239,6 +224,4 @@ proof fn same_code(
     0 <= offset < search.end - search.start
   claim 0 <= depth <= later_depth <= model.width()
     and model.code_in(depth, search, offset) == model.code_in(later_depth, later, offset)
-
-  unfold model.is_same_run(depth, search, later_depth, later)
 }

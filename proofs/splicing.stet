@@ -24,19 +24,12 @@ proof fn piece_bounds(count: Int, piece_size: Int, piece: Int) {
   claim start == piece * piece_size and start < count
   claim piece_start(count, piece_size, piece + 1) == min(start + piece_size, count)
   claim if piece_size % 8 == 0 { start % 8 == 0 }
-
-  unfold piece_start(count, piece_size, piece)
-  unfold piece_start(count, piece_size, piece + 1)
-  if piece_size % 8 == 0 { prove piece * piece_size == 8 * (piece * (piece_size / 8)) }
 }
 
 proof fn pieces_cover(count: Int, piece_size: Int) {
   require count >= 0, piece_size > 0
   claim piece_start(count, piece_size, 0) == 0
   claim piece_start(count, piece_size, count.ceil_div(piece_size)) == count
-
-  unfold piece_start(count, piece_size, 0)
-  unfold piece_start(count, piece_size, count.ceil_div(piece_size))
 }
 
 // Whether a vector has a piece's own level, at the place where the piece is in the series.
@@ -96,15 +89,7 @@ proof fn splice_begins(vector: [u8], source: Source, depth: Int, piece_size: Int
   claim is_filled(vector, source, depth, 0) and part_to(source, depth, piece_size, 0, 0) == 0
   claim every piece in 0..pieces {
     part_from(source, depth, piece_size, 0, piece) == piece * piece_size < source.codes.size
-  } by {
-    piece_bounds(source.codes.size, piece_size, piece)
-    unfold part_from(source, depth, piece_size, 0, piece)
   }
-
-  pieces_cover(source.codes.size, piece_size)
-  unfold has_pieces(vector, source, depth, piece_size, pieces)
-  unfold is_filled(vector, source, depth, 0)
-  unfold part_to(source, depth, piece_size, 0, 0)
 }
 
 // After a node's last piece comes the next node's first.
@@ -117,19 +102,6 @@ proof fn node_ends(source: Source, depth: Int, piece_size: Int, number: Int) {
     == part_to(source, depth, piece_size, number + 1, 0)
 
   pieces_cover(source.codes.size, piece_size)
-  unfold part_to(source, depth, piece_size, number, pieces)
-  unfold part_to(source, depth, piece_size, number + 1, 0)
-  unfold nodes_before(source.codes, source.top, depth, number + 1)
-  prove source.codes[..source.codes.size] == source.codes
-}
-
-proof fn nodes_end(source: Source, depth: Int, piece_size: Int) {
-  require depth >= 0, piece_size > 0
-  claim part_to(source, depth, piece_size, 1 << depth, 0) == source.codes.size
-
-  pieces_cover(source.codes.size, piece_size)
-  unfold part_to(source, depth, piece_size, 1 << depth, 0)
-  level_is_nodes(source.codes, source.top, depth)
 }
 
 // A piece's part of a node has the bits that the level needs next.
@@ -158,15 +130,7 @@ proof fn part_matches(
   (codes, top, own) = (source.codes, source.top, piece_of(source.codes, piece_size, piece))
   (start, end) =
     (piece_start(codes.size, piece_size, piece), piece_start(codes.size, piece_size, piece + 1))
-  piece_bounds(codes.size, piece_size, piece)
-  unfold part_from(source, depth, piece_size, number, piece)
-  unfold part_from(source, depth, piece_size, number + 1, piece)
-  unfold part_to(source, depth, piece_size, number, piece)
-  unfold part_to(source, depth, piece_size, number, piece + 1)
-  unfold node_size(own, top, depth, number)
-  unfold has_pieces(waiting, source, depth, piece_size, pieces)
   unfold has_piece(waiting, source, depth, piece_size, piece)
-  prove own == codes[start..end]
   node_in_level(own, top, depth, number)
   part_in_level(codes, top, depth, number, start, end)
   same_run(waiting, start, arranged(own, top, depth), from - start, source, depth, to, size)
@@ -208,16 +172,6 @@ proof fn same_run(
   require own[at..at + size] == order[to..to + size]
 
   claim is_next_run(waiting, start + at, source, depth, to, size)
-
-  prove every i in to..to + size {
-    has_one(waiting, start + at + i - to) == has_bit(order[i], source.top - 1 - depth)
-  } by {
-    prove own[at..at + size][i - to] == order[to..to + size][i - to]
-    prove has_one(waiting, start + (at + i - to))
-      == has_bit(own[at + i - to], source.top - 1 - depth)
-  }
-
-  unfold is_next_run(waiting, start + at, source, depth, to, size)
 }
 
 // Whether `target` is what it `was` up to `to`, and then has `size` bits of `bits` from `from`.
@@ -231,46 +185,6 @@ spec fn is_same_from(bytes: [u8], was: [u8], from: Int) -> Bool {
   bytes.size == was.size and every at in max(from, 0)..bytes.size { bytes[at] == was[at] }
 }
 
-proof fn filling_goes_on(
-  vector: [u8],
-  was: [u8],
-  waiting: [u8],
-  source: Source,
-  depth: Int,
-  to: Int,
-  from: Int,
-  size: Int,
-) {
-  require size >= 0,
-    is_filled(was, source, depth, to),
-    is_next_run(waiting, from, source, depth, to, size)
-  require is_appended(vector, was, to, waiting, from, size),
-    is_same_from(vector, was, (to + size) / 8 + 8)
-  claim is_filled(vector, source, depth, to + size)
-
-  unfold is_filled(was, source, depth, to)
-  unfold is_next_run(waiting, from, source, depth, to, size)
-  unfold is_filled(vector, source, depth, to + size)
-}
-
-proof fn filling_ends(vector: [u8], was: [u8], source: Source, depth: Int) {
-  spec count = source.codes.size
-
-  require is_filled(was, source, depth, count), is_same_from(vector, was, count / 8 + 8)
-  require every i in 0..8 * (count / 8 + 8) {
-    has_one(vector, i) == (i < count and has_one(was, i))
-  }
-
-  claim has_bits(vector, 0, arranged(source.codes, source.top, depth), source.top - 1 - depth)
-  claim bitvector.is_padded(vector, count)
-
-  unfold is_filled(was, source, depth, count)
-  bitvector.zeros_have_no_ones(vector, count / 8 + 8)
-  prove every i in count..(count / 512 + 1) * 512 { not has_one(vector, i) } by {
-    unfold has_one(vector, i)
-  }
-}
-
 proof fn stored_word(bytes: [u8], was: [u8], at: Int, word: u64) {
   require 0 <= at, at + 8 <= bytes.size, was.size == bytes.size, bytes.load_le64(at) == word
   require every i in 0..at { bytes[i] == was[i] }
@@ -278,16 +192,6 @@ proof fn stored_word(bytes: [u8], was: [u8], at: Int, word: u64) {
   claim every i in 8 * at..8 * at + 64 { has_one(bytes, i) == has_bit(word, i - 8 * at) } by {
     bitvector.word_bit(bytes, at, i - 8 * at)
   }
-
-  bitvector.same_start(bytes, was, at)
-}
-
-proof fn merged_bit(byte: u8, word: u64, kept: Int, k: Int) {
-  require 0 <= kept < 8, 0 <= k < 64
-
-  spec merged = (u64(byte) & ((u64(1) <<% kept) -% 1)) | word <<% kept
-  claim has_bit(merged, k)
-    == if k < kept { has_bit(byte, k) } else { has_bit(word, k - kept) } by bits
 }
 
 proof fn shifted_bit(word: u64, shift: Int, k: Int) {
