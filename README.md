@@ -57,14 +57,25 @@ bench/flood_study.stet measures twenty million 13-bit readings of a made-up rive
 Queries read the file's own bytes. For a file of 2 MB or more, `open` also makes an index (1.4 MB for this one), with which a single query skips or loads ahead most of its levels. It relies on a river changing slowly, so on pure noise a million single queries take about a second. A record of 2^32 readings or more goes without it.
 
 ## What's proved
-- A period selects exactly the readings that were taken from its start up to its end, and a moment finds the reading taken then. Turning days into a period is only tested.
-- The rank chosen for a percent is the nearest rank. A higher percent never gets a lower rank, and 0 and 100 get the first and the last.
-- A file is at most 3.3% larger than the tightly packed readings, plus 72 bytes, plus 104 for each bit of height.
-- A height is recovered exactly from its stored distance above the lowest.
-- Reading a header, and working out dates and ranks, can't panic.
+These hold for any heights and any file, of any size, with the index or without. proved.stet states the main ones from end to end, meaning.stet and model.stet define the words that the claims use, and the lemmas are in proofs/.
+
+- **Readings come back.** A file that `build` made opens, and gives back every reading exactly, with its start and its step. Its header has the true lowest and highest heights.
+- **A percentile is what sorting gives.** `percentile`, `median`, `percentiles` and `nth_lowest` return the height that you'd get by sorting the period's readings and counting along. They return none only if there's no such reading. A higher percent never gets a lower rank, and 0 and 100 get the first and the last.
+- **A period has the right readings.** It has exactly those that were taken from its start up to its end, and a moment finds the reading taken then. `Period.days` has exactly the moments whose date in UTC is from the first day to the last.
+- **Only a whole, consistent file opens.** `open` accepts a file exactly when its header, length, checksum, running counts, padding and extremes are all as the format says. If a file opens, it doesn't once it's cut short or added to.
+- **Nothing panics.** No file, heights or query can crash `build`, `open` or a method of an archive.
+- **A file is small.** It's at most 3.3% larger than the tightly packed readings, plus 72 bytes, plus 104 for each bit of height.
+- **A long period takes no more work than a fixed limit.** A percentile takes at most 150 steps for each bit of height, plus 150, however long the period and the record are. A step is about one turn of a loop.
+
+### Where the proofs stop
+- They say that the stored checksum is what checksum.stet works out. They don't say that it's xz's CRC-64, or that damage changes it. So damage that leaves a file consistent, such as a changed start time, is caught by the checksum alone, and that's only tested.
+- The limit on steps is generous, and isn't a time. It rules out work that grows with the period.
+- They don't cover running out of memory, and they take Stet's compiler and standard library as correct.
 
 ## What's only tested
-- The matrix itself: that a query gives what sorting gives, and that each reading comes back. It's compared with a plain version on generated records, with the index and without, at every width, at the edges of blocks, and on twenty million readings. Its indexes and sums are checked at run time.
-- Building it: the levels are compared byte for byte with a plain version's. That the header has the lowest and highest heights is tested too.
-- That a long stretch is about as quick as a short one.
-- That damage is refused without a panic. `open` checks the length, a CRC-64 and every running count. The tests try every truncation and every flipped bit of a sample file, and overwritten runs. They also flip bits and mend the checksum, after which a file may open only if `build` could have made it.
+- That the checksum is the CRC-64, and that it catches damage. The tests try every flipped bit of a small file, overwritten runs, and flipped bits in the readings, counts and padding of files of 70,000 and 300,000 readings.
+- Which `Refusal` a bad file gets, and what `parse_percent` reads.
+- That a file's bytes are those that the first version wrote, on a small record and on twenty million readings.
+- That a year, 30 years and 90 years each take at most twice as long as a week, one at a time and through `percentiles`. test/full_size.stet times that on twenty million readings. The times under Speed are measured by hand.
+
+The tests also compare the queries and the builder with plain versions, which would catch a mistake in the claims' own definitions.
