@@ -26,7 +26,7 @@ pub fn Guide.empty() -> Guide { Guide { counts: [] } }
 
 pub simd fn Guide.of(layout: bitvector.Layout, vector: [u8]) -> Guide {
   require vector.size == layout.byte_size, layout.size <= max_size
-  proved require bitvector.is_vector(vector, layout.size)
+  require layout.is_consistent(vector)
   claim result.is_of(vector, layout.size)
   claim never panics
 
