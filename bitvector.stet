@@ -103,7 +103,7 @@ pub fn Layout.new(size: Size) -> Layout {
   Layout { size, block_counts_at, group_counts_at, byte_size }
 }
 
-pub inline fn bit(vector: [u8], position: Int) -> Bool {
+internal inline fn bit(vector: [u8], position: Int) -> Bool {
   proved require 0 <= position < 8 * vector.size
   claim result == has_one(vector, position)
   claim never panics
@@ -112,7 +112,7 @@ pub inline fn bit(vector: [u8], position: Int) -> Bool {
 }
 
 // Call this from a `simd fn`, where counting a word's ones is one instruction.
-pub inline fn Layout.ones_before(self, vector: [u8], position: Int) -> Int {
+internal inline fn Layout.ones_before(self, vector: [u8], position: Int) -> Int {
   require vector.size == @byte_size, 0 <= position <= @size
   proved require is_vector(vector, @size)
   claim result == ones_to(vector, position)
@@ -179,7 +179,12 @@ fn mask_for(offset: Int, word: Int) -> u64 {
 }
 
 // Fills a zeroed vector with one bit for each item, and their counts.
-pub fn Layout.write<T: Plain>(self, edit vector: [u8], items: [T], is_set: pure fn(T) -> Bool) {
+internal fn Layout.write<T: Plain>(
+  self,
+  edit vector: [u8],
+  items: [T],
+  is_set: pure fn(T) -> Bool,
+) {
   require vector.size == @byte_size, items.size == @size
   proved require every byte in vector { byte == 0 }
   claim is_vector(vector, @size)

@@ -46,7 +46,7 @@ inline fn Guide.stretch_at(self, position: Int) -> (Int, Int) {
 
 // Estimates the ones before a position, as if those in its stretch were evenly spread. Like a true
 // count it rises by 0 or 1 at each step, so a search that follows it stays inside the vectors.
-pub inline fn Guide.ones_before(self, position: Int) -> Int {
+internal inline fn Guide.ones_before(self, position: Int) -> Int {
   proved require @covers(position)
   claim result == @estimate(position)
   claim never panics
@@ -56,7 +56,7 @@ pub inline fn Guide.ones_before(self, position: Int) -> Int {
 }
 
 // Whether each position's stretch is all zeros or all ones, which makes their estimates exact.
-pub inline fn Guide.is_exact_for(self, first: Int, second: Int) -> Bool {
+internal inline fn Guide.is_exact_for(self, first: Int, second: Int) -> Bool {
   proved require @covers(first), @covers(second)
   claim result == (@is_even_at(first) and @is_even_at(second))
   claim never panics

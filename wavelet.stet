@@ -228,7 +228,7 @@ inline fn Matrix.guess(self, edit search: Search, level: Level, depth: ProofOnly
   search.descend(level, position => level.guide.ones_before(position))
 }
 
-pub fn Matrix.find(self, search: Search) -> u64 {
+internal fn Matrix.find(self, search: Search) -> u64 {
   proved require @model.can_find(search)
   claim @model.is_answer(search, result)
   claim never panics
@@ -326,7 +326,7 @@ pub const batch_size = 32
 // Leaves what `find` would return in each search's `code`. One search spends most of its time
 // waiting for memory, so these go down the levels in batches, and each one's next bytes load while
 // the others take a turn.
-pub simd fn Matrix.find_each(self, edit searches: [Search]) {
+internal simd fn Matrix.find_each(self, edit searches: [Search]) {
   proved require every search in searches { @model.can_find(search) }
   claim every i, search in old searches { @model.is_answer(search, searches[i].code) }
   claim cost.steps() <= searches.size * (20 * @model.width() + 20)

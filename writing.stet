@@ -21,7 +21,7 @@ type DigitWidth = Int where 1 <= it <= digit_bits
 spec data Source { codes: List<u64>, top: Int }
 
 // Fills zeroed bytes with the matrix of the items' codes.
-pub fn write<T: Plain>(
+internal fn write<T: Plain>(
   edit levels: [u8],
   items: [T],
   width: Width,
@@ -230,8 +230,14 @@ fn write_digits<T: Plain>(
   layout = bitvector.Layout.new(count)
   piece_count = count.ceil_div(piece_size)
   var node_sizes = List<List<u32>>()
-  while node_sizes.size < piece_count {
-    first = node_sizes.size
+  for wave in 0..piece_count.ceil_div(wave_size) {
+    invariant node_sizes.size == min(wave * wave_size, piece_count)
+    invariant have_pieces(levels, source, width, piece_size, node_sizes.size)
+    invariant every done, sizes in node_sizes {
+      has_all_sizes(sizes, piece_of(codes, piece_size, done), source.top, width)
+    }
+
+    first = wave * wave_size
     pieces = cut_wave(items, width, digit_for, first, piece_size, source)
     place_wave(edit levels, layout, width, pieces, first, piece_size, source)
     for number, piece in take pieces {
@@ -262,7 +268,8 @@ fn cut_wave<T: Plain>(
     0 <= shift,
     source.top <= 64
   proved require every i, item in items { digit_for(item) == u16.wrap(source.codes[i] >> shift) }
-  claim result.size > 0 and is_wave(result, first, source, width, piece_size)
+  claim result.size == min(wave_size, items.size.ceil_div(piece_size) - first)
+  claim is_wave(result, first, source, width, piece_size)
   claim never panics
 
   parallel.filled_by(min(wave_size, items.size.ceil_div(piece_size) - first), number => {
