@@ -76,6 +76,7 @@ These hold for any heights and any file, of any size, with the index or without.
 - That the checksum is the CRC-64, and that it catches damage. The tests try every flipped bit of a small file, overwritten runs, and flipped bits in the readings, counts and padding of files of 70,000 and 300,000 readings.
 - Which `Refusal` a bad file gets, and what `parse_percent` reads.
 - That a file's bytes are those that the first version wrote, on a small record and on twenty million readings.
+- That the example above can be released in a program of its own, and prints what it says.
 - That a year, 30 years and 90 years each take at most twice as long as a week, one at a time and through `percentiles`. test/full_size.stet times that on twenty million readings. The times under Speed are measured by hand.
 
 The tests also compare the queries and the builder with plain versions, which would catch a mistake in the claims' own definitions.

@@ -272,9 +272,16 @@ fn cut_wave<T: Plain>(
   claim is_wave(result, first, source, width, piece_size)
   claim never panics
 
-  parallel.filled_by(min(wave_size, items.size.ceil_div(piece_size) - first), number => {
+  size = min(wave_size, items.size.ceil_div(piece_size) - first)
+  pieces = parallel.filled_by(size, number => {
     cut_piece(items, width, digit_for, first + number, piece_size, source)
   })
+
+  prove every number in 0..size {
+    pieces[number].is_of(piece_of(source.codes, piece_size, first + number), source.top, width)
+  }
+
+  pieces
 }
 
 fn cut_piece<T: Plain>(
