@@ -65,11 +65,10 @@ These hold for any heights and any file, of any size, with the index or without.
 - **Only a whole, consistent file opens.** `open` accepts a file exactly when its header, length, checksum, running counts, padding and extremes are all as the format says. If a file opens, it doesn't once it's cut short or added to.
 - **Nothing panics.** No file, heights or query can crash `build`, `open` or a method of an archive.
 - **A file is small.** It's at most 3.3% larger than the tightly packed readings, plus 72 bytes, plus 104 for each bit of height.
-- **A long period takes no more work than a fixed limit.** A percentile takes at most 150 steps for each bit of height, plus 150, however long the period and the record are. A step is about one turn of a loop.
 
 ### Where the proofs stop
 - They say that the stored checksum is what checksum.stet works out. They don't say that it's xz's CRC-64, or that damage changes it. So damage that leaves a file consistent, such as a changed start time, is caught by the checksum alone, and that's only tested.
-- The limit on steps is generous, and isn't a time. It rules out work that grows with the period.
+- They say that opening a file and finding a height always end, but not how long that takes.
 - They don't cover running out of memory, and they take Stet's compiler and standard library as correct.
 
 ## What's only tested

@@ -54,9 +54,6 @@ pub spec fn Archive.is_answer(self, period: Period, percent: Percent, answer: In
   if answer is some(height) { is_percentile(heights, percent, height) } else { heights.size == 0 }
 }
 
-// A query's work has a limit that depends on the bits in a height, and on nothing else.
-pub spec fn Archive.steps_per_query(self) -> Int { 150 * (@head.width() + 1) }
-
 spec fn header_for(heights: [Int], start: Moment, step: Step) -> Header {
   timeline = Timeline { start, step, count: heights.size }
   Header { timeline, lowest: heights.min() else 0, highest: heights.max() else 0 }

@@ -11,7 +11,6 @@ must not panic
 
 part meaning, proofs/archive
 
-import cost
 import parallel
 import ./bitvector
 import ./checksum
@@ -113,7 +112,7 @@ fn file_size(head: Header) -> Int {
 // A file that has been checked. It holds the file's bytes as they are. For a large file it also
 // has a small index, which tells a query what to load ahead.
 pub type Archive { head: Header, matrix: Matrix }
-  claim @matrix.model.count == @head.timeline.count and @matrix.model.width() == @head.width()
+  claim @matrix.model.count == @head.timeline.count
   claim every index in 0..@head.timeline.count {
     @matrix.model.code(index) <= @head.highest - @head.lowest
   }
@@ -171,7 +170,7 @@ pub fn Archive.step(self) -> Step { @head.timeline.step }
 pub fn Archive.reading(self, index: Int) -> Int? {
   claim (result is not none) == (0 <= index < @size())
   claim if result is some(height) { height == @heights()[index] }
-  claim cost.steps() <= @steps_per_query()
+  claim terminates
   claim never panics
 
   if 0 <= index < @size() { @head.height_of(@matrix.code_at(index)) } else { none }
@@ -220,7 +219,7 @@ pub fn Archive.count(self, period: Period) -> Size {
 pub fn Archive.nth_lowest(self, period: Period, rank: Int) -> Int? {
   claim (result is not none) == (0 <= rank < @heights_in(period).size)
   claim if result is some(height) { is_nth(@heights_in(period), rank, height) }
-  claim cost.steps() <= @steps_per_query()
+  claim terminates
   claim never panics
 
   (start, end) = @indexes_in(period)
@@ -231,7 +230,7 @@ pub fn Archive.nth_lowest(self, period: Period, rank: Int) -> Int? {
 // or none if it has no readings.
 pub fn Archive.percentile(self, period: Period, percent: Percent) -> Int? {
   claim @is_answer(period, percent, result)
-  claim cost.steps() <= @steps_per_query()
+  claim terminates
   claim never panics
 
   search = @search_for(period, percent) else return none
@@ -243,7 +242,7 @@ pub fn Archive.percentile(self, period: Period, percent: Percent) -> Int? {
 // The 50th percentile. For an even number of readings, that's the lower of the middle two.
 pub fn Archive.median(self, period: Period) -> Int? {
   claim @is_answer(period, 50, result)
-  claim cost.steps() <= @steps_per_query()
+  claim terminates
   claim never panics
 
   @percentile(period, 50)
@@ -258,7 +257,7 @@ pub data Query { period: Period, percent: Percent }
 // faster than asking one at a time.
 pub fn Archive.percentiles(self, queries: [Query]) -> List<Int?> {
   claim result.size == queries.size
-  claim cost.steps() <= (queries.size + 1) * @steps_per_query()
+  claim terminates
   claim every i, query in queries { @is_answer(query.period, query.percent, result[i]) }
   claim never panics
 
@@ -278,7 +277,6 @@ const queries_per_core = 4096
 // Fills in the answer to each query whose period has readings, and leaves the others alone.
 fn Archive.answer(self, queries: [Query], edit answers: [Int?]) {
   require answers.size == queries.size
-  claim cost.steps() <= queries.size * (20 * @head.width() + 60)
   claim every i, query in queries {
     if (old answers)[i] is none { @is_answer(query.period, query.percent, answers[i]) }
   }

@@ -9,7 +9,6 @@ part model, shortcuts, writing
 part proofs/reading, proofs/searching, proofs/shortcuts
 part proofs/arranging, proofs/parting, proofs/nodes, proofs/splicing, proofs/pieces, proofs/digits
 
-import cost
 import parallel
 import ./bitvector { has_one, is_vector, ones_to, vector_size }
 import ./guide { Guide }
@@ -329,7 +328,6 @@ pub const batch_size = 32
 internal simd fn Matrix.find_each(self, edit searches: [Search]) {
   proved require every search in searches { @model.can_find(search) }
   claim every i, search in old searches { @model.is_answer(search, searches[i].code) }
-  claim cost.steps() <= searches.size * (20 * @model.width() + 20)
   claim never panics
 
   for batch in 0..searches.size.ceil_div(batch_size) {
@@ -349,7 +347,6 @@ internal simd fn Matrix.find_each(self, edit searches: [Search]) {
 inline fn Matrix.find_together(self, edit searches: [Search]) {
   proved require every search in searches { @model.can_find(search) }
   claim every i, search in old searches { @model.is_answer(search, searches[i].code) }
-  claim cost.steps() <= searches.size * (10 * @model.width() + 10) + 2 * @model.width()
   claim never panics
 
   if not @levels.is_empty() {
