@@ -188,6 +188,7 @@ pub fn Archive.reading_at(self, moment: Moment) -> Int? {
     any index in 0..@size() { @micros_of(index) == moment.micros() }
   }
 
+  claim terminates
   claim never panics
 
   @reading(try @head.timeline.index_at(moment))

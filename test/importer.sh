@@ -2,7 +2,7 @@
 # Releases the README's example as a user's own program, and checks what it prints.
 #
 # An importer has to prove each `proved require` on a `pub` function again, even in a private module,
-# which turns its release from a second into many minutes. So those functions are `internal`.
+# which makes its release take over ten minutes. So those functions are `internal`.
 set -eu
 
 package=$PWD
@@ -16,5 +16,6 @@ sed -n '/^```stet$/,/^```$/p' "$package/README.md" | grep -v '^```' > src/main.s
 sed 's/^  may run nothing$/&\n  may edit river.bin/' package.stet > limits
 mv limits package.stet
 
-timeout 120 stet release
+# With an empty cache, this takes about half a minute on four cores.
+timeout 400 stet release
 test "$(out/main)" = "$(printf 'median 655\nflood 1210')"
