@@ -15,15 +15,52 @@ stet add "$package" gauges/riverheights
 cat > src/main.stet << 'END'
 must not panic
 
-import gauges/riverheights
+import gauges/riverheights { Archive, Period, Query }
+import time
+
+// A user's own claim can rest on the package's.
+fn median_or_zero(archive: Archive, period: Period) -> Int {
+  claim if archive.count(period) == 0 { result == 0 }
+
+  archive.median(period) else 0
+}
 
 fn main() {
   heights = Env.args().filter_map(arg => arg.to_int())
-  archive = riverheights.open(riverheights.build(heights, Moment.epoch(), 12h))
-  Console.print("{archive.size()} readings")
+  first = time.Date.of(2024, 3, 1) else return
+  last = time.Date.of(2024, 3, 3) else return
+  percent = riverheights.parse_percent("99.9") else return
+
+  file = riverheights.build(heights, first.start_of_day(), 12h)
+  archive = riverheights.open(file) catch refusal {
+    Console.print("{refusal}")
+    return
+  }
+
+  period = Period.days(first, last)
+  answers = [
+    archive.size(),
+    archive.count(period),
+    median_or_zero(archive, period),
+    archive.percentile(period, percent) else 0,
+    archive.nth_lowest(period, 1) else 0,
+    archive.reading(7) else 0,
+    archive.reading_at(archive.start() + archive.step()) else 0,
+    archive.time_of(2)?.seconds() else 0,
+  ]
+
+  together = archive.percentiles([Query { period, percent }]).map(answer => answer else 0)
+  Console.print("{answers} {together}")
 }
 END
 
+# The program has to call every public function, including any that's added later.
+names=$(cd "$package" && stet doc riverheights.stet | sed -n 's/^pub fn \([A-Za-z]*\.\)*\([a-z_0-9]*\).*/\2/p')
+test -n "$names"
+for name in $names; do
+  grep -q "\.$name(" src/main.stet || { echo "the program doesn't call $name"; exit 1; }
+done
+
 # With an empty cache, this takes over a minute on four cores.
 timeout 400 stet release
-test "$(out/main 412 430 655 1210 980 702 561 498)" = "8 readings"
+test "$(out/main 412 430 655 1210 980 702 561 498)" = "[8, 6, 655, 1210, 430, 498, 430, 1709337600] [1210]"
