@@ -27,7 +27,8 @@ type Shortcut {
 }
 
 simd fn Matrix.shortcut_for(self, span: Size) -> Shortcut {
-  proved require @is_guided, span * span_size < @model.count
+  // As a `proved require`, this stalls the proofs of an importer that calls `open`.
+  require @is_guided, span * span_size < @layout.size
   claim result.is_for(@model, span)
   claim never panics
 
