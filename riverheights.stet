@@ -52,13 +52,14 @@ pub fn build(heights: [Int], start: Moment, step: Step) -> List<u8> {
   var file = List.filled(file_size(head), u8(0))
   end = file.size - checksum.size
   file[..header.size].copy_from(head.bytes())
-  wavelet.write(
-    edit file[header.size..end],
-    heights,
-    head.width(),
-    height => head.code_of(height),
-    codes,
-  )
+
+  // This spells out `head.code_of`, since an importer can't prove that a call here doesn't panic.
+  wavelet.write(edit file[header.size..end], heights, head.width(), height => {
+    claim never panics
+
+    u64.wrap(height) -% u64.wrap(lowest)
+  }, codes)
+
   spec written = file
   file.store_le64(end, checksum.of(file[..end]))
   prove file[..end] == written[..end] and head.begins(file)

@@ -21,6 +21,9 @@ type DigitWidth = Int where 1 <= it <= digit_bits
 spec data Source { codes: List<u64>, top: Int }
 
 // Fills zeroed bytes with the matrix of the items' codes.
+//
+// A closure that a `proved require` calls, here or in `write_digits`, has to claim that it never
+// panics. Otherwise an importer that says `must not panic` is refused, as slow/no_panics.sh shows.
 internal fn write<T: Plain>(
   edit levels: [u8],
   items: [T],
@@ -46,7 +49,11 @@ internal fn write<T: Plain>(
 
     write_piece(edit levels, planes, width, source)
   } else if width <= digit_bits {
-    write_digits(edit levels, items, width, item => u16.wrap(code_of(item)), piece_size, source)
+    write_digits(edit levels, items, width, item => {
+      claim never panics
+
+      u16.wrap(code_of(item))
+    }, piece_size, source)
   } else {
     write_wide(edit levels, items, width, code_of, piece_size, codes)
   }
@@ -127,7 +134,12 @@ fn write_column(
   prove 0 <= depth * size <= end * size <= width * size
   spec source = Source { codes: arranged(codes, width, depth), top: width - depth }
   edit part = levels[byte_size(digits.size, depth)..byte_size(digits.size, end)]
-  write_digits(edit part, digits, end - depth, digit => digit, piece_size, proof_only(source))
+  write_digits(edit part, digits, end - depth, digit => {
+    claim never panics
+
+    digit
+  }, piece_size, proof_only(source))
+
   proof levels_join(levels, codes, width, depth, end)
 }
 
