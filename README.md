@@ -2,7 +2,7 @@
 
 Stores evenly spaced river readings in a compact file, and gives the median or any percentile between two dates without unpacking it. The file is a wavelet matrix, so a query takes one step for each bit of height, whether it covers a week or a century.
 
-Add it to a Stet program with `stet add PATH_TO_THIS_FOLDER gauges/riverheights`.
+Add it to a Stet program with `stet add PATH_TO_THIS_FOLDER gauges/riverheights`. The first time, that takes about a minute, since it checks that the package can't panic. Your own program may say `must not panic` too, which adds a minute or so to its first release.
 
 ```stet
 import gauges/riverheights { Period }
@@ -54,7 +54,7 @@ bench/flood_study.stet measures twenty million 13-bit readings of a made-up rive
 | A million readings at scattered times | 0.19 s |
 | A year's readings in order | 12 ms |
 
-Queries read the file's own bytes. For a file of 2 MB or more, `open` also makes an index (1.4 MB for this one), with which a single query skips or loads ahead most of its levels. It relies on a river changing slowly, so on pure noise a million single queries take about a second. A record of 2^32 readings or more goes without it.
+Queries read the file's own bytes. For a file of 2 MB or more, `open` also makes an index (1.4 MB for this one), with which a single query skips or loads ahead most of its levels. It relies on a river changing slowly, so on 16-bit noise a million single queries take about a second. Each bit of height adds to that, up to about 12 s for 64-bit noise (0.2 s through `percentiles`). A record of 2^32 readings or more goes without it.
 
 ## What's proved
 These hold for any heights and any file, of any size, with the index or without. proved.stet states the main ones from end to end, meaning.stet and model.stet define the words that the claims use, and the lemmas are in proofs/.
@@ -63,7 +63,7 @@ These hold for any heights and any file, of any size, with the index or without.
 - **A percentile is what sorting gives.** `percentile`, `median`, `percentiles` and `nth_lowest` return the height that you'd get by sorting the period's readings and counting along. They return none only if there's no such reading. A higher percent never gets a lower rank, and 0 and 100 get the first and the last.
 - **A period has the right readings.** It has exactly those that were taken from its start up to its end, and a moment finds the reading taken then. `Period.days` has exactly the moments whose date in UTC is from the first day to the last.
 - **Only a whole, consistent file opens.** `open` accepts a file exactly when its header, length, checksum, running counts, padding and extremes are all as the format says. If a file opens, it doesn't once it's cut short or added to.
-- **Nothing panics.** No file, heights or query can crash `build`, `open` or a method of an archive.
+- **Nothing panics.** No file, heights or query can crash `build`, `open` or a method of an archive. But passing a step that isn't above zero, or a percent outside 0 to 100, panics in your own code. If either comes from outside, check it with `Step.of`, `Percent.of` or `parse_percent`.
 - **A file is small.** It's at most 3.3% larger than the tightly packed readings, plus 72 bytes, plus 104 for each bit of height.
 
 ### Where the proofs stop
@@ -76,6 +76,7 @@ These hold for any heights and any file, of any size, with the index or without.
 - Which `Refusal` a bad file gets, and what `parse_percent` reads.
 - That a file's bytes are those that the first version wrote, on a small record and on twenty million readings.
 - That the example above can be released in a program of its own, and prints what it says.
-- That a year, 30 years and 90 years each take at most twice as long as a week, one at a time and through `percentiles`. test/full_size.stet times that on twenty million readings. The times under Speed are measured by hand.
+- That a program that says `must not panic` can call every function and be released. The gate doesn't try that, so run `sh slow/no_panics.sh` after a change to the code or its claims.
+- That a year, 30 years and 90 years each take at most twice as long as a week, one at a time and through `percentiles`. test/full_size.stet compares their best times on twenty million readings. The times under Speed are measured by hand.
 
 The tests also compare the queries and the builder with plain versions, which would catch a mistake in the claims' own definitions.
