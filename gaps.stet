@@ -1,8 +1,17 @@
 // A gap map says which of a record's slots are missing, and counts those before any position.
 //
-// It's a bit vector (bitvector.stet), with a one for each missing slot.
+// It takes one of two forms. A list suits a few long outages, and has these little-endian numbers
+// for each gap, in order:
+//
+//   8 bytes   the real readings before the gap
+//   8 bytes   the missing slots in it and in all earlier gaps
+//
+// If that would be longer, the map is a bit vector (bitvector.stet), with a one for each missing
+// slot. So a record with no gaps has an empty list, which takes no bytes.
 
 import ./bitvector { Layout }
+
+const entry_size = 16
 
 // How many slots a record has, how many of them are missing, and how many gaps those make.
 pub data Tally { slots: Size, missing: Size, gaps: Size } where missing <= slots
@@ -10,14 +19,33 @@ pub data Tally { slots: Size, missing: Size, gaps: Size } where missing <= slots
 pub fn Tally.real(self) -> Size { @slots - @missing }
 
 // How long the record's map is.
-pub fn Tally.byte_size(self) -> Size { Layout.new(@slots).byte_size }
+pub fn Tally.byte_size(self) -> Size { min(entry_size * @gaps, Layout.new(@slots).byte_size) }
+
+fn Tally.is_listed(self) -> Bool { entry_size * @gaps <= Layout.new(@slots).byte_size }
 
 // Returns the slots' tally, and the bytes of their map.
 pub fn write(slots: [Int?]) -> (Tally, List<u8>) {
   layout = Layout.new(slots.size)
   var vector = List.filled(layout.byte_size, u8(0))
   layout.write(edit vector, slots, slot => slot is none)
-  (tally_of_vector(vector, slots.size), vector)
+  tally = tally_of_vector(vector, slots.size)
+  if tally.is_listed() { (tally, list_of(vector, slots.size)) } else { (tally, vector) }
+}
+
+fn list_of(vector: [u8], slots: Size) -> List<u8> {
+  var list = List<u8>(), missing = 0
+  for position in 0..slots {
+    if not bitvector.bit(vector, position) { continue }
+    missing += 1
+
+    // A vector is padded with a zero, which ends a gap at the end of the record.
+    if not bitvector.bit(vector, position + 1) {
+      list.put_le64(u64(position + 1 - missing))
+      list.put_le64(u64(missing))
+    }
+  }
+
+  list
 }
 
 fn tally_of_vector(vector: [u8], slots: Size) -> Tally {
@@ -32,21 +60,62 @@ fn tally_of_vector(vector: [u8], slots: Size) -> Tally {
   Tally { slots, missing, gaps }
 }
 
+// The real readings before the gap that has this number in a list.
+inline fn real_before(list: [u8], number: Int) -> u64 { list.load_le64(entry_size * number) }
+
+// The missing slots in a list's first `count` gaps.
+inline fn missing_in(list: [u8], count: Int) -> u64 {
+  if count == 0 { 0 } else { list.load_le64(entry_size * count - 8) }
+}
+
 // A map that has been checked.
-pub type GapMap { pub readonly tally: Tally, bytes: List<u8>, layout: Layout }
+pub type GapMap { pub readonly tally: Tally, bytes: List<u8>, layout: Layout, is_listed: Bool }
 
 // Returns none unless these bytes are what `write` gives for some slots that have this tally.
 pub fn GapMap.read(bytes: [u8], tally: Tally) -> GapMap? {
   require bytes.size == tally.byte_size()
 
   layout = Layout.new(tally.slots)
-  if not layout.is_consistent(bytes) or tally_of_vector(bytes, tally.slots) != tally { return none }
-  GapMap { tally, bytes, layout }
+  is_listed = tally.is_listed()
+  is_consistent = if is_listed {
+    is_consistent_list(bytes, tally)
+  } else {
+    layout.is_consistent(bytes) and tally_of_vector(bytes, tally.slots) == tally
+  }
+
+  if is_consistent { GapMap { tally, bytes, layout, is_listed } } else { none }
 }
 
-pub simd fn GapMap.missing_before(self, position: Size) -> Size {
+// Whether each gap has a slot, follows a reading unless it's the first, and is inside the record.
+fn is_consistent_list(list: [u8], tally: Tally) -> Bool {
+  for number in 0..tally.gaps {
+    if missing_in(list, number + 1) <= missing_in(list, number) { return false }
+    if number > 0 and real_before(list, number) <= real_before(list, number - 1) { return false }
+    if real_before(list, number) > u64(tally.real()) { return false }
+  }
+
+  missing_in(list, tally.gaps) == u64(tally.missing)
+}
+
+pub inline fn GapMap.missing_before(self, position: Size) -> Size {
   require position <= @tally.slots
 
+  if @is_listed { @missing_by_list(position) } else { @missing_by_vector(position) }
+}
+
+inline fn GapMap.missing_by_list(self, position: Size) -> Size {
+  ended = @tally.gaps.partition_point(number => {
+    Int(real_before(@bytes, number)) + Int(missing_in(@bytes, number + 1)) <= position
+  })
+
+  missing = Int(missing_in(@bytes, ended))
+  if ended == @tally.gaps { return missing }
+
+  // If the position is inside the next gap, it has the same readings before it as the gap has.
+  max(missing, position - Int(real_before(@bytes, ended)))
+}
+
+simd fn GapMap.missing_by_vector(self, position: Size) -> Size {
   @layout.ones_before(@bytes, position)
 }
 
