@@ -14,7 +14,7 @@ import ./bitvector { Layout }
 const entry_size = 16
 
 // How many slots a record has, how many of them are missing, and how many gaps those make.
-pub data Tally { slots: Size, missing: Size, gaps: Size } where missing <= slots
+pub data Tally { slots: Size, missing: Size, gaps: Size } where gaps <= missing <= slots
 
 pub fn Tally.real(self) -> Size { @slots - @missing }
 
@@ -117,6 +117,14 @@ inline fn GapMap.missing_by_list(self, position: Size) -> Size {
 
 simd fn GapMap.missing_by_vector(self, position: Size) -> Size {
   @layout.ones_before(@bytes, position)
+}
+
+// Returns how many readings come before a slot's, or none if the slot is missing.
+pub inline fn GapMap.reading_number(self, position: Size) -> Size? {
+  require position < @tally.slots
+
+  missing = @missing_before(position)
+  if @missing_before(position + 1) == missing { position - missing } else { none }
 }
 
 // An unbroken run of missing slots, and the position of its first.

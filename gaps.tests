@@ -25,6 +25,7 @@ fn expect_plain_answers(slots: [Int?]) {
   var missing = 0
   for position, slot in slots {
     expect map.missing_before(position) == missing
+    expect map.reading_number(position) == if slot is none { none } else { position - missing }
     missing += Int(slot is none)
   }
 
@@ -86,7 +87,7 @@ test "a list is accepted only if some slots have it" {
       list.put_le64(numbers[choice / numbers.size.pow(place) % numbers.size])
     }
 
-    for missing in 0..=5 {
+    for missing in 2..=5 {
       map = GapMap.read(list, Tally { slots: 5, missing, gaps: 2 })
       expect (map is not none) == written.has((missing, list))
     }

@@ -1,21 +1,23 @@
 // The start of a file. Its numbers are little-endian, and those of 8 bytes are signed:
 //
 //   7 bytes   "RIVERWM"
-//   1 byte    the format's version, which is 1
-//   8 bytes   how many readings there are
+//   1 byte    the format's version, which is 1 if no slot is missing, and otherwise 2
+//   8 bytes   how many slots there are
 //   8 bytes   the time of the first, in microseconds since 1970 (UTC)
 //   8 bytes   the microseconds from each to the next
 //   8 bytes   the lowest height, or 0 if there are no readings
 //   8 bytes   the highest, likewise
-//  16 bytes   zeros, so that the levels start on a cache line
+//   8 bytes   how many slots are missing
+//   8 bytes   how many gaps those make
+//
+// That's 64 bytes, so the levels start on a cache line.
 
 must not panic
 
+import ./gaps { Tally }
 import ./timeline { Step, Timeline }
 
 const magic = "RIVERWM"
-const version = 1
-const padding_at = 48
 pub const size = 64
 
 // Why a file was refused.
@@ -31,7 +33,7 @@ Refusal is Shown {
   fn text(self) -> Text {
     match self {
       :not_an_archive => "this isn't a file of river heights"
-      :unknown_version(found) => "the file is in format {found}, and only format {version} is known"
+      :unknown_version(found) => "the file is in format {found}, and only 1 and 2 are known"
       :truncated => "the file is shorter than it should be"
       :trailing_bytes => "the file is longer than it should be"
       :bad_checksum => "the file is damaged: its checksum doesn't match"
@@ -40,36 +42,49 @@ Refusal is Shown {
   }
 }
 
-pub data Header { timeline: Timeline, lowest: Int, highest: Int } where lowest <= highest
+pub data Header { timeline: Timeline, lowest: Int, highest: Int, missing: Size, gap_count: Size }
+  where lowest <= highest, gap_count <= missing <= timeline.count
+
+pub fn Header.tally(self) -> Tally {
+  Tally { slots: @timeline.count, missing: @missing, gaps: @gap_count }
+}
+
+// How many slots have a reading.
+pub fn Header.real(self) -> Size { @timeline.count - @missing }
+
+// A reader that knows nothing of gaps refuses any version but 1.
+fn Header.version(self) -> u8 {
+  if @missing == 0 { 1 } else { 2 }
+}
 
 // Whether a file begins with this header, as the top of this file describes it.
 pub spec fn Header.begins(self, file: [u8]) -> Bool {
   file.size >= size
     and file[..magic.size] == magic.bytes
-    and file[magic.size] == version
+    and file[magic.size] == (if @missing == 0 { 1 } else { 2 })
     and file.load_le64(8) == u64.wrap(@timeline.count)
     and file.load_le64(16) == u64.wrap(@timeline.start.micros())
     and file.load_le64(24) == u64.wrap(@timeline.step.micros())
     and file.load_le64(32) == u64.wrap(@lowest)
     and file.load_le64(40) == u64.wrap(@highest)
-    and every at in padding_at..size { file[at] == 0 }
+    and file.load_le64(48) == u64.wrap(@missing)
+    and file.load_le64(56) == u64.wrap(@gap_count)
 }
 
 pub fn Header.bytes(self) -> List<u8> {
   claim result.size == size and @begins(result)
 
   var bytes = copy magic.bytes
-  bytes.push(version)
+  bytes.push(@version())
   Timeline { start, step, count } = @timeline
-  fields = [count, start.micros(), step.micros(), @lowest, @highest]
+  fields = [count, start.micros(), step.micros(), @lowest, @highest, @missing, @gap_count]
   for number, field in fields {
-    invariant bytes.size == 8 + 8 * number and bytes[..8] == magic.bytes + [version]
+    invariant bytes.size == 8 + 8 * number and bytes[..8] == magic.bytes + [@version()]
     invariant every done in 0..number { bytes.load_le64(8 + 8 * done) == u64.wrap(fields[done]) }
 
     bytes.put_le64(u64.wrap(field))
   }
 
-  bytes.grow_to(size, 0)
   bytes
 }
 
@@ -81,9 +96,11 @@ pub fn Header.read(file: [u8]) -> Header fails Refusal {
 
   if not magic.bytes.starts_with(file.first_items(magic.size)) { fail :not_an_archive }
   if file.size < size { fail :truncated }
-  if file[magic.size] != version { fail :unknown_version(file[magic.size]) }
-  if file[padding_at..size].any(byte => byte != 0) { fail :inconsistent }
-  read_fields(file) else fail :inconsistent
+  version = file[magic.size]
+  if version is not 1 | 2 { fail :unknown_version(version) }
+  head = read_fields(file) else fail :inconsistent
+  if head.version() != version { fail :inconsistent }
+  head
 }
 
 fn read_fields(file: [u8]) -> Header? {
@@ -91,8 +108,9 @@ fn read_fields(file: [u8]) -> Header? {
   start = try Moment.checked_from_micros(try file.le_i64(16))
   step = try Step.of(try Duration.checked_from_micros(try file.le_i64(24)))
   (lowest, highest) = (try file.le_i64(32), try file.le_i64(40))
-  if lowest > highest { return none }
-  Header { timeline: Timeline { start, step, count }, lowest, highest }
+  (missing, gap_count) = (try Size.of(try file.le_i64(48)), try Size.of(try file.le_i64(56)))
+  if lowest > highest or missing > count or gap_count > missing { return none }
+  Header { timeline: Timeline { start, step, count }, lowest, highest, missing, gap_count }
 }
 
 // How many bits each reading is stored in.

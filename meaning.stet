@@ -56,7 +56,13 @@ pub spec fn Archive.is_answer(self, period: Period, percent: Percent, answer: In
 
 spec fn header_for(heights: [Int], start: Moment, step: Step) -> Header {
   timeline = Timeline { start, step, count: heights.size }
-  Header { timeline, lowest: heights.min() else 0, highest: heights.max() else 0 }
+  Header {
+    timeline,
+    lowest: heights.min() else 0,
+    highest: heights.max() else 0,
+    missing: 0,
+    gap_count: 0,
+  }
 }
 
 // Whether these bytes are a whole and consistent file that has this header.

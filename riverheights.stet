@@ -1,8 +1,12 @@
 // Stores evenly spaced river readings in a compact file, which gives any percentile between two
 // dates without being unpacked.
 //
-// A file is a header (header.stet), then a wavelet matrix of the heights (wavelet.stet), and then
-// the CRC-64 of both, as xz computes it, in 8 little-endian bytes.
+// Each evenly spaced time in a record is a slot, which has a real reading or is missing. A gap is a
+// whole unbroken run of missing slots.
+//
+// A file is a header (header.stet), a wavelet matrix of the real readings' heights (wavelet.stet),
+// a map of the gaps (gaps.stet), and then the CRC-64 of all three, as xz computes it, in 8
+// little-endian bytes.
 
 pub module
 
@@ -14,6 +18,7 @@ part meaning, proofs/archive
 import parallel
 import ./bitvector
 import ./checksum
+import ./gaps { GapMap, Tally }
 import ./header { Header }
 import ./percent { rank_of }
 import ./timeline { Timeline }
@@ -45,16 +50,28 @@ pub fn build(heights: [Int], start: Moment, step: Step) -> List<u8> {
     }
   }
 
+  write_file(heights, start, step, Tally { slots: heights.size, missing: 0, gaps: 0 }, [])
+}
+
+// The same for a record whose slots are none where a reading is missing.
+pub fn build_with_gaps(slots: [Int?], start: Moment, step: Step) -> List<u8> {
+  (tally, map) = gaps.write(slots)
+  write_file(slots.filter_map(slot => slot), start, step, tally, map)
+}
+
+fn write_file(heights: [Int], start: Moment, step: Step, tally: Tally, map: [u8]) -> List<u8> {
   (lowest, highest) = extremes(heights)
-  head = Header { timeline: Timeline { start, step, count: heights.size }, lowest, highest }
+  timeline = Timeline { start, step, count: tally.slots }
+  head = Header { timeline, lowest, highest, missing: tally.missing, gap_count: tally.gaps }
   codes: ProofOnly<List<u64>> = proof_only(heights.map(height => u64.wrap(height - lowest)))
 
   var file = List.filled(file_size(head), u8(0))
-  end = file.size - checksum.size
+  (levels_end, end) = (map_at(head), file.size - checksum.size)
   file[..header.size].copy_from(head.bytes())
+  file[levels_end..end].copy_from(map)
 
   // This spells out `head.code_of`, since an importer can't prove that a call here doesn't panic.
-  wavelet.write(edit file[header.size..end], heights, head.width(), height => {
+  wavelet.write(edit file[header.size..levels_end], heights, head.width(), height => {
     claim never panics
 
     u64.wrap(height) -% u64.wrap(lowest)
@@ -63,7 +80,7 @@ pub fn build(heights: [Int], start: Moment, step: Step) -> List<u8> {
   spec written = file
   file.store_le64(end, checksum.of(file[..end]))
   prove file[..end] == written[..end] and head.begins(file)
-  proof wavelet.model_in_slice(file, header.size, end, heights.size, head.width())
+  proof wavelet.model_in_slice(file, header.size, levels_end, heights.size, head.width())
   proof built_extremes(heights, head, levels_in(file, head))
   file
 }
@@ -106,19 +123,19 @@ simd fn extremes_in(heights: [Int], start: Size, end: Size) -> (Int, Int) {
   (lowest, highest)
 }
 
-fn file_size(head: Header) -> Int {
-  header.size + wavelet.byte_size(head.timeline.count, head.width()) + checksum.size
-}
+fn map_at(head: Header) -> Int { header.size + wavelet.byte_size(head.real(), head.width()) }
 
-// A file that has been checked. It holds the file's bytes as they are. For a large file it also
-// has a small index, which tells a query what to load ahead.
-pub type Archive { head: Header, matrix: Matrix }
+fn file_size(head: Header) -> Int { map_at(head) + head.tally().byte_size() + checksum.size }
+
+// A file that has been checked. It holds the file's bytes as they are, and a copy of its gap map.
+// For a large file it also has a small index, which tells a query what to load ahead.
+pub type Archive { head: Header, matrix: Matrix, map: GapMap }
   claim @matrix.model.count == @head.timeline.count
   claim every index in 0..@head.timeline.count {
     @matrix.model.code(index) <= @head.highest - @head.lowest
   }
 
-// Checks every byte of a file, and accepts it only if `build` could have made it.
+// Checks every byte of a file, and accepts it only if it could have been built.
 pub fn open(take file: List<u8>) -> Archive fails Refusal {
   // It accepts exactly the files that are in the format, and keeps what they hold.
   claim if succeeds {
@@ -139,9 +156,10 @@ pub fn open(take file: List<u8>) -> Archive fails Refusal {
   if file.load_le64(end) != checksum.of(file[..end]) { fail :bad_checksum }
 
   // A faulty writer gives wrong contents a right checksum, and queries have to trust the counts.
-  matrix = Matrix.read(file, header.size, head.timeline.count, head.width()) else fail :inconsistent
+  map = GapMap.read(file[map_at(head)..end], head.tally()) else fail :inconsistent
+  matrix = Matrix.read(file, header.size, head.real(), head.width()) else fail :inconsistent
   if not has_stated_extremes(matrix, head) { fail :inconsistent }
-  Archive { head, matrix }
+  Archive { head, matrix, map }
 }
 
 // If this is so, every code stands for a height that fits in an Int.
@@ -150,7 +168,7 @@ fn has_stated_extremes(matrix: Matrix, head: Header) -> Bool {
   claim result == are_extremes(head, matrix.model)
   claim never panics
 
-  count = head.timeline.count
+  count = head.real()
   if count == 0 { return head.lowest == 0 and head.highest == 0 }
   lowest = matrix.find(Search { start: 0, end: count, rank: 0 })
   highest = matrix.find(Search { start: 0, end: count, rank: count - 1 })
@@ -158,23 +176,24 @@ fn has_stated_extremes(matrix: Matrix, head: Header) -> Bool {
   lowest == 0 and highest == head.code_of(head.highest)
 }
 
-// How many readings there are.
+// How many slots there are, including those that are missing.
 pub fn Archive.size(self) -> Size { @head.timeline.count }
 
-// When the first reading was taken.
+// The time of the first slot.
 pub fn Archive.start(self) -> Moment { @head.timeline.start }
 
-// The time from each reading to the next.
+// The time from each slot to the next.
 pub fn Archive.step(self) -> Step { @head.timeline.step }
 
-// Returns a reading by its position, counting from 0, or none if there's no such reading.
+// Returns a slot's reading by its position from 0, or none if it's missing or there's no such slot.
 pub fn Archive.reading(self, index: Int) -> Int? {
   claim (result is not none) == (0 <= index < @size())
   claim if result is some(height) { height == @heights()[index] }
   claim terminates
   claim never panics
 
-  if 0 <= index < @size() { @head.height_of(@matrix.code_at(index)) } else { none }
+  if not (0 <= index < @size()) { return none }
+  @head.height_of(@matrix.code_at(try @map.reading_number(index)))
 }
 
 // Returns the reading that was taken at exactly this moment, if there is one.
@@ -195,7 +214,7 @@ pub fn Archive.reading_at(self, moment: Moment) -> Int? {
   @reading(try @head.timeline.index_at(moment))
 }
 
-// Returns when a reading was taken, or none if there's no such reading or no Moment is that late.
+// Returns a slot's time, or none if there's no such slot or no Moment is that late.
 pub fn Archive.time_of(self, index: Int) -> Moment? {
   claim if result is some(moment) {
     0 <= index < @size() and moment.micros() == @micros_of(index)
@@ -207,7 +226,7 @@ pub fn Archive.time_of(self, index: Int) -> Moment? {
   @head.timeline.time_of(index)
 }
 
-// How many readings were taken in the period. Any part of it that's outside the record has none.
+// How many real readings the period has. Any part of it that's outside the record has none.
 pub fn Archive.count(self, period: Period) -> Size {
   claim result == @heights_in(period).size
   claim never panics
@@ -334,12 +353,13 @@ fn Archive.search_for(self, period: Period, percent: Percent) -> Search? {
   if start < end { Search { start, end, rank: rank_of(percent, end - start) } } else { none }
 }
 
+// Returns the period's real readings, as the two ends of a range of the matrix's indexes.
 inline fn Archive.indexes_in(self, period: Period) -> (Size, Size) {
   claim result.0 <= result.1 <= @size() and @heights_in(period) == @heights()[result.0..result.1]
 
   (start, end) = @head.timeline.indexes_in(period)
   proof stretch_is_range(self, period, start, end)
-  (start, end)
+  (start - @map.missing_before(start), end - @map.missing_before(end))
 }
 
 fn Archive.find(self, search: Search) -> Int {

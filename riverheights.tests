@@ -1,6 +1,7 @@
 import codec
 import crc
 import random
+import time
 
 const midnight = Moment.from_seconds(1_700_006_400)
 
@@ -166,7 +167,7 @@ test "a refusal says what's wrong" {
   expect open(with_bit_flipped(file, 7 * 8 + 1)) fails :unknown_version(3)
   expect open(with_bit_flipped(file, header.size * 8)) fails :bad_checksum
   expect open(with_new_checksum(with_bit_flipped(file, header.size * 8))) fails :inconsistent
-  expect "{Refusal.unknown_version(3)}" == "the file is in format 3, and only format 1 is known"
+  expect "{Refusal.unknown_version(3)}" == "the file is in format 3, and only 1 and 2 are known"
 }
 
 test "even with a matching checksum, a file opens only if build could have made it" {
@@ -217,6 +218,191 @@ test "a large file is refused wherever it's damaged" {
       expect open(with_new_checksum(damaged)) fails :inconsistent
     }
   }
+}
+
+fn date(year: Int, month: Int, day: Int) -> time.Date {
+  time.Date.of(year, month, day) else panic("the tests' dates are real")
+}
+
+fn march(first: Int, last: Int) -> Period { Period.days(date(2024, 3, first), date(2024, 3, last)) }
+
+fn from_march(slots: [Int?], step: Step = 12h) -> List<u8> {
+  build_with_gaps(slots, date(2024, 3, 1).start_of_day(), step)
+}
+
+fn record_a() -> List<u8> {
+  from_march([412, none, none, 1210, 980, none, 561, 498, none, none])
+}
+
+fn slots_in(archive: Archive) -> List<Int?> {
+  List.filled_by(archive.size(), i => archive.reading(i))
+}
+
+// Their map is a list if the runs are long, and a vector if they're short.
+fn sample_slots(run: Size) -> List<Int?> {
+  List<Int?>.filled_by(600, i => if i / run % 3 == 1 { none } else { i * i % 7 - 2 })
+}
+
+test "every slot comes back, at its own time" (slots: List<Int?>) {
+  archive = open(build_with_gaps(slots, midnight, 1h))
+  expect slots_in(archive) == slots
+  for hour, slot in slots { expect archive.reading_at(midnight + 1h * hour) == slot }
+  expect archive.reading(-1) is none and archive.reading(slots.size) is none
+}
+
+test "a record with gaps, worked by hand" {
+  archive = open(record_a())
+  all = march(1, 5)
+  expect archive.size() == 10 and archive.count(all) == 5 and archive.median(all) == 561
+  percents: List<Percent> = [0, 20, 20.000001, 100]
+  expected: List<Int?> = [412, 412, 498, 1210]
+  expect percents.map(percent => archive.percentile(all, percent)) == expected
+  expect archive.percentiles(percents.map(percent => Query { period: all, percent })) == expected
+  expect archive.nth_lowest(all, 4) == 1210 and archive.nth_lowest(all, 5) is none
+  expect archive.reading(3) == 1210 and archive.reading(2) is none
+  second = date(2024, 3, 2).start_of_day()
+  expect archive.reading_at(second) is none and archive.time_of(2) == second
+  expect archive.median(march(2, 3)) == 980
+  expect archive.count(march(5, 5)) == 0 and archive.median(march(5, 5)) is none
+}
+
+fn stand_ins() -> List<Int?> { [-9999, none, Int.min_value(), Int.max_value()] }
+
+fn all_dates() -> Period { Period.days(date(1, 1, 1), date(9999, 12, 31)) }
+
+fn two_years() -> Period { Period.days(date(2024, 1, 1), date(2025, 12, 31)) }
+
+test "no height stands for a missing reading" {
+  archive = open(from_march(stand_ins(), 1us))
+  expect slots_in(archive) == stand_ins() and archive.percentile(all_dates(), 50) == -9999
+}
+
+test "every slot may be missing" {
+  archive = open(from_march(List<Int?>.filled(1000, none)))
+  expect archive.size() == 1000 and archive.median(two_years()) is none
+}
+
+// Slots that are real or missing in runs of a random length, at a random width.
+fn random_slots(edit rng: random.Rng) -> List<Int?> {
+  (run, shift) = (1 << rng.below(10), rng.below(64))
+  var slots = List<Int?>(), is_missing = rng.chance(0.5)
+  for _ in 0..rng.below(1500) {
+    if rng.below(run) == 0 { is_missing = not is_missing }
+    slots.push(if is_missing { none } else { Int.wrap(rng.next()) >> shift })
+  }
+
+  slots
+}
+
+fn random_period(edit rng: random.Rng, hours: Size) -> Period {
+  start = rng.between(-300, 60 * hours + 100)
+  minutes(start, rng.between(start - 100, 60 * hours + 300))
+}
+
+fn sorted_readings(slots: [Int?], period: Period) -> List<Int> {
+  var stretch = List<Int>()
+  for hour, slot in slots {
+    if slot is some(height) and period.start <= midnight + 1h * hour < period.end {
+      stretch.push(height)
+    }
+  }
+
+  stretch.sorted()
+}
+
+test "a percentile is what sorting and counting the real readings gives" (seed: u32) {
+  var rng = random.new(seed)
+  slots = random_slots(edit rng)
+  archive = open(build_with_gaps(slots, midnight, 1h))
+  expect slots_in(archive) == slots
+  for _ in 0..10 {
+    period = random_period(edit rng, slots.size)
+    percent = Percent.units(rng.below(100_000_001))
+    sorted = sorted_readings(slots, period)
+    rank = rng.between(-1, sorted.size + 1)
+    expect archive.count(period) == sorted.size
+    expect archive.nth_lowest(period, rank) == sorted.get(rank)
+    expect archive.percentile(period, percent) == plain_percentile(sorted, percent)
+    expect archive.percentiles([Query { period, percent }]) == [plain_percentile(sorted, percent)]
+  }
+}
+
+test "with nothing missing, both ways of building give the same bytes" (heights: List<Int>) {
+  expect build_with_gaps(heights.map(height => some(height)), midnight, 1h) == hourly(heights)
+}
+
+test "those are the bytes that the first version wrote" {
+  heights = [412, 430, 655, 1210, 980, 702, 561, 498]
+  file = build(heights, date(2024, 3, 1).start_of_day(), 12h)
+  expect file.size == 1032 and file.load_le64(file.size - 8) == 0xf6cf_35e5_174d_bdcf
+  expect from_march(heights.map(height => some(height))) == file
+}
+
+test "the format with a list of gaps, worked by hand" {
+  expected = [
+    "5249564552574d02",            // The name and version
+    "0700000000000000",            // 7 slots
+    "40420f0000000000",            // A second into 1970
+    "e803000000000000",            // A millisecond apart
+    "ffffffffffffffff",            // The lowest is -1, so the codes are 3, 0 and 2
+    "0200000000000000",            // The highest is 2
+    "0400000000000000",            // 4 are missing
+    "0200000000000000",            // They make 2 gaps
+    "05{zeros(63)}02{zeros(31)}",  // The high bits of 3, 0 and 2, and their counts
+    "02{zeros(63)}01{zeros(31)}",  // The low bits of 0, 3 and 2, and their counts
+    "00{zeros(7)}01{zeros(7)}",    // After no readings, 1 is missing
+    "02{zeros(7)}04{zeros(7)}",    // After 2 readings, 3 more are
+  ]
+
+  file = build_with_gaps([none, 2, -1, none, none, none, 1], Moment.from_seconds(1), 1ms)
+  expect codec.hex(file[..file.size - 8]) == expected.join("") and with_new_checksum(file) == file
+}
+
+test "the format with a bit for each slot, worked by hand" {
+  expected = [
+    "5249564552574d02",              // The name and version
+    "0e00000000000000",              // 14 slots
+    "40420f0000000000",              // A second into 1970
+    "e803000000000000",              // A millisecond apart
+    "0500000000000000",              // The lowest is 5
+    "0500000000000000",              // So is the highest, and there are no levels
+    "0700000000000000",              // 7 are missing
+    "0700000000000000",              // They make 7 gaps
+    "aa2a{zeros(62)}07{zeros(31)}",  // The odd slots, and their counts
+  ]
+
+  slots = List<Int?>.filled_by(14, i => if i % 2 == 1 { none } else { 5 })
+  file = build_with_gaps(slots, Moment.from_seconds(1), 1ms)
+  expect codec.hex(file[..file.size - 8]) == expected.join("") and with_new_checksum(file) == file
+}
+
+test "a file with gaps is refused if it's cut short, added to or has a bit flipped" {
+  file = each(record_a(), from_march(sample_slots(100)), from_march(sample_slots(2)))
+  for size in 0..file.size { expect open(copy file[..size]) fails :truncated }
+  expect open(file + [0]) fails :trailing_bytes
+  for bit in 0..8 * file.size { expect open(with_bit_flipped(file, bit)) fails _ }
+}
+
+test "even with a matching checksum, a file with gaps opens only if it could have been built" {
+  slots: List<Int?> = each([none], [4, none, 4], sample_slots(100), sample_slots(2))
+  file = from_march(slots)
+  for bit in 0..8 * file.size {
+    forged = with_new_checksum(with_bit_flipped(file, bit))
+    archive = open(forged) catch _ { continue }
+
+    // A level river's file can be one of 2^55 slots, with the same gaps.
+    if archive.size() > 10_000 {
+      expect archive.reading(archive.size() - 1) == (slots[0] else 0)
+    } else {
+      expect build_with_gaps(slots_in(archive), archive.start(), archive.step()) == forged
+    }
+  }
+}
+
+test "a file's version has to say whether it has gaps" {
+  var file = each(record_a(), hourly([1, 2]))
+  file[7] = 3 - file[7]
+  expect open(with_new_checksum(file)) fails :inconsistent
 }
 
 fn zeros(count: Size) -> Text { "00".repeat(count) }

@@ -1,4 +1,4 @@
-// Turns dates into positions in a series of evenly spaced readings.
+// Turns dates into positions in a series of evenly spaced slots.
 
 must not panic
 
@@ -26,12 +26,12 @@ pub fn Period.days(first: time.Date, last: time.Date) -> Period {
 
 pub type Step = Duration where it > 0s
 
-// There are `count` readings. The first was taken at `start`, and the rest follow `step` apart.
+// There are `count` slots. The first is at `start`, and the rest follow `step` apart.
 pub data Timeline { start: Moment, step: Step, count: Size }
 
 pub spec fn Timeline.micros_of(self, index: Int) -> Int { @start.micros() + index * @step.micros() }
 
-// Returns the readings that were taken in the period, as the two ends of a range of indexes.
+// Returns the slots that are in the period, as the two ends of a range of indexes.
 pub fn Timeline.indexes_in(self, period: Period) -> (Size, Size) {
   claim result.0 <= result.1 <= @count
   claim every index in 0..@count {
@@ -50,7 +50,7 @@ fn Timeline.count_before(self, moment: Moment) -> Size {
   if elapsed <= 0 { 0 } else { min(elapsed.ceil_div(@step.micros()), @count) }
 }
 
-// Returns the index of the reading that was taken at exactly this moment, if there is one.
+// Returns the index of the slot that's at exactly this moment, if there is one.
 pub fn Timeline.index_at(self, moment: Moment) -> Size? {
   claim if result is some(index) { index < @count and @micros_of(index) == moment.micros() }
   claim if result is none {
@@ -61,7 +61,7 @@ pub fn Timeline.index_at(self, moment: Moment) -> Size? {
   if index < @count and @time_of(index) == moment { index } else { none }
 }
 
-// Returns none if there's no such reading, or if it's later than any Moment.
+// Returns none if there's no such slot, or if it's later than any Moment.
 pub fn Timeline.time_of(self, index: Int) -> Moment? {
   claim if result is some(moment) { 0 <= index < @count and moment.micros() == @micros_of(index) }
   claim if 0 <= index < @count and @micros_of(index) <= 1 << 59 { result is not none }
