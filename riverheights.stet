@@ -235,6 +235,18 @@ pub fn Archive.count(self, period: Period) -> Size {
   end - start
 }
 
+// A period's real readings, its missing slots, and its times that are outside the record. Those are
+// a whole number of steps from the record's start, in either direction, and aren't slots.
+pub data Coverage { real: Size, missing: Size, outside: Int }
+
+// How much of the period was measured. An empty or backward period has three zeros.
+pub fn Archive.coverage(self, period: Period) -> Coverage {
+  (start, end) = @head.timeline.indexes_in(period)
+  missing = @map.missing_before(end) - @map.missing_before(start)
+  outside = @head.timeline.times_in(period) - (end - start)
+  Coverage { real: end - start - missing, missing, outside }
+}
+
 // Returns the height at index `rank` among the period's readings, if they were sorted from the
 // lowest up, or none if there's no such index.
 pub fn Archive.nth_lowest(self, period: Period, rank: Int) -> Int? {

@@ -333,7 +333,7 @@ test "with nothing missing, both ways of building give the same bytes" (heights:
 
 test "those are the bytes that the first version wrote" {
   heights = [412, 430, 655, 1210, 980, 702, 561, 498]
-  file = build(heights, date(2024, 3, 1).start_of_day(), 12h)
+  file = without_gaps()
   expect file.size == 1032 and file.load_le64(file.size - 8) == 0xf6cf_35e5_174d_bdcf
   expect from_march(heights.map(height => some(height))) == file
 }
@@ -403,6 +403,74 @@ test "a file's version has to say whether it has gaps" {
   var file = each(record_a(), hourly([1, 2]))
   file[7] = 3 - file[7]
   expect open(with_new_checksum(file)) fails :inconsistent
+}
+
+fn counts_in(file: List<u8>, period: Period) -> (Int, Int, Int) {
+  Coverage { real, missing, outside } = open(file).coverage(period)
+  (real, missing, outside)
+}
+
+fn leap_days() -> Period { Period.days(date(2024, 2, 28), date(2024, 3, 1)) }
+
+fn without_gaps() -> List<u8> {
+  build([412, 430, 655, 1210, 980, 702, 561, 498], date(2024, 3, 1).start_of_day(), 12h)
+}
+
+test "coverage, worked by hand" {
+  expect counts_in(record_a(), march(1, 5)) == (5, 5, 0)
+  expect counts_in(record_a(), march(2, 3)) == (2, 2, 0)
+  expect counts_in(record_a(), march(5, 5)) == (0, 2, 0)
+  expect counts_in(record_a(), march(4, 7)) == (2, 2, 4)
+  expect counts_in(record_a(), march(5, 1)) == (0, 0, 0)
+  expect counts_in(record_a(), leap_days()) == (1, 1, 4)
+  expect counts_in(from_march(stand_ins(), 1us), all_dates()) == (3, 1, 315_537_897_599_999_996)
+  expect counts_in(from_march(List<Int?>.filled(1000, none)), two_years()) == (0, 1000, 462)
+  expect counts_in(from_march([]), two_years()) == (0, 0, 1462)
+  expect counts_in(without_gaps(), march(1, 5)) == (8, 0, 2)
+}
+
+// The plain version, which goes through every hour that a random period can have.
+fn plain_coverage(slots: [Int?], period: Period) -> Coverage {
+  var coverage = Coverage { real: 0, missing: 0, outside: 0 }
+  for hour in -10..slots.size + 10 {
+    if not (period.start <= midnight + 1h * hour < period.end) { continue }
+    if not (0 <= hour < slots.size) {
+      coverage.outside += 1
+    } else if slots[hour] is none {
+      coverage.missing += 1
+    } else {
+      coverage.real += 1
+    }
+  }
+
+  coverage
+}
+
+test "coverage is what going through the period's times gives" (seed: u32) {
+  var rng = random.new(seed)
+  slots = random_slots(edit rng)
+  archive = open(build_with_gaps(slots, midnight, 1h))
+  for _ in 0..10 {
+    period = random_period(edit rng, slots.size)
+    expect archive.coverage(period) == plain_coverage(slots, period)
+  }
+}
+
+test "the two halves of any period have its coverage between them" (
+  slots: List<Int?>,
+  start: Moment,
+  step: Step,
+  moments: [Moment; 3],
+) {
+  archive = open(build_with_gaps(slots, start, step))
+  cuts = moments.sorted()
+  before = archive.coverage(Period { start: cuts[0], end: cuts[1] })
+  after = archive.coverage(Period { start: cuts[1], end: cuts[2] })
+  expect archive.coverage(Period { start: cuts[0], end: cuts[2] }) == Coverage {
+    real: before.real + after.real,
+    missing: before.missing + after.missing,
+    outside: before.outside + after.outside,
+  }
 }
 
 fn zeros(count: Size) -> Text { "00".repeat(count) }

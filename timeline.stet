@@ -50,6 +50,17 @@ fn Timeline.count_before(self, moment: Moment) -> Size {
   if elapsed <= 0 { 0 } else { min(elapsed.ceil_div(@step.micros()), @count) }
 }
 
+// How many times in the period are a whole number of steps from the start, in either direction.
+// Some of them may be slots.
+pub fn Timeline.times_in(self, period: Period) -> Int {
+  max(@steps_to(period.end) - @steps_to(period.start), 0)
+}
+
+// The steps from the start to the first such time that isn't before this moment.
+fn Timeline.steps_to(self, moment: Moment) -> Int {
+  (moment.micros() - @start.micros()).ceil_div(@step.micros())
+}
+
 // Returns the index of the slot that's at exactly this moment, if there is one.
 pub fn Timeline.index_at(self, moment: Moment) -> Size? {
   claim if result is some(index) { index < @count and @micros_of(index) == moment.micros() }

@@ -39,3 +39,13 @@ test "a record can run past the last Moment" {
   expect timeline.indexes_in(Period.days(day(11), day(12))) == (1, 3)
   expect timeline.time_of(19_999_999) is none
 }
+
+test "a period's times are counted on both sides of the record" {
+  timeline = hourly_for_three_days()
+  expect timeline.times_in(Period.days(day(1), day(31))) == 31 * 24
+  expect timeline.times_in(Period.days(day(12), day(10))) == 0
+  (start, end) = (timeline.start - 3h, timeline.start - 1h)
+  expect timeline.times_in(Period { start, end }) == 2
+  expect timeline.times_in(Period { start: start + 1us, end }) == 1
+  expect timeline.times_in(Period { start, end: end + 1us }) == 3
+}
