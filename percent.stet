@@ -24,6 +24,11 @@ pub fn rank_of(percent: Percent, count: Size) -> Size {
   max(needed - 1, 0)
 }
 
+// Whether `part` is at least this percent of `whole`, exactly.
+pub fn is_reached(percent: Percent, part: Size, whole: Int) -> Bool {
+  i128(part) * units_in_whole >= i128(whole) * percent.units
+}
+
 // A rarer flood is never reported as a lower one.
 pub proof fn higher_percent_is_never_lower(lower: Percent, higher: Percent, count: Size) {
   require count > 0, lower <= higher

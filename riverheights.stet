@@ -20,7 +20,7 @@ import ./bitvector
 import ./checksum
 import ./gaps { GapMap, Tally }
 import ./header { Header }
-import ./percent { rank_of }
+import ./percent { is_reached, rank_of }
 import ./timeline { Timeline }
 import ./wavelet { Matrix, Search }
 
@@ -260,13 +260,19 @@ pub fn Archive.nth_lowest(self, period: Period, rank: Int) -> Int? {
 }
 
 // Returns the period's lowest reading that has at least `percent` of its readings at or below it,
-// or none if it has no readings.
-pub fn Archive.percentile(self, period: Period, percent: Percent) -> Int? {
+// or none if it has no readings. It's also none unless the real readings are at least
+// `least_coverage` percent of the three counts in the period's `coverage`.
+pub fn Archive.percentile(
+  self,
+  period: Period,
+  percent: Percent,
+  least_coverage: Percent = 0,
+) -> Int? {
   claim @is_answer(period, percent, result)
   claim terminates
   claim never panics
 
-  search = @search_for(period, percent) else return none
+  search = @search_for(Query { period, percent, least_coverage }) else return none
   code = @matrix.find(search)
   proof answer_is_percentile(self, period, percent, search, code)
   @head.height_of(code)
@@ -284,7 +290,7 @@ pub fn Archive.median(self, period: Period) -> Int? {
 // Reads a percent such as "99.9". Returns none unless it's from 0 to 100, with at most six places.
 pub fn parse_percent(text: Str) -> Percent? { percent.parse(text) }
 
-pub data Query { period: Period, percent: Percent }
+pub data Query { period: Period, percent: Percent, least_coverage: Percent = 0 }
 
 // Returns what `percentile` would for each query, in order. On a large file it's several times
 // faster than asking one at a time.
@@ -307,7 +313,7 @@ pub fn Archive.percentiles(self, queries: [Query]) -> List<Int?> {
 // How many queries one core takes at a time.
 const queries_per_core = 4096
 
-// Fills in the answer to each query whose period has readings, and leaves the others alone.
+// Fills in the answer to each query that has one, and leaves the others alone.
 fn Archive.answer(self, queries: [Query], edit answers: [Int?]) {
   require answers.size == queries.size
   claim every i, query in queries {
@@ -327,7 +333,7 @@ fn Archive.answer(self, queries: [Query], edit answers: [Int?]) {
       places.has(at) or @is_answer(queries[at].period, queries[at].percent, none)
     }
 
-    if @search_for(query.period, query.percent) is some(search) {
+    if @search_for(query) is some(search) {
       searches.push(search)
       places.push(place)
     }
@@ -352,17 +358,26 @@ fn Archive.answer(self, queries: [Query], edit answers: [Int?]) {
   }
 }
 
-fn Archive.search_for(self, period: Period, percent: Percent) -> Search? {
+fn Archive.search_for(self, query: Query) -> Search? {
   claim if result is some(search) {
-    @is_search_for(period, percent, search)
+    @is_search_for(query.period, query.percent, search)
   } else {
-    @is_answer(period, percent, none)
+    @is_answer(query.period, query.percent, none)
   }
 
   claim never panics
 
+  Query { period, percent, least_coverage } = query
   (start, end) = @indexes_in(period)
-  if start < end { Search { start, end, rank: rank_of(percent, end - start) } } else { none }
+  if start == end { return none }
+
+  // Counting the period's times takes two divisions, which most queries can do without.
+  if least_coverage > 0
+      and not is_reached(least_coverage, end - start, @head.timeline.times_in(period)) {
+    return none
+  }
+
+  Search { start, end, rank: rank_of(percent, end - start) }
 }
 
 // Returns the period's real readings, as the two ends of a range of the matrix's indexes.

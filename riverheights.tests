@@ -473,6 +473,57 @@ test "the two halves of any period have its coverage between them" (
   }
 }
 
+test "a least coverage is compared exactly, and each query has its own" {
+  archive = open(record_a())
+  queries = [
+    Query { period: march(1, 5), percent: 50, least_coverage: 50 },
+    Query { period: march(1, 5), percent: 50, least_coverage: 50.000001 },
+    Query { period: leap_days(), percent: 50 },
+    Query { period: leap_days(), percent: 50, least_coverage: 16.666666 },
+    Query { period: leap_days(), percent: 50, least_coverage: 16.666667 },
+  ]
+
+  expected: List<Int?> = [561, none, 412, 412, none]
+  expect archive.percentiles(queries) == expected
+  expect archive.percentile(leap_days(), 50) == 412
+  for i, query in queries {
+    expect archive.percentile(query.period, 50, query.least_coverage) == expected[i]
+  }
+}
+
+test "a least coverage works on the widest period, and on a record without gaps" {
+  archive = open(from_march(stand_ins(), 1us))
+  expect archive.percentile(all_dates(), 50, least_coverage: 0.000001) is none
+  expect archive.percentile(all_dates(), 50, least_coverage: 100) is none
+  whole = open(without_gaps())
+  expect whole.percentile(march(1, 4), 50, least_coverage: 100) == 561
+  expect whole.percentile(march(1, 5), 50, least_coverage: 80) == 561
+  expect whole.percentile(march(1, 5), 50, least_coverage: 80.000001) is none
+}
+
+test "a percentile is withheld just when its least coverage is above the period's" (seed: u32) {
+  var rng = random.new(seed)
+  slots = random_slots(edit rng)
+  archive = open(build_with_gaps(slots, midnight, 1h))
+  var queries = List<Query>(), expected = List<Int?>()
+  for _ in 0..10 {
+    period = random_period(edit rng, slots.size)
+    percent = Percent.units(rng.below(100_000_001))
+    Coverage { real, missing, outside } = plain_coverage(slots, period)
+    highest_met = if real == 0 { 0 } else { real * 100_000_000 / (real + missing + outside) }
+    for units in [0, highest_met, min(highest_met + 1, 100_000_000), rng.below(100_000_001)] {
+      queries.push(Query { period, percent, least_coverage: Percent.units(units) })
+      usual = plain_percentile(sorted_readings(slots, period), percent)
+      expected.push(if units <= highest_met { usual } else { none })
+    }
+  }
+
+  expect archive.percentiles(queries) == expected
+  for i, query in queries {
+    expect archive.percentile(query.period, query.percent, query.least_coverage) == expected[i]
+  }
+}
+
 fn zeros(count: Size) -> Text { "00".repeat(count) }
 
 fn with_bit_flipped(file: [u8], bit: Size) -> List<u8> {
