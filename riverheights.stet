@@ -29,6 +29,7 @@ pub type SixPlaces = percent.SixPlaces  // The decimal that a Percent is a range
 pub type Period = timeline.Period
 pub type Step = timeline.Step
 pub type Refusal = header.Refusal
+pub type Gap = gaps.Gap
 
 // Returns the bytes of a file. The first reading was taken at `start`, and the rest `step` apart.
 pub fn build(heights: [Int], start: Moment, step: Step) -> List<u8> {
@@ -245,6 +246,12 @@ pub fn Archive.coverage(self, period: Period) -> Coverage {
   missing = @map.missing_before(end) - @map.missing_before(start)
   outside = @head.timeline.times_in(period) - (end - start)
   Coverage { real: end - start - missing, missing, outside }
+}
+
+// Lists the period's gaps in time order, cut off at its ends. Outside times aren't gaps.
+pub fn Archive.gaps(self, period: Period) -> List<Gap> {
+  (start, end) = @head.timeline.indexes_in(period)
+  @map.gaps_in(start, end)
 }
 
 // Returns the height at index `rank` among the period's readings, if they were sorted from the

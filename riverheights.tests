@@ -524,6 +524,49 @@ test "a percentile is withheld just when its least coverage is above the period'
   }
 }
 
+fn gaps_in(file: List<u8>, period: Period) -> List<(Int, Int)> {
+  open(file).gaps(period).map(gap => (gap.position, gap.slots))
+}
+
+test "a period's gaps, worked by hand" {
+  expect gaps_in(record_a(), march(1, 5)) == [(1, 2), (5, 1), (8, 2)]
+  expect gaps_in(record_a(), march(2, 3)) == [(2, 1), (5, 1)]
+  expect gaps_in(record_a(), march(5, 5)) == [(8, 2)]
+  expect gaps_in(record_a(), march(4, 7)) == [(8, 2)]
+  expect gaps_in(record_a(), leap_days()) == [(1, 1)]
+  expect gaps_in(record_a(), march(5, 1)).is_empty()
+  expect gaps_in(from_march(List<Int?>.filled(1000, none)), two_years()) == [(0, 1000)]
+  expect gaps_in(from_march([]), two_years()).is_empty()
+  expect gaps_in(without_gaps(), march(1, 5)).is_empty()
+}
+
+test "the gaps have the period's missing slots in order, and no two touch" (seed: u32) {
+  var rng = random.new(seed)
+  slots = random_slots(edit rng)
+  period = random_period(edit rng, slots.size)
+  var missing = List<Int>(), listed = List<Int>()
+  for hour, slot in slots {
+    if slot is none and period.start <= midnight + 1h * hour < period.end { missing.push(hour) }
+  }
+
+  for gap in open(build_with_gaps(slots, midnight, 1h)).gaps(period) {
+    expect gap.slots > 0 and listed.last() != gap.position - 1
+    for position in gap.position..gap.position + gap.slots { listed.push(position) }
+  }
+
+  expect listed == missing
+}
+
+// Going through its slots would never end.
+test "the gaps of a record of 2^55 slots are listed at once" {
+  var file = from_march([5, none, none, 5], 1us)
+  file.store_le64(8, 1 << 55)
+  file.store_le64(48, 1 << 54)
+  file.store_le64(header.size, 1 << 53)
+  file.store_le64(header.size + 8, 1 << 54)
+  expect gaps_in(with_new_checksum(file), all_dates()) == [(1 << 53, 1 << 54)]
+}
+
 fn zeros(count: Size) -> Text { "00".repeat(count) }
 
 fn with_bit_flipped(file: [u8], bit: Size) -> List<u8> {
