@@ -1,8 +1,9 @@
-// Builds twenty million readings and asks a million questions. It prints how long each part took,
-// and panics if an answer is wrong, the file is too large or a long stretch is slow.
+// Builds twenty million slots, with gaps and without, and asks a million questions. It prints how
+// long each part took, and panics if an answer is wrong, the file is too large or a long stretch is
+// slow.
 
 import random
-import riverheights { Archive, Percent, Period, Query }
+import riverheights { Archive, Coverage, Gap, Percent, Period, Query }
 import ../demo/river
 
 const count = 20_000_000
@@ -115,6 +116,96 @@ fn try_record(name: Str, heights: [Int]) -> u64 {
   checksum
 }
 
+// A record with gaps, and what it has to give.
+type Case {
+  name: Str,
+  is_missing: fn(Int) -> Bool,
+  real: Size,
+  percentiles: List<Int?>,  // The 5th, the 50th and the 99.9th
+  gap_count: Size,
+  first_gap: Gap,
+  last_gap: Gap,
+  max_bytes: Size,
+}
+
+fn is_in_outage(index: Int) -> Bool { index % 10_000 >= 9600 }
+
+fn is_between_hours(index: Int) -> Bool { index % 4 != 0 }
+
+fn try_gaps(case: Case) {
+  Console.print("== {case.name}")
+  slots = List<Int?>.filled_by(count, i => if case.is_missing(i) { none } else { i % 4001 })
+  file = timed("build", () => riverheights.build_with_gaps(slots, start, step))
+  Console.print("{file.size.with_commas()} bytes")
+  if file.size > case.max_bytes { panic("the file is too large") }
+
+  archive = timed("open", () => riverheights.open(file))
+  whole = period_of(0, count)
+  percents: List<Percent> = [5, 50, 99.9]
+  if percents.map(percent => archive.percentile(whole, percent)) != case.percentiles {
+    panic("a percentile is wrong")
+  }
+
+  if archive.count(whole) != case.real { panic("the count is wrong") }
+  gaps = timed("list the gaps", () => archive.gaps(whole))
+  if gaps.size != case.gap_count or gaps.first() != case.first_gap or gaps.last() != case.last_gap {
+    panic("the gaps are wrong")
+  }
+
+  for index in 0..count by 7 {
+    if archive.reading(index) != slots[index] { panic("slot {index} is wrong") }
+  }
+
+  compare_coverages(archive, slots)
+  compare_lengths(archive)
+}
+
+fn compare_coverages(archive: Archive, slots: [Int?]) {
+  var missing_before: List<Int> = [0], rng = random.new(3)
+  for i, slot in slots { missing_before.push(missing_before[i] + Int(slot is none)) }
+
+  ranges = List.filled_by(query_count, _ => (rng.below(count / 2), count - rng.below(count / 2)))
+  coverages = timed("a million coverages", () => {
+    ranges.map(((first, end)) => archive.coverage(period_of(first, end)))
+  })
+
+  for i, (first, end) in ranges {
+    missing = missing_before[end] - missing_before[first]
+    if coverages[i] != Coverage { real: end - first - missing, missing, outside: 0 } {
+      panic("the coverage from {first} to {end} is wrong")
+    }
+  }
+}
+
+// The early gaps make the map a bit vector, and a listing mustn't go through the later bits.
+fn try_long_runs() {
+  Console.print("== short gaps, and then long runs")
+  slots = List<Int?>.filled_by(count, i => {
+    if (i < count / 10 and is_between_hours(i)) or i >= count / 2 { none } else { 0 }
+  })
+
+  archive = riverheights.open(riverheights.build_with_gaps(slots, start, step))
+  var best = [1h, 1h]
+  for _ in 0..200 {
+    for i, reach in [2000, count / 3] {
+      period = period_of(count / 2 - reach, count / 2 + reach)
+      began = Clock.monotonic()
+      for _ in 0..100 {
+        if archive.gaps(period) != [Gap { position: count / 2, slots: reach }] {
+          panic("the last gap is wrong")
+        }
+      }
+
+      best[i] = min(best[i], Clock.monotonic() - began)
+    }
+  }
+
+  Console.print("100 listings of a short gap: {best[0]}, and of a long one: {best[1]}")
+  if best[1] > best[0] * 5 {
+    panic("a gap that's 3,000 times as long takes over 5 times as long")
+  }
+}
+
 fn main() {
   _ = try_record("a made-up river", river.made_up_heights(count, step))
 
@@ -124,4 +215,28 @@ fn main() {
 
   // The first version of the package wrote this, a level at a time.
   if checksum != 0xf784_852f_fdd5_ee00 { panic("the file's bytes have changed") }
+
+  try_gaps(Case {
+    name: "long outages",
+    is_missing: is_in_outage,
+    real: 19_200_000,
+    percentiles: [198, 2000, 3997],
+    gap_count: 2000,
+    first_gap: Gap { position: 9600, slots: 400 },
+    last_gap: Gap { position: 19_999_600, slots: 400 },
+    max_bytes: 29_777_552,
+  })
+
+  try_gaps(Case {
+    name: "millions of short gaps",
+    is_missing: is_between_hours,
+    real: 5_000_000,
+    percentiles: [200, 2000, 3996],
+    gap_count: 5_000_000,
+    first_gap: Gap { position: 1, slots: 3 },
+    last_gap: Gap { position: 19_999_997, slots: 3 },
+    max_bytes: 10_492_480,
+  })
+
+  try_long_runs()
 }
