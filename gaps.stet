@@ -100,10 +100,11 @@ fn is_consistent_list(list: [u8], tally: Tally) -> Bool {
 pub inline fn GapMap.missing_before(self, position: Size) -> Size {
   require position <= @tally.slots
 
+  if @tally.missing == 0 { return 0 }
   if @is_listed { @missing_by_list(position) } else { @missing_by_vector(position) }
 }
 
-inline fn GapMap.missing_by_list(self, position: Size) -> Size {
+fn GapMap.missing_by_list(self, position: Size) -> Size {
   ended = @tally.gaps.partition_point(number => {
     Int(real_before(@bytes, number)) + Int(missing_in(@bytes, number + 1)) <= position
   })
