@@ -1,0 +1,94 @@
+// Why a map's counts are those that you'd get by going through the slots.
+
+part of gaps
+
+// A count rises by at most one for each slot.
+pub proof fn missing_rise(marks: [Bool], from: Int, to: Int) {
+  require 0 <= from <= to
+  claim 0 <= missing_to(marks, to) - missing_to(marks, from) <= to - from
+}
+
+proof fn gaps_rise(marks: [Bool], from: Int, to: Int) {
+  require 0 <= from <= to
+  claim gaps_to(marks, from) <= gaps_to(marks, to)
+}
+
+// If a count rises with every slot of a range, or with none, those slots are all alike.
+proof fn count_shows_run(marks: [Bool], start: Int, end: Int, is_missing: Bool) {
+  require 0 <= start <= end <= marks.size
+  require missing_to(marks, end) == missing_to(marks, start) + (end - start) * Int(is_missing)
+  claim every position in start..end { marks[position] == is_missing } by {
+    missing_rise(marks, start, position)
+    missing_rise(marks, position + 1, end)
+  }
+}
+
+pub proof fn map_has_missing(bytes: [u8], tally: Tally) {
+  require is_map(bytes, tally)
+  claim missing_to(marks_of(bytes, tally), tally.slots) == tally.missing
+
+  if has_list(tally) { missing_in_list(bytes, tally, tally.gaps, tally.slots) }
+}
+
+proof fn missing_in_vector(vector: [u8], slots: Int, end: Int) {
+  require 0 <= end <= slots
+  decreases end
+  claim missing_to(bits_of(vector, slots), end) == ones_to(vector, end)
+
+  if end > 0 { missing_in_vector(vector, slots, end - 1) }
+}
+
+proof fn list_rises(list: [u8], tally: Tally, earlier: Int, later: Int) {
+  require is_list(list, tally), 0 <= earlier <= later <= tally.gaps
+  decreases later
+  claim missing_through(list, earlier) <= missing_through(list, later)
+  claim later == tally.gaps or real_until(list, earlier) <= real_until(list, later)
+
+  if earlier < later { list_rises(list, tally, earlier, later - 1) }
+}
+
+proof fn list_is_bounded(list: [u8], tally: Tally) {
+  require is_list(list, tally)
+  claim every count in 0..tally.gaps + 1 { missing_through(list, count) <= tally.missing } by {
+    list_rises(list, tally, count, tally.gaps)
+  }
+}
+
+// Once some gaps have ended, a position can only be in the next.
+proof fn next_gap_decides(list: [u8], tally: Tally, ended: Int, position: Int) {
+  require is_list(list, tally), 0 <= ended <= tally.gaps
+  require ended == 0 or gap_end(list, ended - 1) <= position
+  require ended == tally.gaps or position < gap_end(list, ended)
+  claim is_in_list(list, tally.gaps, position)
+    == (ended < tally.gaps and position >= gap_start(list, ended))
+
+  prove every number in 0..ended { gap_end(list, number) <= position } by {
+    list_rises(list, tally, number, ended - 1)
+    list_rises(list, tally, number + 1, ended)
+  }
+
+  prove every number in ended + 1..tally.gaps { position < gap_start(list, number) } by {
+    list_rises(list, tally, ended, number)
+    list_rises(list, tally, ended + 1, number)
+  }
+}
+
+proof fn missing_in_list(list: [u8], tally: Tally, ended: Int, position: Int) {
+  require is_list(list, tally), 0 <= ended <= tally.gaps, 0 <= position <= tally.slots
+  require ended == 0 or gap_end(list, ended - 1) <= position
+  require ended == tally.gaps or position <= gap_end(list, ended)
+  decreases ended + position
+  claim missing_to(listed_marks(list, tally), position)
+    == if ended == tally.gaps {
+      missing_through(list, ended)
+    } else {
+      max(missing_through(list, ended), position - real_until(list, ended))
+    }
+
+  if ended > 0 and position == gap_end(list, ended - 1) {
+    missing_in_list(list, tally, ended - 1, position)
+  } else if position > 0 {
+    missing_in_list(list, tally, ended, position - 1)
+    next_gap_decides(list, tally, ended, position - 1)
+  }
+}
