@@ -191,7 +191,7 @@ pub inline fn GapMap.missing_before(self, position: Size) -> Size {
   claim terminates
   claim never panics
 
-  proof map_has_missing(@bytes, @tally)
+  proof counts_add_up(self)
   proof missing_rise(@marks(), position, @tally.slots)
   if @tally.missing == 0 { return 0 }
   if @is_listed { @missing_by_list(position) } else { @missing_by_vector(position) }
@@ -234,7 +234,7 @@ pub inline fn GapMap.reading_number(self, position: Size) -> Size? {
 
   claim never panics
 
-  proof map_has_missing(@bytes, @tally)
+  proof counts_add_up(self)
   proof missing_rise(@marks(), position + 1, @tally.slots)
   missing = @missing_before(position)
   if @missing_before(position + 1) == missing { position - missing } else { none }

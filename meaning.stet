@@ -3,22 +3,54 @@
 
 part of riverheights
 
-// The readings, in the order that they were taken.
-pub spec fn Archive.heights(self) -> List<Int> {
+// The slots in time order, each with its height or none.
+pub spec fn Archive.slots(self) -> List<Int?> { spread(@heights(), @map.marks()) }
+
+// The real readings, in the order that they were taken.
+pub spec fn Archive.heights(self) -> List<Int> { heights_of(@head, @matrix.model) }
+
+spec fn heights_of(head: Header, levels: wavelet.Model) -> List<Int> {
   opaque
 
-  claim result.size == @head.timeline.count
-  claim every index, height in result { height == @head.lowest + @matrix.model.code(index) }
+  claim result.size == max(levels.count, 0)
+  claim every index, height in result { height == head.lowest + levels.code(index) }
 
-  range_list(0, @head.timeline.count).map(index => @head.lowest + @matrix.model.code(index))
+  range_list(0, max(levels.count, 0)).map(index => head.lowest + levels.code(index))
 }
 
-// When a reading was taken, in microseconds since 1970.
+// Deals heights out in order, to the slots that aren't marked as missing.
+spec fn spread(heights: [Int], marks: [Bool]) -> List<Int?> {
+  opaque
+
+  claim result.size == marks.size
+  claim every index, slot in result {
+    slot == if marks[index] { none } else { heights.get(index - missing_to(marks, index)) }
+  }
+
+  range_list(0, marks.size).map(index => {
+    if marks[index] { none } else { heights.get(index - missing_to(marks, index)) }
+  })
+}
+
+// A slot's time, in microseconds since 1970.
 pub spec fn Archive.micros_of(self, index: Int) -> Int { @head.timeline.micros_of(index) }
 
-pub spec fn Archive.heights_in(self, period: Period) -> List<Int> {
-  taken_in(@heights(), @start(), @step(), period)
+pub spec fn Archive.slots_in(self, period: Period) -> List<Int?> {
+  slots_during(@slots(), @start(), @step(), period)
 }
+
+pub spec fn Archive.heights_in(self, period: Period) -> List<Int> { readings_of(@slots_in(period)) }
+
+pub spec fn Archive.outside_in(self, period: Period) -> Int {
+  times_outside(@size(), @start(), @step(), period)
+}
+
+// The period's times that are a whole number of steps from the start, and aren't among the slots.
+pub spec fn times_outside(count: Size, start: Moment, step: Step, period: Period) -> Int {
+  Timeline { start, step, count }.outside_in(period)
+}
+
+pub spec fn readings_of(slots: [Int?]) -> List<Int> { slots.filter_map(slot => slot) }
 
 // Goes through a series, and keeps the heights that were taken in the period.
 pub spec fn taken_in(heights: [Int], start: Moment, step: Step, period: Period) -> List<Int> {
@@ -31,6 +63,30 @@ pub spec fn taken_in(heights: [Int], start: Moment, step: Step, period: Period) 
     earlier + [heights[last]]
   } else {
     earlier
+  }
+}
+
+// The same for slots.
+pub spec fn slots_during(slots: [Int?], start: Moment, step: Step, period: Period) -> List<Int?> {
+  claim result.size <= slots.size and every slot in result { slots.has(slot) }
+
+  if slots.is_empty() { return [] }
+  last = slots.size - 1
+  earlier = slots_during(slots[..last], start, step, period)
+  if period.has(start.micros() + last * step.micros()) { earlier + [slots[last]] } else { earlier }
+}
+
+// Whether these gaps are in order, no two touch, and they have just the period's missing slots.
+pub spec fn are_gaps_in(
+  listed: [Gap],
+  slots: [Int?],
+  start: Moment,
+  step: Step,
+  period: Period,
+) -> Bool {
+  gaps.are_apart(listed, 0, slots.size) and every index, slot in slots {
+    gaps.is_in_gaps(listed, index)
+      == (slot is none and period.has(start.micros() + index * step.micros()))
   }
 }
 
@@ -47,37 +103,73 @@ pub spec fn is_percentile(heights: [Int], percent: Percent, height: Int) -> Bool
     and (lower == 0 or lower * 100_000_000 < needed)
 }
 
-// Only a period without readings has no percentile.
-pub spec fn Archive.is_answer(self, period: Period, percent: Percent, answer: Int?) -> Bool {
-  opaque
-  heights = @heights_in(period)
-  if answer is some(height) { is_percentile(heights, percent, height) } else { heights.size == 0 }
+// Whether the period's real readings are at least this percent of its slots and outside times.
+pub spec fn Archive.is_covered(self, period: Period, least: Percent) -> Bool {
+  @heights_in(period).size * 100_000_000
+    >= least.units * (@slots_in(period).size + @outside_in(period))
 }
 
-spec fn header_for(heights: [Int], start: Moment, step: Step) -> Header {
-  timeline = Timeline { start, step, count: heights.size }
+// Only a period without readings, or with too few for the least coverage, has no percentile.
+pub spec fn Archive.is_answer(self, query: Query, answer: Int?) -> Bool {
+  opaque
+  (heights, is_covered) =
+    (@heights_in(query.period), @is_covered(query.period, query.least_coverage))
+  if answer is some(height) {
+    is_covered and is_percentile(heights, query.percent, height)
+  } else {
+    heights.size == 0 or not is_covered
+  }
+}
+
+spec fn header_for(heights: [Int], start: Moment, step: Step, tally: Tally) -> Header {
   Header {
-    timeline,
+    timeline: Timeline { start, step, count: tally.slots },
     lowest: heights.min() else 0,
     highest: heights.max() else 0,
-    missing: 0,
-    gap_count: 0,
+    missing: tally.missing,
+    gap_count: tally.gaps,
   }
+}
+
+// How many whole runs of missing slots there are.
+pub spec fn gap_count(slots: [Int?]) -> Int { gaps.gaps_to(gaps.marks_for(slots), slots.size) }
+
+spec fn tally_for(slots: [Int?]) -> Tally {
+  marks = gaps.marks_for(slots)
+  Tally { slots: slots.size, missing: missing_to(marks, slots.size), gaps: gap_count(slots) }
 }
 
 // Whether these bytes are a whole and consistent file that has this header.
 spec fn is_file(file: [u8], head: Header) -> Bool {
+  opaque
   end = file.size - checksum.size
   head.begins(file)
     and file.size <= 1 << 48
-    and end == header.size + head.width() * bitvector.vector_size(head.timeline.count)
+    and end
+      == levels_end(head) + min(16 * head.gap_count, bitvector.vector_size(head.timeline.count))
     and file.load_le64(end) == checksum.of(file[..end])
     and levels_in(file, head).is_valid()
     and are_extremes(head, levels_in(file, head))
+    and gaps.is_map(map_in(file, head), head.tally())
+}
+
+spec fn levels_end(head: Header) -> Int {
+  header.size + head.width() * bitvector.vector_size(head.real())
+}
+
+spec fn map_in(file: [u8], head: Header) -> List<u8> {
+  end = file.size - checksum.size
+  if 0 <= levels_end(head) <= end { file[levels_end(head)..end] } else { [] }
+}
+
+// The slots that a file holds.
+spec fn slots_of(file: [u8], head: Header) -> List<Int?> {
+  opaque
+  spread(heights_of(head, levels_in(file, head)), gaps.marks_of(map_in(file, head), head.tally()))
 }
 
 spec fn levels_in(file: [u8], head: Header) -> wavelet.Model {
-  wavelet.model_of(file, header.size, head.timeline.count, head.width())
+  wavelet.model_of(file, header.size, head.real(), head.width())
 }
 
 // Whether the header has the lowest height that the levels hold, and the highest.

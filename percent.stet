@@ -26,6 +26,8 @@ pub fn rank_of(percent: Percent, count: Size) -> Size {
 
 // Whether `part` is at least this percent of `whole`, exactly.
 pub fn is_reached(percent: Percent, part: Size, whole: Int) -> Bool {
+  claim result == (part * 100_000_000 >= percent.units * whole)
+
   i128(part) * units_in_whole >= i128(whole) * percent.units
 }
 

@@ -1,11 +1,20 @@
-// The package's promises from end to end, in terms of the heights that were given to `build`. These
-// use only the public interface. `taken_in`, in meaning.stet, picks out a period's heights.
+// The package's promises from end to end, in terms of the heights that were given to `build`, or
+// the slots that were given to `build_with_gaps`. These use only the public interface. In
+// meaning.stet, `taken_in` picks out a period's heights, `slots_during` picks out its slots, and
+// `readings_of` leaves out the missing ones.
 
-import ./riverheights { Percent, Period, Query, Step, build, open, taken_in }
+import ./riverheights { Archive, Percent, Period, Query, Step, build, build_with_gaps, open }
+import ./riverheights { are_gaps_in, gap_count, readings_of, slots_during, taken_in, times_outside }
 
 // Counts along sorted heights until `percent` of them are passed.
 spec fn counted_along(sorted: [Int], percent: Percent) -> Int? {
   sorted.get(max((percent.units * sorted.size).ceil_div(100_000_000), 1) - 1)
+}
+
+// The same for a query, unless the real readings are too few of the period's `times`.
+spec fn answer_for(query: Query, real: [Int], times: Int) -> Int? {
+  if real.size * 100_000_000 < query.least_coverage.units * times { return none }
+  counted_along(real.sorted(), query.percent)
 }
 
 // A file that was built opens, and every reading comes back as it was given.
@@ -29,11 +38,11 @@ pub proof fn percentile_is_by_sorting(
   claim archive.median(period) == counted_along(taken.sorted(), 50)
 
   same_stretch(heights, start, step, period)
-  answer_is_counted(archive, taken, period, percent, archive.percentile(period, percent))
-  answer_is_counted(archive, taken, period, 50, archive.median(period))
+  answer_is_counted(archive, taken, Query { period, percent }, archive.percentile(period, percent))
+  answer_is_counted(archive, taken, Query { period, percent: 50 }, archive.median(period))
 }
 
-// So is each of those that are asked for together.
+// So is each of those that are asked for together, if its period has its least coverage.
 pub proof fn percentiles_are_by_sorting(
   heights: [Int],
   start: Moment,
@@ -43,16 +52,15 @@ pub proof fn percentiles_are_by_sorting(
   spec archive = open(build(heights, start, step))
   spec answers = archive.percentiles(queries)
   claim every i, query in queries {
-    answers[i]
-      == counted_along(taken_in(heights, start, step, query.period).sorted(), query.percent)
-  } by {
-    answer_is_counted(
-      archive,
+    answers[i] == answer_for(
+      query,
       taken_in(heights, start, step, query.period),
-      query.period,
-      query.percent,
-      answers[i],
+      taken_in(heights, start, step, query.period).size
+        + times_outside(heights.size, start, step, query.period),
     )
+  } by {
+    same_stretch(heights, start, step, query.period)
+    answer_is_counted(archive, taken_in(heights, start, step, query.period), query, answers[i])
   }
 }
 
@@ -72,6 +80,96 @@ pub proof fn ranks_are_by_sorting(
   if archive.nth_lowest(period, rank) is some(height) { nth_is_sorted(taken, rank, height) }
 }
 
+// A record with gaps opens too, and every slot comes back as it was given.
+pub proof fn slots_come_back(slots: [Int?], start: Moment, step: Step, index: Int) {
+  spec archive = open(build_with_gaps(slots, start, step))
+  claim archive.size() == slots.size and archive.start() == start and archive.step() == step
+  claim archive.reading(index) == if 0 <= index < slots.size { slots[index] } else { none }
+}
+
+// Its percentiles, counts and ranks are those of the period's real readings.
+pub proof fn only_real_readings_are_sorted(
+  slots: [Int?],
+  start: Moment,
+  step: Step,
+  query: Query,
+  rank: Int,
+) {
+  spec archive = open(build_with_gaps(slots, start, step))
+  spec period = query.period
+  spec taken = slots_during(slots, start, step, period)
+  spec real = readings_of(taken)
+  claim archive.percentile(period, query.percent, query.least_coverage)
+    == answer_for(query, real, taken.size + times_outside(slots.size, start, step, period))
+  claim archive.median(period) == counted_along(real.sorted(), 50)
+  claim archive.count(period) == real.size
+  claim archive.nth_lowest(period, rank) == real.sorted().get(rank)
+
+  answer_is_counted(
+    archive,
+    real,
+    query,
+    archive.percentile(period, query.percent, query.least_coverage),
+  )
+  answer_is_counted(archive, real, Query { period, percent: 50 }, archive.median(period))
+  if archive.nth_lowest(period, rank) is some(height) { nth_is_sorted(real, rank, height) }
+}
+
+// Each query of a batch gets the answer that it would get alone.
+pub proof fn a_batch_changes_no_answer(slots: [Int?], start: Moment, step: Step, queries: [Query]) {
+  spec archive = open(build_with_gaps(slots, start, step))
+  spec answers = archive.percentiles(queries)
+  claim every i, query in queries {
+    answers[i] == archive.percentile(query.period, query.percent, query.least_coverage)
+  } by {
+    real = readings_of(slots_during(slots, start, step, query.period))
+    alone = archive.percentile(query.period, query.percent, query.least_coverage)
+    answer_is_counted(archive, real, query, answers[i])
+    answer_is_counted(archive, real, query, alone)
+  }
+}
+
+// Whatever is asked, a percentile is a height that was measured in the period.
+pub proof fn no_height_is_made_up(slots: [Int?], start: Moment, step: Step, query: Query) {
+  spec archive = open(build_with_gaps(slots, start, step))
+  spec answer = archive.percentile(query.period, query.percent, query.least_coverage)
+  claim answer is none or slots_during(slots, start, step, query.period).has(answer)
+
+  if answer is some(height) {
+    reading_has_a_slot(slots_during(slots, start, step, query.period), height)
+  }
+}
+
+// A percentile that asks for full coverage is never drawn from part of its period.
+pub proof fn full_coverage_leaves_nothing_out(archive: Archive, period: Period, percent: Percent) {
+  spec coverage = archive.coverage(period)
+  claim if archive.percentile(period, percent, 100) is not none {
+    coverage.missing == 0 and coverage.outside == 0
+  }
+}
+
+pub proof fn coverage_and_gaps_agree_with_the_slots(
+  slots: [Int?],
+  start: Moment,
+  step: Step,
+  period: Period,
+) {
+  spec archive = open(build_with_gaps(slots, start, step))
+  spec taken = slots_during(slots, start, step, period)
+  claim archive.coverage(period).real == readings_of(taken).size
+  claim archive.coverage(period).missing == taken.count(slot => slot is none)
+  claim archive.coverage(period).outside == times_outside(slots.size, start, step, period)
+  claim are_gaps_in(archive.gaps(period), slots, start, step, period)
+}
+
+// Gaps add at most 16 bytes each, and at most 1.033 bits a slot and 104 bytes.
+pub proof fn gaps_add_little(slots: [Int?], start: Moment, step: Step) {
+  spec added =
+    build_with_gaps(slots, start, step).size - build(readings_of(slots), start, step).size
+  claim added <= 16 * gap_count(slots)
+  claim 8000 * added <= 1033 * slots.size + 8000 * 104
+}
+
 // If a file opens, it doesn't once it's cut short anywhere, or has anything added to it.
 pub proof fn only_the_whole_file_opens(file: List<u8>, longer: List<u8>) {
   require file.size < longer.size, longer[..file.size] == file
@@ -80,24 +178,47 @@ pub proof fn only_the_whole_file_opens(file: List<u8>, longer: List<u8>) {
 
 proof fn same_stretch(heights: [Int], start: Moment, step: Step, period: Period) {
   spec archive = open(build(heights, start, step))
-  claim archive.heights_in(period) == taken_in(heights, start, step, period)
+  spec taken = taken_in(heights, start, step, period)
+  claim archive.heights_in(period) == taken and archive.slots_in(period).size == taken.size
 
-  prove archive.heights() == heights
+  all_are_real(heights, archive.slots(), start, step, period)
 }
 
-proof fn answer_is_counted(
-  archive: riverheights.Archive,
-  taken: [Int],
-  period: Period,
-  percent: Percent,
-  answer: Int?,
-) {
-  require archive.is_answer(period, percent, answer), archive.heights_in(period) == taken
-  claim answer == counted_along(taken.sorted(), percent)
+proof fn all_are_real(heights: [Int], slots: [Int?], start: Moment, step: Step, period: Period) {
+  require slots.size == heights.size, every i, height in heights { slots[i] == some(height) }
+  decreases heights.size
 
-  if answer is some(height) {
-    nth_is_sorted(taken, max((percent.units * taken.size).ceil_div(100_000_000), 1) - 1, height)
+  spec taken = slots_during(slots, start, step, period)
+  claim readings_of(taken) == taken_in(heights, start, step, period)
+  claim readings_of(taken).size == taken.size
+
+  last = heights.size - 1
+  if last >= 0 {
+    all_are_real(heights[..last], slots[..last], start, step, period)
   }
+}
+
+proof fn reading_has_a_slot(slots: [Int?], height: Int) {
+  require readings_of(slots).has(height)
+  claim slots.has(some(height))
+}
+
+proof fn answer_is_counted(archive: Archive, real: [Int], query: Query, answer: Int?) {
+  require archive.is_answer(query, answer), archive.heights_in(query.period) == real
+  claim answer == answer_for(
+    query,
+    real,
+    archive.slots_in(query.period).size + archive.outside_in(query.period),
+  )
+
+  if answer is some(height) { percentile_is_counted(real, query.percent, height) }
+}
+
+proof fn percentile_is_counted(heights: [Int], percent: Percent, height: Int) {
+  require riverheights.is_percentile(heights, percent, height)
+  claim counted_along(heights.sorted(), percent) == height
+
+  nth_is_sorted(heights, max((percent.units * heights.size).ceil_div(100_000_000), 1) - 1, height)
 }
 
 proof fn nth_is_sorted(heights: [Int], rank: Int, height: Int) {

@@ -18,7 +18,7 @@ part meaning, proofs/archive
 import parallel
 import ./bitvector
 import ./checksum
-import ./gaps { GapMap, Tally }
+import ./gaps { GapMap, Tally, missing_to }
 import ./header { Header }
 import ./percent { is_reached, rank_of }
 import ./timeline { Timeline }
@@ -34,12 +34,8 @@ pub type Gap = gaps.Gap
 // Returns the bytes of a file. The first reading was taken at `start`, and the rest `step` apart.
 pub fn build(heights: [Int], start: Moment, step: Step) -> List<u8> {
   // The file is in the format that `open` accepts, and it holds these heights.
-  spec wanted = header_for(heights, start, step)
-  claim is_file(result, wanted)
-  claim every index, height in heights {
-    wanted.lowest + levels_in(result, wanted).code(index) == height
-  }
-
+  spec wanted = header_for(heights, start, step, Tally { slots: heights.size, missing: 0, gaps: 0 })
+  claim is_file(result, wanted) and slots_of(result, wanted) == heights.map(height => some(height))
   claim never panics
   claim terminates
 
@@ -51,28 +47,43 @@ pub fn build(heights: [Int], start: Moment, step: Step) -> List<u8> {
     }
   }
 
-  write_file(heights, start, step, Tally { slots: heights.size, missing: 0, gaps: 0 }, [])
+  tally = Tally { slots: heights.size, missing: 0, gaps: 0 }
+  proof spread_without_gaps(heights, tally)
+  write_file(heights, start, step, tally, [])
 }
 
 // The same for a record whose slots are none where a reading is missing.
 pub fn build_with_gaps(slots: [Int?], start: Moment, step: Step) -> List<u8> {
+  spec wanted = header_for(readings_of(slots), start, step, tally_for(slots))
+  claim is_file(result, wanted) and slots_of(result, wanted) == slots
+  claim never panics
+  claim terminates
+
   (tally, map) = gaps.write(slots)
+  proof readings_spread_back(slots)
   write_file(slots.filter_map(slot => slot), start, step, tally, map)
 }
 
 fn write_file(heights: [Int], start: Moment, step: Step, tally: Tally, map: [u8]) -> List<u8> {
+  require heights.size == tally.real(), map.size == tally.byte_size()
+  spec wanted = header_for(heights, start, step, tally)
+  claim if gaps.is_map(map, tally) { is_file(result, wanted) }
+  claim heights_of(wanted, levels_in(result, wanted)) == heights and map_in(result, wanted) == map
+  claim never panics
+  claim terminates
+
   (lowest, highest) = extremes(heights)
   timeline = Timeline { start, step, count: tally.slots }
   head = Header { timeline, lowest, highest, missing: tally.missing, gap_count: tally.gaps }
   codes: ProofOnly<List<u64>> = proof_only(heights.map(height => u64.wrap(height - lowest)))
 
   var file = List.filled(file_size(head), u8(0))
-  (levels_end, end) = (map_at(head), file.size - checksum.size)
+  (map_start, end) = (map_at(head), file.size - checksum.size)
   file[..header.size].copy_from(head.bytes())
-  file[levels_end..end].copy_from(map)
+  file[map_start..end].copy_from(map)
 
   // This spells out `head.code_of`, since an importer can't prove that a call here doesn't panic.
-  wavelet.write(edit file[header.size..levels_end], heights, head.width(), height => {
+  wavelet.write(edit file[header.size..map_start], heights, head.width(), height => {
     claim never panics
 
     u64.wrap(height) -% u64.wrap(lowest)
@@ -81,7 +92,8 @@ fn write_file(heights: [Int], start: Moment, step: Step, tally: Tally, map: [u8]
   spec written = file
   file.store_le64(end, checksum.of(file[..end]))
   prove file[..end] == written[..end] and head.begins(file)
-  proof wavelet.model_in_slice(file, header.size, levels_end, heights.size, head.width())
+  prove file[map_start..end] == map
+  proof wavelet.model_in_slice(file, header.size, map_start, heights.size, head.width())
   proof built_extremes(heights, head, levels_in(file, head))
   file
 }
@@ -131,16 +143,14 @@ fn file_size(head: Header) -> Int { map_at(head) + head.tally().byte_size() + ch
 // A file that has been checked. It holds the file's bytes as they are, and a copy of its gap map.
 // For a large file it also has a small index, which tells a query what to load ahead.
 pub type Archive { head: Header, matrix: Matrix, map: GapMap }
-  claim @matrix.model.count == @head.timeline.count
-  claim every index in 0..@head.timeline.count {
-    @matrix.model.code(index) <= @head.highest - @head.lowest
-  }
+  claim @matrix.model.count == @head.real() and @map.tally == @head.tally()
+  claim every index in 0..@head.real() { @matrix.model.code(index) <= @head.highest - @head.lowest }
 
 // Checks every byte of a file, and accepts it only if it could have been built.
 pub fn open(take file: List<u8>) -> Archive fails Refusal {
   // It accepts exactly the files that are in the format, and keeps what they hold.
   claim if succeeds {
-    is_file(file, result.head) and result.matrix.model == levels_in(file, result.head)
+    is_file(file, result.head) and result.slots() == slots_of(file, result.head)
   }
 
   claim every head: Header {
@@ -165,7 +175,7 @@ pub fn open(take file: List<u8>) -> Archive fails Refusal {
 
 // If this is so, every code stands for a height that fits in an Int.
 fn has_stated_extremes(matrix: Matrix, head: Header) -> Bool {
-  proved require matrix.model.count == head.timeline.count
+  proved require matrix.model.count == head.real()
   claim result == are_extremes(head, matrix.model)
   claim never panics
 
@@ -188,8 +198,7 @@ pub fn Archive.step(self) -> Step { @head.timeline.step }
 
 // Returns a slot's reading by its position from 0, or none if it's missing or there's no such slot.
 pub fn Archive.reading(self, index: Int) -> Int? {
-  claim (result is not none) == (0 <= index < @size())
-  claim if result is some(height) { height == @heights()[index] }
+  claim result == if 0 <= index < @size() { @slots()[index] } else { none }
   claim terminates
   claim never panics
 
@@ -200,9 +209,7 @@ pub fn Archive.reading(self, index: Int) -> Int? {
 // Returns the reading that was taken at exactly this moment, if there is one.
 pub fn Archive.reading_at(self, moment: Moment) -> Int? {
   claim every index in 0..@size() {
-    if @micros_of(index) == moment.micros() {
-      result is some(height) and height == @heights()[index]
-    }
+    if @micros_of(index) == moment.micros() { result == @slots()[index] }
   }
 
   claim if result is not none {
@@ -230,6 +237,7 @@ pub fn Archive.time_of(self, index: Int) -> Moment? {
 // How many real readings the period has. Any part of it that's outside the record has none.
 pub fn Archive.count(self, period: Period) -> Size {
   claim result == @heights_in(period).size
+  claim terminates
   claim never panics
 
   (start, end) = @indexes_in(period)
@@ -242,7 +250,14 @@ pub data Coverage { real: Size, missing: Size, outside: Int }
 
 // How much of the period was measured. An empty or backward period has three zeros.
 pub fn Archive.coverage(self, period: Period) -> Coverage {
+  claim result.real == @heights_in(period).size
+  claim result.missing == @slots_in(period).count(slot => slot is none)
+  claim result.outside == @outside_in(period)
+  claim terminates
+  claim never panics
+
   (start, end) = @head.timeline.indexes_in(period)
+  proof stretch_is_range(self, period, start, end)
   missing = @map.missing_before(end) - @map.missing_before(start)
   outside = @head.timeline.times_in(period) - (end - start)
   Coverage { real: end - start - missing, missing, outside }
@@ -250,7 +265,12 @@ pub fn Archive.coverage(self, period: Period) -> Coverage {
 
 // Lists the period's gaps in time order, cut off at its ends. Outside times aren't gaps.
 pub fn Archive.gaps(self, period: Period) -> List<Gap> {
+  claim are_gaps_in(result, @slots(), @start(), @step(), period)
+  claim terminates
+  claim never panics
+
   (start, end) = @head.timeline.indexes_in(period)
+  proof marks_are_missing_slots(self)
   @map.gaps_in(start, end)
 }
 
@@ -275,19 +295,20 @@ pub fn Archive.percentile(
   percent: Percent,
   least_coverage: Percent = 0,
 ) -> Int? {
-  claim @is_answer(period, percent, result)
+  claim @is_answer(Query { period, percent, least_coverage }, result)
   claim terminates
   claim never panics
 
-  search = @search_for(Query { period, percent, least_coverage }) else return none
+  query = Query { period, percent, least_coverage }
+  search = @search_for(query) else return none
   code = @matrix.find(search)
-  proof answer_is_percentile(self, period, percent, search, code)
+  proof answer_is_percentile(self, query, search, code)
   @head.height_of(code)
 }
 
 // The 50th percentile. For an even number of readings, that's the lower of the middle two.
 pub fn Archive.median(self, period: Period) -> Int? {
-  claim @is_answer(period, 50, result)
+  claim @is_answer(Query { period, percent: 50 }, result)
   claim terminates
   claim never panics
 
@@ -304,7 +325,7 @@ pub data Query { period: Period, percent: Percent, least_coverage: Percent = 0 }
 pub fn Archive.percentiles(self, queries: [Query]) -> List<Int?> {
   claim result.size == queries.size
   claim terminates
-  claim every i, query in queries { @is_answer(query.period, query.percent, result[i]) }
+  claim every i, query in queries { @is_answer(query, result[i]) }
   claim never panics
 
   var answers = List<Int?>.filled(queries.size, none)
@@ -324,7 +345,7 @@ const queries_per_core = 4096
 fn Archive.answer(self, queries: [Query], edit answers: [Int?]) {
   require answers.size == queries.size
   claim every i, query in queries {
-    if (old answers)[i] is none { @is_answer(query.period, query.percent, answers[i]) }
+    if (old answers)[i] is none { @is_answer(query, answers[i]) }
   }
 
   claim never panics
@@ -332,13 +353,9 @@ fn Archive.answer(self, queries: [Query], edit answers: [Int?]) {
   var searches = List<Search>(), places = List<Size>()
   for place, query in queries {
     invariant searches.size == places.size <= place
-    invariant every i, at in places {
-      at < place and @is_search_for(queries[at].period, queries[at].percent, searches[i])
-    }
+    invariant every i, at in places { at < place and @is_search_for(queries[at], searches[i]) }
 
-    invariant every at in 0..place {
-      places.has(at) or @is_answer(queries[at].period, queries[at].percent, none)
-    }
+    invariant every at in 0..place { places.has(at) or @is_answer(queries[at], none) }
 
     if @search_for(query) is some(search) {
       searches.push(search)
@@ -350,33 +367,25 @@ fn Archive.answer(self, queries: [Query], edit answers: [Int?]) {
   @matrix.find_each(edit searches)
   for i, place in places {
     invariant every at, query in queries {
-      @is_answer(query.period, query.percent, answers[at])
+      @is_answer(query, answers[at])
         or (answers[at] == (old answers)[at] and not places[..i].has(at))
     }
 
-    proof answer_is_percentile(
-      self,
-      queries[place].period,
-      queries[place].percent,
-      asked[i],
-      searches[i].code,
-    )
+    proof answer_is_percentile(self, queries[place], asked[i], searches[i].code)
     answers[place] = @head.height_of(searches[i].code)
   }
 }
 
 fn Archive.search_for(self, query: Query) -> Search? {
-  claim if result is some(search) {
-    @is_search_for(query.period, query.percent, search)
-  } else {
-    @is_answer(query.period, query.percent, none)
-  }
+  claim if result is some(search) { @is_search_for(query, search) } else { @is_answer(query, none) }
 
   claim never panics
 
   Query { period, percent, least_coverage } = query
   (start, end) = @indexes_in(period)
   if start == end { return none }
+
+  proof times_are_slots_and_outside(self, period)
 
   // Counting the period's times takes two divisions, which most queries can do without.
   if least_coverage > 0
@@ -389,7 +398,8 @@ fn Archive.search_for(self, query: Query) -> Search? {
 
 // Returns the period's real readings, as the two ends of a range of the matrix's indexes.
 inline fn Archive.indexes_in(self, period: Period) -> (Size, Size) {
-  claim result.0 <= result.1 <= @size() and @heights_in(period) == @heights()[result.0..result.1]
+  claim result.0 <= result.1 <= @head.real()
+  claim @heights_in(period) == @heights()[result.0..result.1]
 
   (start, end) = @head.timeline.indexes_in(period)
   proof stretch_is_range(self, period, start, end)

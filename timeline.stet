@@ -31,6 +31,23 @@ pub data Timeline { start: Moment, step: Step, count: Size }
 
 pub spec fn Timeline.micros_of(self, index: Int) -> Int { @start.micros() + index * @step.micros() }
 
+// Counts the period's times that are `from..to` steps after the start, one at a time.
+spec fn Timeline.times_among(self, period: Period, from: Int, to: Int) -> Int {
+  decreases to - from
+
+  if to <= from { return 0 }
+  @times_among(period, from, to - 1) + Int(period.has(@micros_of(to - 1)))
+}
+
+// No two Moments are this many microseconds apart.
+const max_steps = 1 << 61
+
+// The period's times that are a whole number of steps from the start, and aren't slots.
+pub spec fn Timeline.outside_in(self, period: Period) -> Int {
+  opaque
+  @times_among(period, -max_steps, 0) + @times_among(period, @count, max_steps)
+}
+
 // Returns the slots that are in the period, as the two ends of a range of indexes.
 pub fn Timeline.indexes_in(self, period: Period) -> (Size, Size) {
   claim result.0 <= result.1 <= @count
@@ -53,11 +70,36 @@ fn Timeline.count_before(self, moment: Moment) -> Size {
 // How many times in the period are a whole number of steps from the start, in either direction.
 // Some of them may be slots.
 pub fn Timeline.times_in(self, period: Period) -> Int {
-  max(@steps_to(period.end) - @steps_to(period.start), 0)
+  spec slots = @indexes_in(period).1 - @indexes_in(period).0
+  claim result == slots + @outside_in(period) and result >= slots
+
+  (first, last) = (@steps_to(period.start), @steps_to(period.end))
+  proof times_are_a_range(self, period, first, last, -max_steps, 0)
+  proof times_are_a_range(self, period, first, last, @count, max_steps)
+  max(last - first, 0)
+}
+
+proof fn times_are_a_range(
+  times: Timeline,
+  period: Period,
+  first: Int,
+  last: Int,
+  from: Int,
+  to: Int,
+) {
+  require times.micros_of(first - 1) < period.start.micros() <= times.micros_of(first)
+  require times.micros_of(last - 1) < period.end.micros() <= times.micros_of(last)
+  decreases to - from
+  claim times.times_among(period, from, to) == max(min(last, to) - max(first, from), 0)
+
+  if from < to { times_are_a_range(times, period, first, last, from, to - 1) }
 }
 
 // The steps from the start to the first such time that isn't before this moment.
 fn Timeline.steps_to(self, moment: Moment) -> Int {
+  claim @micros_of(result - 1) < moment.micros() <= @micros_of(result)
+  claim -max_steps < result < max_steps
+
   (moment.micros() - @start.micros()).ceil_div(@step.micros())
 }
 

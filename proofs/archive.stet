@@ -2,35 +2,103 @@
 
 part of riverheights
 
-// A period's readings are those of one range of indexes.
+// A period's slots are one range of positions, and its readings are one range of the heights.
 proof fn stretch_is_range(archive: Archive, period: Period, start: Int, end: Int) {
   require 0 <= start <= end <= archive.size()
   require every index in 0..archive.size() {
     (start <= index < end) == period.has(archive.head.timeline.micros_of(index))
   }
 
-  claim archive.heights_in(period) == archive.heights()[start..end]
+  spec before = missing_to(archive.map.marks(), start)
+  spec through = missing_to(archive.map.marks(), end)
+  claim archive.slots_in(period) == archive.slots()[start..end]
+  claim 0 <= start - before <= end - through <= archive.head.real()
+  claim archive.heights_in(period) == archive.heights()[start - before..end - through]
+  claim archive.slots_in(period).count(slot => slot is none) == through - before
 
-  taken_in_range(archive.heights(), archive.head.timeline, period, start, end, archive.size())
+  slots_in_range(archive.slots(), archive.head.timeline, period, start, end, archive.size())
+  gaps.counts_add_up(archive.map)
+  readings_in_range(archive.heights(), archive.map.marks(), start, end)
 }
 
-proof fn taken_in_range(
-  heights: [Int],
+proof fn times_are_slots_and_outside(archive: Archive, period: Period) {
+  claim archive.head.timeline.times_in(period)
+    == archive.slots_in(period).size + archive.outside_in(period)
+
+  (start, end) = archive.head.timeline.indexes_in(period)
+  stretch_is_range(archive, period, start, end)
+}
+
+proof fn readings_in_range(heights: [Int], marks: [Bool], start: Int, end: Int) {
+  require 0 <= start <= end <= marks.size,
+    heights.size == marks.size - missing_to(marks, marks.size)
+  decreases end
+
+  spec before = missing_to(marks, start)
+  spec through = missing_to(marks, end)
+  claim 0 <= start - before <= end - through <= heights.size
+  claim readings_of(spread(heights, marks)[start..end]) == heights[start - before..end - through]
+  claim spread(heights, marks)[start..end].count(slot => slot is none) == through - before
+
+  gaps.missing_rise(marks, end, marks.size)
+  if start < end { readings_in_range(heights, marks, start, end - 1) }
+}
+
+proof fn marks_are_missing_slots(archive: Archive) {
+  claim every index, slot in archive.slots() { (slot is none) == archive.map.marks()[index] } by {
+    gaps.counts_add_up(archive.map)
+    gaps.missing_rise(archive.map.marks(), index + 1, archive.size())
+  }
+}
+
+// Taking the readings out of their slots, and dealing them back by the marks, changes nothing.
+proof fn readings_spread_back(slots: [Int?]) {
+  spec marks = gaps.marks_for(slots)
+  claim readings_of(slots).size == slots.size - missing_to(marks, slots.size)
+  claim spread(readings_of(slots), marks) == slots
+
+  readings_keep_order(slots, slots.size)
+}
+
+proof fn readings_keep_order(slots: [Int?], end: Int) {
+  require 0 <= end <= slots.size
+  decreases end
+
+  spec marks = gaps.marks_for(slots)
+  spec readings = readings_of(slots[..end])
+  claim readings.size == end - missing_to(marks, end)
+  claim every index in 0..end {
+    slots[index] is none or readings.get(index - missing_to(marks, index)) == slots[index]
+  }
+
+  if end > 0 { readings_keep_order(slots, end - 1) }
+}
+
+proof fn spread_without_gaps(heights: [Int], tally: Tally) {
+  require tally.slots == heights.size, tally.missing == 0
+
+  spec marks = gaps.marks_of([], tally)
+  claim gaps.is_map([], tally) and spread(heights, marks) == heights.map(height => some(height))
+
+  prove every index in 0..marks.size { not marks[index] }
+  prove every index in 0..marks.size { missing_to(marks, index) == 0 }
+}
+
+proof fn slots_in_range(
+  slots: [Int?],
   times: Timeline,
   period: Period,
   start: Int,
   end: Int,
   count: Int,
 ) {
-  require 0 <= start <= end <= heights.size, 0 <= count <= heights.size
+  require 0 <= start <= end <= slots.size, 0 <= count <= slots.size
   require every index in 0..count { (start <= index < end) == period.has(times.micros_of(index)) }
   decreases count
-  claim taken_in(heights[..count], times.start, times.step, period)
-    == heights[min(start, count)..min(end, count)]
+  claim slots_during(slots[..count], times.start, times.step, period)
+    == slots[min(start, count)..min(end, count)]
 
-  if count > 0 {
-    taken_in_range(heights, times, period, start, end, count - 1)
-  }
+  if count > 0 { slots_in_range(slots, times, period, start, end, count - 1) }
 }
 
 // The matrix's answer, as a height, has that rank among the range's heights.
@@ -43,27 +111,21 @@ proof fn answer_is_nth(archive: Archive, search: Search, code: u64) {
   )
 }
 
-spec fn Archive.is_search_for(self, period: Period, percent: Percent, search: Search) -> Bool {
+spec fn Archive.is_search_for(self, query: Query, search: Search) -> Bool {
   opaque
 
   claim if result { @matrix.model.can_find(search) }
 
   @matrix.model.can_find(search)
-    and @heights_in(period) == @heights()[search.start..search.end]
-    and search.rank == rank_of(percent, search.end - search.start)
+    and @is_covered(query.period, query.least_coverage)
+    and @heights_in(query.period) == @heights()[search.start..search.end]
+    and search.rank == rank_of(query.percent, search.end - search.start)
 }
 
 // The height at the nearest rank is the percentile.
-proof fn answer_is_percentile(
-  archive: Archive,
-  period: Period,
-  percent: Percent,
-  search: Search,
-  code: u64,
-) {
-  require archive.is_search_for(period, percent, search),
-    archive.matrix.model.is_answer(search, code)
-  claim archive.is_answer(period, percent, archive.head.height_of(code))
+proof fn answer_is_percentile(archive: Archive, query: Query, search: Search, code: u64) {
+  require archive.is_search_for(query, search), archive.matrix.model.is_answer(search, code)
+  claim archive.is_answer(query, archive.head.height_of(code))
 
   answer_is_nth(archive, search, code)
 }

@@ -23,11 +23,12 @@ proof fn count_shows_run(marks: [Bool], start: Int, end: Int, is_missing: Bool) 
   }
 }
 
-pub proof fn map_has_missing(bytes: [u8], tally: Tally) {
-  require is_map(bytes, tally)
-  claim missing_to(marks_of(bytes, tally), tally.slots) == tally.missing
+pub proof fn counts_add_up(map: GapMap) {
+  claim missing_to(map.marks(), map.tally.slots) == map.tally.missing
 
-  if has_list(tally) { missing_in_list(bytes, tally, tally.gaps, tally.slots) }
+  if map.is_listed {
+    missing_in_list(map.bytes, map.tally, map.tally.gaps, map.tally.slots)
+  }
 }
 
 proof fn missing_in_vector(vector: [u8], slots: Int, end: Int) {
