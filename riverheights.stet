@@ -175,7 +175,8 @@ pub fn open(take file: List<u8>) -> Archive fails Refusal {
 
 // If this is so, every code stands for a height that fits in an Int.
 fn has_stated_extremes(matrix: Matrix, head: Header) -> Bool {
-  proved require matrix.model.count == head.real()
+  // This spells out `head.real()`, since with a call here an importer can't rule out panics.
+  proved require matrix.model.count == head.timeline.count - head.missing
   claim result == are_extremes(head, matrix.model)
   claim never panics
 
@@ -247,6 +248,7 @@ pub fn Archive.count(self, period: Period) -> Size {
 // A period's real readings, its missing slots, and its times that are outside the record. Those are
 // a whole number of steps from the record's start, in either direction, and aren't slots.
 pub data Coverage { real: Size, missing: Size, outside: Int }
+  where 0 <= outside <= 1 << 62  // With this, a caller's sum of the three can't overflow.
 
 // How much of the period was measured. An empty or backward period has three zeros.
 pub fn Archive.coverage(self, period: Period) -> Coverage {

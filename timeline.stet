@@ -71,7 +71,7 @@ fn Timeline.count_before(self, moment: Moment) -> Size {
 // Some of them may be slots.
 pub fn Timeline.times_in(self, period: Period) -> Int {
   spec slots = @indexes_in(period).1 - @indexes_in(period).0
-  claim result == slots + @outside_in(period) and result >= slots
+  claim result == slots + @outside_in(period) and slots <= result <= 1 << 62
 
   (first, last) = (@steps_to(period.start), @steps_to(period.end))
   proof times_are_a_range(self, period, first, last, -max_steps, 0)

@@ -15,7 +15,7 @@ stet add "$package" gauges/riverheights
 cat > src/main.stet << 'END'
 must not panic
 
-import gauges/riverheights { Archive, Period, Query }
+import gauges/riverheights { Archive, Coverage, Period, Query }
 import time
 
 // A user's own claim can rest on the package's.
@@ -51,6 +51,23 @@ fn main() {
 
   together = archive.percentiles([Query { period, percent }]).map(answer => answer else 0)
   Console.print("{answers} {together}")
+  ask_with_gaps(first.start_of_day(), period, percent)
+}
+
+// An argument that isn't a number is a missing reading.
+fn ask_with_gaps(start: Moment, period: Period, percent: riverheights.Percent) {
+  file = riverheights.build_with_gaps(Env.args().map(arg => arg.to_int()), start, 12h)
+  archive = riverheights.open(file) catch refusal {
+    Console.print("{refusal}")
+    return
+  }
+
+  Coverage { real, missing, outside } = archive.coverage(period)
+  gaps = archive.gaps(period).map(gap => (gap.position, gap.position + gap.slots))
+  alone = archive.percentile(period, 50, least_coverage: percent) else 0
+  queries = [Query { period, percent, least_coverage: 50 }]
+  together = archive.percentiles(queries).map(answer => answer else 0)
+  Console.print("{real} of {real + missing + outside} {gaps} {alone} {together}")
 }
 END
 
@@ -63,4 +80,5 @@ done
 
 # With an empty cache, this takes over a minute on four cores.
 timeout 400 stet release
-test "$(out/main 412 430 655 1210 980 702 561 498)" = "[8, 6, 655, 1210, 430, 498, 430, 1709337600] [1210]"
+test "$(out/main 412 x x 430 655 1210 980 702 561 498)" = "[8, 6, 655, 1210, 430, 498, 430, 1709337600] [1210]
+4 of 6 [(1, 3)] 0 [1210]"
