@@ -44,7 +44,6 @@ pub fn write(slots: [Int?]) -> (Tally, List<u8>) {
   layout = Layout.new(slots.size)
   var vector = List.filled(layout.byte_size, u8(0))
   layout.write(edit vector, slots, slot => slot is none)
-  prove bits_of(vector, slots.size) == marks_for(slots)
   tally = tally_of_vector(vector, slots.size)
   if tally.is_listed() { (tally, list_of(vector, tally)) } else { (tally, vector) }
 }
@@ -54,8 +53,6 @@ fn list_of(vector: [u8], tally: Tally) -> List<u8> {
   proved require is_vector(vector, tally.slots), is_tally(tally, marks), has_list(tally)
   claim is_list(result, tally) and listed_marks(result, tally) == marks
   claim never panics
-
-  prove not has_one(vector, tally.slots) by { unfold is_vector(vector, tally.slots) }
 
   var list = List<u8>(), missing = 0
   for position in 0..tally.slots {
@@ -77,7 +74,6 @@ fn list_of(vector: [u8], tally: Tally) -> List<u8> {
 
     invariant every done in position - unlisted..position { marks[done] }
 
-    proof gaps_rise(marks, position + 1, tally.slots)
     if not bitvector.bit(vector, position) { continue }
     missing += 1
 
@@ -175,8 +171,6 @@ fn is_consistent_list(list: [u8], tally: Tally) -> Bool {
   claim never panics
 
   for number in 0..tally.gaps {
-    invariant is_rising(list, number, tally.slots - tally.missing)
-
     if missing_in(list, number + 1) <= missing_in(list, number) { return false }
     if number > 0 and real_before(list, number) <= real_before(list, number - 1) { return false }
     if real_before(list, number) > u64(tally.real()) { return false }
@@ -191,8 +185,8 @@ pub inline fn GapMap.missing_before(self, position: Size) -> Size {
   claim terminates
   claim never panics
 
+  // The marks add up to the tally, so a record without gaps needs no search.
   proof counts_add_up(self)
-  proof missing_rise(@marks(), position, @tally.slots)
   if @tally.missing == 0 { return 0 }
   if @is_listed { @missing_by_list(position) } else { @missing_by_vector(position) }
 }
@@ -220,7 +214,6 @@ simd fn GapMap.missing_by_vector(self, position: Size) -> Size {
   claim result == missing_to(@marks(), position)
   claim never panics
 
-  proof missing_in_vector(@bytes, @tally.slots, position)
   @layout.ones_before(@bytes, position)
 }
 
@@ -234,7 +227,6 @@ pub inline fn GapMap.reading_number(self, position: Size) -> Size? {
 
   claim never panics
 
-  proof counts_add_up(self)
   proof missing_rise(@marks(), position + 1, @tally.slots)
   missing = @missing_before(position)
   if @missing_before(position + 1) == missing { position - missing } else { none }
@@ -277,7 +269,6 @@ fn GapMap.run_end(self, start: Size, end: Size, is_missing: Bool) -> Size {
   before = @missing_before(start)
   var reach = 1
   while reach < end - start and @is_run(start, before, reach, is_missing) {
-    invariant 1 <= reach <= 1 << 57
     decreases (1 << 57) - reach
 
     reach *= 2

@@ -40,7 +40,6 @@ proof fn readings_in_range(heights: [Int], marks: [Bool], start: Int, end: Int) 
   claim readings_of(spread(heights, marks)[start..end]) == heights[start - before..end - through]
   claim spread(heights, marks)[start..end].count(slot => slot is none) == through - before
 
-  gaps.missing_rise(marks, end, marks.size)
   if start < end { readings_in_range(heights, marks, start, end - 1) }
 }
 
@@ -79,9 +78,6 @@ proof fn spread_without_gaps(heights: [Int], tally: Tally) {
 
   spec marks = gaps.marks_of([], tally)
   claim gaps.is_map([], tally) and spread(heights, marks) == heights.map(height => some(height))
-
-  prove every index in 0..marks.size { not marks[index] }
-  prove every index in 0..marks.size { missing_to(marks, index) == 0 }
 }
 
 proof fn slots_in_range(

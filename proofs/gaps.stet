@@ -8,19 +8,11 @@ pub proof fn missing_rise(marks: [Bool], from: Int, to: Int) {
   claim 0 <= missing_to(marks, to) - missing_to(marks, from) <= to - from
 }
 
-proof fn gaps_rise(marks: [Bool], from: Int, to: Int) {
-  require 0 <= from <= to
-  claim gaps_to(marks, from) <= gaps_to(marks, to)
-}
-
 // If a count rises with every slot of a range, or with none, those slots are all alike.
 proof fn count_shows_run(marks: [Bool], start: Int, end: Int, is_missing: Bool) {
   require 0 <= start <= end <= marks.size
   require missing_to(marks, end) == missing_to(marks, start) + (end - start) * Int(is_missing)
-  claim every position in start..end { marks[position] == is_missing } by {
-    missing_rise(marks, start, position)
-    missing_rise(marks, position + 1, end)
-  }
+  claim every position in start..end { marks[position] == is_missing }
 }
 
 pub proof fn counts_add_up(map: GapMap) {
@@ -29,14 +21,6 @@ pub proof fn counts_add_up(map: GapMap) {
   if map.is_listed {
     missing_in_list(map.bytes, map.tally, map.tally.gaps, map.tally.slots)
   }
-}
-
-proof fn missing_in_vector(vector: [u8], slots: Int, end: Int) {
-  require 0 <= end <= slots
-  decreases end
-  claim missing_to(bits_of(vector, slots), end) == ones_to(vector, end)
-
-  if end > 0 { missing_in_vector(vector, slots, end - 1) }
 }
 
 proof fn list_rises(list: [u8], tally: Tally, earlier: Int, later: Int) {
@@ -50,9 +34,7 @@ proof fn list_rises(list: [u8], tally: Tally, earlier: Int, later: Int) {
 
 proof fn list_is_bounded(list: [u8], tally: Tally) {
   require is_list(list, tally)
-  claim every count in 0..tally.gaps + 1 { missing_through(list, count) <= tally.missing } by {
-    list_rises(list, tally, count, tally.gaps)
-  }
+  claim every count in 0..tally.gaps + 1 { missing_through(list, count) <= tally.missing }
 }
 
 // Once some gaps have ended, a position can only be in the next.
@@ -68,10 +50,7 @@ proof fn next_gap_decides(list: [u8], tally: Tally, ended: Int, position: Int) {
     list_rises(list, tally, number + 1, ended)
   }
 
-  prove every number in ended + 1..tally.gaps { position < gap_start(list, number) } by {
-    list_rises(list, tally, ended, number)
-    list_rises(list, tally, ended + 1, number)
-  }
+  prove every number in ended + 1..tally.gaps { position < gap_start(list, number) }
 }
 
 proof fn missing_in_list(list: [u8], tally: Tally, ended: Int, position: Int) {
