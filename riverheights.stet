@@ -356,7 +356,6 @@ fn Archive.answer(self, queries: [Query], edit answers: [Int?]) {
   for place, query in queries {
     invariant searches.size == places.size <= place
     invariant every i, at in places { at < place and @is_search_for(queries[at], searches[i]) }
-
     invariant every at in 0..place { places.has(at) or @is_answer(queries[at], none) }
 
     if @search_for(query) is some(search) {
@@ -380,14 +379,12 @@ fn Archive.answer(self, queries: [Query], edit answers: [Int?]) {
 
 fn Archive.search_for(self, query: Query) -> Search? {
   claim if result is some(search) { @is_search_for(query, search) } else { @is_answer(query, none) }
-
   claim never panics
 
   Query { period, percent, least_coverage } = query
   (start, end) = @indexes_in(period)
-  if start == end { return none }
-
   proof times_are_slots_and_outside(self, period)
+  if start == end { return none }
 
   // Counting the period's times takes two divisions, which most queries can do without.
   if least_coverage > 0
