@@ -18,4 +18,4 @@ mv limits package.stet
 
 # With an empty cache, this takes about half a minute on four cores.
 timeout 400 stet release
-test "$(out/main)" = "$(printf 'median 655\nflood 1210')"
+test "$(out/main)" = "$(printf 'median 655\nflood 1210\nmissing 2\ntoo few readings')"
