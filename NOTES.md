@@ -1,7 +1,7 @@
 # Notes
 
 ## Open questions
-None.
+- **Should a missing slot be left out of both of an exceedance's counts?** Its ticket calls "at or below" the rest of the period's *slots*, and doesn't mention gaps. Taken literally, a gauge that washed away in a flood would count as low water, against rule 1. So for now both counts and the share use only real readings, and a period whose slots are all missing gives none.
 
 ## Rules that must always hold
 1. A missing reading never counts as a height. A percentile is the height that I'd get by sorting the period's real readings and counting along.
@@ -13,6 +13,9 @@ None.
 7. A percentile is none unless the real readings are at least its least coverage of the period's real, missing and outside times, compared exactly.
 8. A record with nothing missing has the bytes that the first version wrote, and those files still open. The first version refuses a file that has gaps.
 9. A program that's proved never to crash can call every function, and still be released.
+10. An exceedance's two counts are what I'd get by comparing each of the period's real readings with my height: strictly above it, or at or below it. It's none just when the period has no real readings.
+11. The share above is the first count as a percent of the two together, rounded up at the sixth place, so a single flood reading never shows as 0.
+12. Raising the height never raises the count above it, or the share.
 
 ## Other rules
 - A refusal doesn't always call damage to a header by that name. A damaged count or extreme may be reported as `truncated` or `trailing_bytes`, since the header gives the length, and damage to the first 8 bytes as `not_an_archive`, `unknown_version` or `inconsistent`.
