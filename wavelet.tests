@@ -92,6 +92,36 @@ test "searches of a series with long runs agree with sorting" (seed: u32) {
   }
 }
 
+test "every count above a limit agrees with comparing" (numbers: FewNumbers, width: Width) {
+  codes = numbers.map(number => low_bits(number, width))
+  matrix = matrix_of(codes, width)
+  for near in codes {
+    for limit in [near -% 1, near, near +% 1, ~near].map(number => low_bits(number, width)) {
+      for start in 0..=codes.size {
+        for end in start..=codes.size {
+          expect matrix.count_above(start, end, limit)
+            == codes[start..end].count(code => code > limit)
+        }
+      }
+    }
+  }
+}
+
+test "so do counts in a series with long runs" (seed: u32) {
+  var rng = random.new(seed)
+  width = rng.choice([1, 2, 5, 9, 13, 18, 64]) else 1
+  codes = spells(edit rng, rng.between(1, 12_000), width)
+  matrix = matrix_of(codes, width)
+  for _ in 0..8 {
+    start = rng.below(codes.size)
+    end = min(start + 1 + rng.below(1 << rng.below(15)), codes.size)
+    near = codes[start + rng.below(end - start)]
+    for limit in [near -% 1, near, rng.next()].map(number => low_bits(number, width)) {
+      expect matrix.count_above(start, end, limit) == codes[start..end].count(code => code > limit)
+    }
+  }
+}
+
 test "a series with long runs gives back its codes" (seed: u32) {
   var rng = random.new(seed)
   width = rng.choice([1, 2, 3, 9, 13, 16, 17, 64]) else 1
