@@ -1,4 +1,4 @@
-// Says how far to count along a sorted stretch for a percentile.
+// Turns a percent into how far to count along a sorted stretch, and a count into a percent.
 
 must not panic
 
@@ -29,6 +29,13 @@ pub fn is_reached(percent: Percent, part: Size, whole: Int) -> Bool {
   claim result == (part * 100_000_000 >= percent.units * whole)
 
   i128(part) * units_in_whole >= i128(whole) * percent.units
+}
+
+// Returns `part` as a percent of `whole`. It's rounded up, so that only a part of 0 shows as 0.
+pub fn share_of(part: Size, whole: Size) -> Percent {
+  require part <= whole, whole > 0
+
+  Percent.units(Int((i128(part) * units_in_whole + whole - 1) / whole))
 }
 
 // A rarer flood is never reported as a lower one.

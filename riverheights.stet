@@ -20,7 +20,7 @@ import ./bitvector
 import ./checksum
 import ./gaps { GapMap, Tally, missing_to }
 import ./header { Header }
-import ./percent { is_reached, rank_of }
+import ./percent { is_reached, rank_of, share_of }
 import ./timeline { Timeline }
 import ./wavelet { Matrix, Search }
 
@@ -317,6 +317,19 @@ pub fn Archive.median(self, period: Period) -> Int? {
   @percentile(period, 50)
 }
 
+// How many of a period's real readings were strictly above a height, and how many weren't. The
+// share is the first as a percent of both, rounded up.
+pub data Exceedance { above: Size, at_or_below: Size, share_above: Percent }
+
+// How often the river was above this height, or none if the period has no real readings. A missing
+// slot is in neither count, since nobody knows how high the river was then.
+pub fn Archive.exceedance(self, period: Period, height: Int) -> Exceedance? {
+  (start, end) = @indexes_in(period)
+  if start == end { return none }
+  (above, real) = (@count_above(start, end, height), end - start)
+  Exceedance { above, at_or_below: real - above, share_above: share_of(above, real) }
+}
+
 // Reads a percent such as "99.9". Returns none unless it's from 0 to 100, with at most six places.
 pub fn parse_percent(text: Str) -> Percent? { percent.parse(text) }
 
@@ -413,4 +426,11 @@ fn Archive.find(self, search: Search) -> Int {
   code = @matrix.find(search)
   proof answer_is_nth(self, search, code)
   @head.height_of(code)
+}
+
+fn Archive.count_above(self, start: Size, end: Size, height: Int) -> Size {
+  // A height that's beyond the record's extremes has no code.
+  if height < @head.lowest { return end - start }
+  if height > @head.highest { return 0 }
+  @matrix.count_above(start, end, @head.code_of(height))
 }

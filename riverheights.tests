@@ -567,6 +567,96 @@ test "the gaps of a record of 2^55 slots are listed at once" {
   expect gaps_in(with_new_checksum(file), all_dates()) == [(1 << 53, 1 << 54)]
 }
 
+fn exceedance_in(file: List<u8>, period: Period, height: Int) -> (Int, Int, Percent)? {
+  Exceedance { above, at_or_below, share_above } = try open(file).exceedance(period, height)
+  (above, at_or_below, share_above)
+}
+
+test "how often the river was above a height, worked by hand" {
+  file = without_gaps()
+  expect exceedance_in(file, march(1, 4), each(600, 654)) == (4, 4, 50)
+  expect exceedance_in(file, march(1, 4), 655) == (3, 5, 37.5)
+  expect exceedance_in(file, march(2, 2), 655) == (1, 1, 50)
+  expect exceedance_in(file, march(2, 2), 500) == (2, 0, 100)
+  expect exceedance_in(file, march(1, 3), 980) == (1, 5, 16.666667)
+  expect exceedance_in(file, march(1, 3), 702) == (2, 4, 33.333334)
+}
+
+test "the height may be at the record's extremes, or beyond them" {
+  file = without_gaps()
+  expect exceedance_in(file, march(1, 4), 412) == (7, 1, 87.5)
+  expect exceedance_in(file, march(1, 4), 1209) == (1, 7, 12.5)
+  expect exceedance_in(file, march(1, 4), each(411, Int.min_value())) == (8, 0, 100)
+  expect exceedance_in(file, march(1, 4), each(1210, 1436, Int.max_value())) == (0, 8, 0)
+}
+
+test "an exceedance covers only the part of its period that's inside the record" {
+  expect exceedance_in(without_gaps(), march(4, 7), 500) == (1, 1, 50)
+  expect exceedance_in(without_gaps(), each(march(5, 7), march(4, 1), march(2, 1)), 500) is none
+  expect exceedance_in(from_march([]), march(1, 4), 500) is none
+}
+
+test "exceedances of the widest range of heights" {
+  file = from_march([Int.min_value(), -9999, Int.max_value()], 1h)
+  expect exceedance_in(file, march(1, 1), each(Int.min_value(), -10_000)) == (2, 1, 66.666667)
+  expect exceedance_in(file, march(1, 1), each(-9999, Int.max_value() - 1)) == (1, 2, 33.333334)
+  expect exceedance_in(file, march(1, 1), Int.max_value()) == (0, 3, 0)
+}
+
+test "exceedances of a level river" {
+  file = from_march(List<Int?>.filled(1000, 700), 1h)
+  year = Period.days(date(2024, 1, 1), date(2024, 12, 31))
+  expect exceedance_in(file, year, 699) == (1000, 0, 100)
+  expect exceedance_in(file, year, 700) == (0, 1000, 0)
+}
+
+test "a missing slot is neither above a height nor at or below it" {
+  expect exceedance_in(record_a(), march(1, 5), 600) == (2, 3, 40)
+  expect exceedance_in(record_a(), march(2, 3), 600) == (2, 0, 100)
+  expect exceedance_in(record_a(), march(1, 5), Int.min_value()) == (5, 0, 100)
+  expect exceedance_in(record_a(), march(1, 5), Int.max_value()) == (0, 5, 0)
+  expect exceedance_in(record_a(), march(5, 5), 600) is none
+  expect exceedance_in(from_march(List<Int?>.filled(1000, none)), two_years(), each(-1, 0)) is none
+}
+
+// The plain version, which compares each real reading with the height.
+fn plain_exceedance(readings: [Int], height: Int) -> Exceedance? {
+  if readings.is_empty() { return none }
+  above = readings.count(reading => reading > height)
+  Exceedance {
+    above,
+    at_or_below: readings.count(reading => reading <= height),
+    share_above: Percent.units((above * 100_000_000).ceil_div(readings.size)),
+  }
+}
+
+test "an exceedance is what comparing each real reading gives" (
+  slots: List<Int?>,
+  start: Minute,
+  end: Minute,
+  height: Int,
+) {
+  archive = open(build_with_gaps(slots, midnight, 1h))
+  for period in [minutes(start, end), minutes(end, start), minutes(start, 1_000_000)] {
+    expect archive.exceedance(period, height)
+      == plain_exceedance(sorted_readings(slots, period), height)
+  }
+}
+
+test "so it is in a record of several blocks, at and beside the heights that it has" (seed: u32) {
+  var rng = random.new(seed)
+  slots = random_slots(edit rng)
+  archive = open(build_with_gaps(slots, midnight, 1h))
+  for _ in 0..10 {
+    period = random_period(edit rng, slots.size)
+    readings = sorted_readings(slots, period)
+    near = rng.choice(readings) else 0
+    for height in [near -% 1, near, near +% 1] {
+      expect archive.exceedance(period, height) == plain_exceedance(readings, height)
+    }
+  }
+}
+
 fn zeros(count: Size) -> Text { "00".repeat(count) }
 
 fn with_bit_flipped(file: [u8], bit: Size) -> List<u8> {
