@@ -10,11 +10,25 @@ type Comparison { start: Int, end: Int, above: Int }
 
 internal simd fn Matrix.count_above(self, start: Size, end: Size, limit: u64) -> Size {
   var comparison = Comparison { start, end, above: 0 }
+  if @is_guided { @load_ahead(comparison, limit) }
+
+  // It goes on even when no code still matches. Stopping there would make a century of wide codes
+  // take many times as long as a week.
   for level in @levels {
     comparison.descend(level, limit, position => @ones_before(level, position))
   }
 
   comparison.above
+}
+
+// Guesses its way down by the guides, so that all the levels' bytes load at once.
+inline fn Matrix.load_ahead(self, comparison: Comparison, limit: u64) {
+  var guess = copy comparison
+  for level in @levels {
+    @prefetch(level, guess.start)
+    @prefetch(level, guess.end)
+    guess.descend(level, limit, position => level.guide.ones_before(position))
+  }
 }
 
 // Narrows a comparison to the codes of the next level that share this bit with the limit.
