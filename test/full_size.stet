@@ -3,7 +3,7 @@
 // slow.
 
 import random
-import riverheights { Archive, Coverage, Gap, Percent, Period, Query }
+import riverheights { Archive, Coverage, Exceedance, Gap, Percent, Period, Query }
 import ../demo/river
 
 const count = 20_000_000
@@ -11,6 +11,7 @@ const query_count = 1_000_000
 const turn_size = 4000  // One core answers this many, so their time has no waits for other threads.
 const start = Moment.from_seconds(-1_420_070_400)  // The start of 1925
 const step = 150s  // This makes the record 95 years long.
+const days = [7, 365, 30 * 365, 90 * 365]  // The lengths of the stretches that are timed.
 
 fn timed<T: Owned, E>(what: Str, work: fn() -> T fails E) -> T fails E {
   began = Clock.monotonic()
@@ -51,7 +52,6 @@ fn time_turn(archive: Archive, queries: [Query]) -> Times {
 
 // The lengths take turns, and each keeps its best time, so a busy machine doesn't favor one.
 fn compare_lengths(archive: Archive) {
-  days = [7, 365, 30 * 365, 90 * 365]
   queries = days.map(length => random_queries(length * 24h / step))
   var best = days.map(_ => Times { singly: 1h, together: 1h })
   for first in 0..query_count by turn_size {
@@ -75,6 +75,37 @@ fn compare_lengths(archive: Archive) {
   }
 }
 
+// The same for a million exceedances of each length, at heights from anywhere in the record.
+fn compare_exceedance_lengths(archive: Archive) {
+  heights =
+    archive.percentiles(random_queries(count)).map(height => height else panic("no readings"))
+  queries = days.map(length => random_queries(length * 24h / step))
+  var best = days.map(_ => 1h)
+  for first in 0..query_count by turn_size {
+    for i, of_length in queries {
+      began = Clock.monotonic()
+      answers = List.filled_by(turn_size, n => {
+        archive.exceedance(of_length[first + n].period, heights[first + n])
+      })
+
+      best[i] = min(best[i], Clock.monotonic() - began)
+      for n, answer in answers {
+        if answer.map(found => found.above + found.at_or_below)
+            != archive.count(of_length[first + n].period) {
+          panic("an exceedance's counts don't add up to its period's readings")
+        }
+      }
+    }
+  }
+
+  for i, time in best {
+    Console.print("{turn_size} exceedances of {days[i]} days: {time}")
+    if time > best[0] * 2 {
+      panic("a long stretch's exceedance takes over twice as long as a week's")
+    }
+  }
+}
+
 fn compare_with_sorting(archive: Archive, heights: [Int]) {
   var rng = random.new(1), length = count
   while length > 0 {
@@ -86,6 +117,11 @@ fn compare_with_sorting(archive: Archive, heights: [Int]) {
       if archive.percentile(period_of(first, first + length), Percent.units(tenths * 100_000))
           != expected {
         panic("percentile {tenths}/10 of {length} readings from {first} should be {expected}")
+      }
+
+      above = length - sorted.partition_point(height => height <= expected)
+      if archive.exceedance(period_of(first, first + length), expected)?.above != above {
+        panic("{above} of {length} readings from {first} should be above {expected}")
       }
     }
 
@@ -108,12 +144,32 @@ fn try_record(name: Str, heights: [Int]) -> u64 {
   checksum = file.load_le64(file.size - 8)
   archive = timed("open", () => riverheights.open(file))
   compare_lengths(archive)
+  compare_exceedance_lengths(archive)
   compare_with_sorting(archive, heights)
   for index in 0..count by 7 {
     if archive.reading(index) != heights[index] { panic("reading {index} is wrong") }
   }
 
   checksum
+}
+
+fn try_known_exceedances() {
+  Console.print("== heights that rise to 4000, over and over")
+  archive = riverheights.open(riverheights.build(List.filled_by(count, i => i % 4001), start, 15m))
+  whole = Period { start, end: start + 15m * count }
+  most = Period { start: start + 15m * 1000, end: start + 15m * 19_000_000 }
+  cases = [
+    (whole, 0, Exceedance { above: 19_995_001, at_or_below: 4999, share_above: 99.975005 }),
+    (whole, 2000, Exceedance { above: 9_997_001, at_or_below: 10_002_999, share_above: 49.985005 }),
+    (whole, 3999, Exceedance { above: 4998, at_or_below: 19_995_002, share_above: 0.02499 }),
+    (most, 3500, Exceedance { above: 2_374_000, at_or_below: 16_625_000, share_above: 12.495395 }),
+  ]
+
+  for (period, height, expected) in cases {
+    if archive.exceedance(period, height) != expected {
+      panic("the exceedance of {height} is wrong")
+    }
+  }
 }
 
 // A record with gaps, and what it has to give.
@@ -158,6 +214,7 @@ fn try_gaps(case: Case) {
 
   compare_coverages(archive, slots)
   compare_lengths(archive)
+  compare_exceedance_lengths(archive)
 }
 
 fn compare_coverages(archive: Archive, slots: [Int?]) {
@@ -239,4 +296,5 @@ fn main() {
   })
 
   try_long_runs()
+  try_known_exceedances()
 }
