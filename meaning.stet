@@ -103,6 +103,17 @@ pub spec fn is_percentile(heights: [Int], percent: Percent, height: Int) -> Bool
     and (lower == 0 or lower * 100_000_000 < needed)
 }
 
+// Whether this counts the heights on each side of `height`, with the least share that covers those
+// above it. Only if there are no heights is there no answer.
+pub spec fn is_exceedance(heights: [Int], height: Int, answer: Exceedance?) -> Bool {
+  found = answer else return heights.size == 0
+  share = found.share_above.units
+  heights.size > 0
+    and found.above == heights.count(each => each > height)
+    and found.at_or_below == heights.count(each => each <= height)
+    and (share - 1) * heights.size < found.above * 100_000_000 <= share * heights.size
+}
+
 // Whether the period's real readings are at least this percent of its slots and outside times.
 pub spec fn Archive.is_covered(self, period: Period, least: Percent) -> Bool {
   @heights_in(period).size * 100_000_000

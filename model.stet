@@ -69,6 +69,13 @@ pub spec fn Model.count_below(self, depth: Int, start: Int, end: Int, limit: Int
   @count_below(depth, start, end - 1, limit) + Int(@tail(depth, end - 1) < limit)
 }
 
+// How many have one that's above it.
+pub spec fn Model.count_above(self, depth: Int, start: Int, end: Int, limit: Int) -> Int {
+  require 0 <= depth <= @width()
+
+  end - start - @count_below(depth, start, end, limit + 1)
+}
+
 // Whether this is the code that would be at the search's rank if those in its range were sorted.
 pub spec fn Model.is_answer(self, search: Search, code: Int) -> Bool {
   @count_below(0, search.start, search.end, code)

@@ -34,6 +34,7 @@ pub fn is_reached(percent: Percent, part: Size, whole: Int) -> Bool {
 // Returns `part` as a percent of `whole`. It's rounded up, so that only a part of 0 shows as 0.
 pub fn share_of(part: Size, whole: Size) -> Percent {
   require part <= whole, whole > 0
+  claim (result.units - 1) * whole < part * 100_000_000 <= result.units * whole
 
   Percent.units(Int((i128(part) * units_in_whole + whole - 1) / whole))
 }

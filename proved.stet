@@ -162,6 +162,66 @@ pub proof fn coverage_and_gaps_agree_with_the_slots(
   claim are_gaps_in(archive.gaps(period), slots, start, step, period)
 }
 
+// An exceedance is what you'd get by comparing each of the period's readings with the height.
+pub proof fn exceedance_is_by_comparing(
+  heights: [Int],
+  start: Moment,
+  step: Step,
+  period: Period,
+  height: Int,
+) {
+  spec answer = open(build(heights, start, step)).exceedance(period, height)
+  claim riverheights.is_exceedance(taken_in(heights, start, step, period), height, answer)
+
+  same_stretch(heights, start, step, period)
+}
+
+pub proof fn only_real_readings_are_compared(
+  slots: [Int?],
+  start: Moment,
+  step: Step,
+  period: Period,
+  height: Int,
+) {
+  spec answer = open(build_with_gaps(slots, start, step)).exceedance(period, height)
+  spec real = readings_of(slots_during(slots, start, step, period))
+  claim riverheights.is_exceedance(real, height, answer)
+}
+
+// Raising the height never raises the count above it or the share, nor takes the answer away.
+pub proof fn higher_bank_is_never_topped_more(
+  archive: Archive,
+  period: Period,
+  lower: Int,
+  higher: Int,
+) {
+  require lower <= higher
+
+  spec (at_lower, at_higher) =
+    (archive.exceedance(period, lower), archive.exceedance(period, higher))
+  claim (at_lower is none) == (at_higher is none)
+  claim if at_lower is some(low) and at_higher is some(high) {
+    high.above <= low.above and high.share_above <= low.share_above
+  }
+}
+
+// One reading above the bank shows in the share, however long the period is.
+pub proof fn no_flood_is_rounded_away(archive: Archive, period: Period, bank: Int, flood: Int) {
+  require archive.slots_in(period).has(some(flood)), flood > bank
+  claim archive.exceedance(period, bank) is some(found) and found.share_above > 0
+}
+
+// A gauge that washes away in a flood doesn't make the river look as if it had gone down.
+pub proof fn an_outage_is_not_low_water(archive: Archive, period: Period, bank: Int) {
+  require every slot in archive.slots_in(period) {
+    if slot is some(height) { height > bank }
+  }
+
+  claim if archive.exceedance(period, bank) is some(found) {
+    found.at_or_below == 0 and found.share_above == 100
+  }
+}
+
 // Gaps add at most 16 bytes each, and at most 1.033 bits a slot and 104 bytes.
 pub proof fn gaps_add_little(slots: [Int?], start: Moment, step: Step) {
   spec added =

@@ -144,6 +144,7 @@ fn file_size(head: Header) -> Int { map_at(head) + head.tally().byte_size() + ch
 // For a large file it also has a small index, which tells a query what to load ahead.
 pub type Archive { head: Header, matrix: Matrix, map: GapMap }
   claim @matrix.model.count == @head.real() and @map.tally == @head.tally()
+  claim @head.highest - @head.lowest < 1 << @matrix.model.width()
   claim every index in 0..@head.real() { @matrix.model.code(index) <= @head.highest - @head.lowest }
 
 // Checks every byte of a file, and accepts it only if it could have been built.
@@ -324,6 +325,10 @@ pub data Exceedance { above: Size, at_or_below: Size, share_above: Percent }
 // How often the river was above this height, or none if the period has no real readings. A missing
 // slot is in neither count, since nobody knows how high the river was then.
 pub fn Archive.exceedance(self, period: Period, height: Int) -> Exceedance? {
+  claim is_exceedance(@heights_in(period), height, result)
+  claim terminates
+  claim never panics
+
   (start, end) = @indexes_in(period)
   if start == end { return none }
   (above, real) = (@count_above(start, end, height), end - start)
@@ -429,6 +434,13 @@ fn Archive.find(self, search: Search) -> Int {
 }
 
 fn Archive.count_above(self, start: Size, end: Size, height: Int) -> Size {
+  proved require start <= end <= @matrix.model.count
+  claim result == @heights()[start..end].count(each => each > height)
+  claim end - start - result == @heights()[start..end].count(each => each <= height)
+  claim never panics
+
+  proof heights_compare_as_codes(self, start, end, height)
+
   // A height that's beyond the record's extremes has no code.
   if height < @head.lowest { return end - start }
   if height > @head.highest { return 0 }

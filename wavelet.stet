@@ -6,7 +6,7 @@
 // they were in. So a range of one level continues as two ranges of the next, one for each bit.
 
 part model, counting, shortcuts, writing
-part proofs/reading, proofs/searching, proofs/shortcuts
+part proofs/reading, proofs/searching, proofs/counting, proofs/shortcuts
 part proofs/arranging, proofs/parting, proofs/nodes, proofs/splicing, proofs/pieces, proofs/digits
 
 import parallel

@@ -126,6 +126,21 @@ proof fn answer_is_percentile(archive: Archive, query: Query, search: Search, co
   answer_is_nth(archive, search, code)
 }
 
+// A reading is at or below a height just when its code is at most that far above the lowest.
+proof fn heights_compare_as_codes(archive: Archive, start: Int, end: Int, height: Int) {
+  require 0 <= start <= end <= archive.matrix.model.count
+  decreases end - start
+
+  spec heights = archive.heights()[start..end]
+  spec above = archive.matrix.model.count_above(0, start, end, height - archive.head.lowest)
+  claim heights.count(each => each > height) == above
+  claim heights.count(each => each <= height) == end - start - above
+  claim if height < archive.head.lowest { above == end - start }
+  claim if height > archive.head.highest { above == 0 }
+
+  if start < end { heights_compare_as_codes(archive, start, end - 1, height) }
+}
+
 proof fn built_extremes(heights: [Int], head: Header, levels: wavelet.Model) {
   require head.lowest == (heights.min() else 0), head.highest == (heights.max() else 0)
   require levels.count == heights.size
