@@ -47,7 +47,6 @@ proof fn same_count(model: Model, depth: Int, limit: u64, before: Comparison, ne
   (vector, bit) = (model.vectors[depth], model.width() - 1 - depth)
   (start, end, beyond) = (before.start, before.end, Int(lowest_bits(limit, bit + 1)) + 1)
   bitvector.ones_rise(vector, start, end)
-  bitvector.ones_rise(vector, end, model.count)
   one_more_bit(limit, bit)
   lowest_bits_fit(limit, bit)
   below_splits(model, depth, start, end, beyond)
@@ -57,13 +56,6 @@ proof fn same_count(model: Model, depth: Int, limit: u64, before: Comparison, ne
     follow(vector, model.count, start, false),
     follow(vector, model.count, end, false),
     beyond,
-  )
-  none_or_all_below(
-    model,
-    depth + 1,
-    follow(vector, model.count, start, true),
-    follow(vector, model.count, end, true),
-    beyond - model.weight(depth),
   )
 }
 
