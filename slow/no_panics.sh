@@ -68,6 +68,9 @@ fn ask_with_gaps(start: Moment, period: Period, percent: riverheights.Percent) {
   queries = [Query { period, percent, least_coverage: 50 }]
   together = archive.percentiles(queries).map(answer => answer else 0)
   Console.print("{real} of {real + missing + outside} {gaps} {alone} {together}")
+  if archive.exceedance(period, 655) is some(found) {
+    Console.print("{found.above} of {found.above + found.at_or_below} is {found.share_above}")
+  }
 }
 END
 
@@ -81,4 +84,5 @@ done
 # With an empty cache, this takes over a minute on four cores.
 timeout 400 stet release
 test "$(out/main 412 x x 430 655 1210 980 702 561 498)" = "[8, 6, 655, 1210, 430, 498, 430, 1709337600] [1210]
-4 of 6 [(1, 3)] 0 [1210]"
+4 of 6 [(1, 3)] 0 [1210]
+1 of 4 is 25.000000"
