@@ -64,7 +64,7 @@ Each evenly spaced time in a record is a *slot*, which has a real reading or is 
 ## Limits
 - **Damage means an accident.** Files aren't signed, so one that's rewritten with matching counts and checksum opens. Nor is there a limit on its slots: 72 bytes can stand for 2^56 equal readings, which would hang a caller that goes through them all.
 - **Short records keep their padding.** At 13 bits, a file is 123% larger than its packed readings for 365 of them, 20% for 3,650, 12% for 8,760 and 4.6% for 36,525. That's never more than 1.5 KB over the usual 3.3%.
-- **A record may outrun the calendar,** which ends in about the year 20,000. Later slots have no `time_of` and are in no period, so percentiles, coverage and listed gaps leave them out. They're reached only by index.
+- **A record may outrun the calendar,** which ends in about the year 20,000. Later slots have no `time_of` and are in no period, so percentiles, exceedances, coverage and listed gaps leave them out. They're reached only by index.
 
 ## Speed
 bench/flood_study.stet measures twenty million 13-bit readings of a made-up river. Run it with `stet build bench/flood_study.stet && tmp/flood_study`. On a four-core Xeon:
@@ -96,19 +96,19 @@ The longest list that twenty million slots can have, of about 160,000 gaps, is t
 A million exceedances on twenty million slots take 0.4 to 0.9 s for the river or for 16-bit noise, and about 2 s with that longest list of gaps. Each bit of height adds to that: 64 bits take 3.5 to 5.5 s, or about 6.5 s with that list.
 
 ## What's proved
-These hold for any heights, any slots and any file, of any size, with the index or without. proved.stet states the main ones from end to end, meaning.stet, model.stet and gaps_model.stet define the words that the claims use, and the lemmas are in proofs/.
+These hold for any heights, any slots and any file, of any size. proved.stet states the main ones from end to end, meaning.stet, model.stet and gaps_model.stet define the words that the claims use, and the lemmas are in proofs/.
 
 - **Slots come back.** A file that `build` or `build_with_gaps` made opens, and gives back every reading exactly and none for each missing one, with its start and its step. Its header has the true lowest and highest heights.
-- **A percentile is what sorting gives.** `percentile`, `median`, `percentiles` and `nth_lowest` return the height that you'd get by sorting the period's real readings and counting along, and `count` says how many those are. They return none exactly when there's no such reading, or the least coverage isn't met. A higher percent never gets a lower rank, and 0 and 100 get the first and the last.
-- **An exceedance is what comparing gives.** Its counts are what you'd get by comparing each of the period's real readings with the height, and its share is rounded up as above. It's none exactly when there are no real readings. Raising the height never raises the count above it or the share. One reading above it gives a share over 0, and a missing slot never counts as low water.
+- **A percentile is what sorting gives.** `percentile`, `median`, `percentiles` and `nth_lowest` return the height that you'd get by sorting the period's real readings and counting along. They return none exactly when there's no such reading, or the least coverage isn't met. A higher percent never gives a lower height, and 0 and 100 give the lowest and the highest. `count` is the number of those readings.
+- **An exceedance is what comparing gives.** Its counts are what you'd get by comparing each of the period's real readings with the height, and its share is rounded up at the sixth place. It's none exactly when there are no real readings. Raising the height never raises the count above it or the share. One reading above it gives a share over 0, and a missing slot never counts as low water.
 - **Coverage and gaps agree with the slots.** Each of the three counts is what going through the period's times would give. The listed gaps are in order, no two touch, and they have exactly the period's missing slots.
 - **A period has the right slots.** It has exactly those from its start up to its end, and a moment finds the reading taken then. `Period.days` has exactly the moments whose date in UTC is from the first day to the last.
 - **Only a whole, consistent file opens.** `open` accepts a file exactly when its header, length, checksum, running counts, padding, extremes and map of gaps are all as the format says. If a file opens, it doesn't once it's cut short or added to.
 - **Nothing panics.** No file, heights, slots or query can crash `build`, `build_with_gaps`, `open` or a method of an archive. But passing a step that isn't above zero, or a percent outside 0 to 100, panics in your own code. If either comes from outside, check it with `Step.of`, `Percent.of` or `parse_percent`.
-- **A file is small.** Without gaps, it's at most 3.3% larger than the tightly packed readings, plus 72 bytes, plus 104 for each bit of height. Gaps add at most 16 bytes each to the file of just the real readings, and at most 1.033 bits a slot plus 104 bytes.
+- **A file is small.** Without gaps, it's at most 3.3% larger than the tightly packed readings, plus 72 bytes, plus 104 for each bit of height. Tight packing gives every reading the bits needed for the highest minus the lowest, so one wild reading can make a file several times as large. Next to a file of just the real readings, gaps add at most 16 bytes each, or 1.033 bits a slot plus 104 bytes if that's less.
 
 ### Where the proofs stop
-- They say that the stored checksum is what checksum.stet works out. They don't say that it's xz's CRC-64, or that damage changes it. So damage that leaves a file consistent, such as a changed start time, is caught by the checksum alone, and that's only tested.
+- They don't say that every damaged file is refused. Damage can change readings or their times and leave the rest of the file consistent. Then only the checksum catches it, and that's only tested. The proofs say that the stored checksum is what checksum.stet works out, but not that it's xz's CRC-64, or that damage changes it.
 - They say that opening a file, finding a height, counting the readings above one and listing gaps always end, but not how long that takes.
 - They don't cover running out of memory, and they take Stet's compiler and standard library as correct.
 
@@ -118,6 +118,6 @@ These hold for any heights, any slots and any file, of any size, with the index 
 - That with nothing missing, a file's bytes are those that the first version wrote, on small records and on twenty million readings, and that both ways of building give the same bytes.
 - That the example above can be released in a program of its own, and prints what it says.
 - That a program that says `must not panic` can call every function and be released. The gate doesn't try that, so run `sh slow/no_panics.sh` after a change to the code or its claims.
-- That a year, 30 years and 90 years each take at most twice as long as a week, for `percentile`, `percentiles` and `exceedance`. test/full_size.stet compares their best times on twenty million slots, with gaps and without. It also checks that listing a gap 3,000 times as long takes at most five times as long. The times under Speed are measured by hand.
+- That a year, 30 years and 90 years each take at most twice as long as a week, for `percentile`, `percentiles` and `exceedance`. test/full_size.stet compares their best times on twenty million slots, with gaps and without, for heights of up to 16 bits. It also checks that listing a gap 3,000 times as long takes at most five times as long. The times under Speed are measured by hand.
 
 The tests also compare the queries and the builder with plain versions, which would catch a mistake in the claims' own definitions.
