@@ -324,7 +324,12 @@ pub data Exceedance { above: Size, at_or_below: Size, share_above: Percent }
 
 // How often the river was above this height, or none if the period has no real readings. A missing
 // slot is in neither count, since nobody knows how high the river was then.
-pub fn Archive.exceedance(self, period: Period, height: Int) -> Exceedance? {
+pub fn Archive.exceedance(
+  self,
+  period: Period,
+  height: Int,
+  least_coverage: Percent = 0,
+) -> Exceedance? {
   claim is_exceedance(@heights_in(period), height, result)
   claim terminates
   claim never panics

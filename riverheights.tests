@@ -567,8 +567,14 @@ test "the gaps of a record of 2^55 slots are listed at once" {
   expect gaps_in(with_new_checksum(file), all_dates()) == [(1 << 53, 1 << 54)]
 }
 
-fn exceedance_in(file: List<u8>, period: Period, height: Int) -> (Int, Int, Percent)? {
-  Exceedance { above, at_or_below, share_above } = try open(file).exceedance(period, height)
+fn exceedance_in(
+  file: List<u8>,
+  period: Period,
+  height: Int,
+  least_coverage: Percent = 0,
+) -> (Int, Int, Percent)? {
+  Exceedance { above, at_or_below, share_above } =
+    try open(file).exceedance(period, height, least_coverage)
   (above, at_or_below, share_above)
 }
 
@@ -617,6 +623,52 @@ test "a missing slot is neither above a height nor at or below it" {
   expect exceedance_in(record_a(), march(1, 5), Int.max_value()) == (0, 5, 0)
   expect exceedance_in(record_a(), march(5, 5), 600) is none
   expect exceedance_in(from_march(List<Int?>.filled(1000, none)), two_years(), each(-1, 0)) is none
+}
+
+fn washed_away() -> List<u8> { from_march([412, none, none, none, none, none, none, none]) }
+
+test "a gauge that washed away has no exceedance for a study that needs more readings" {
+  file = washed_away()
+  expect exceedance_in(file, march(1, 4), 980, least_coverage: each(90, 12.500001)) is none
+  expect exceedance_in(file, march(1, 4), 980, least_coverage: each(12.5, 0)) == (0, 1, 0)
+  expect open(file).exceedance(march(1, 4), 980)
+    == Exceedance { above: 0, at_or_below: 1, share_above: 0 }
+  expect exceedance_in(file, march(1, 1), 980, least_coverage: 50) == (0, 1, 0)
+  expect exceedance_in(file, march(1, 1), 980, least_coverage: 50.000001) is none
+}
+
+test "a least coverage applies to a height beyond the record's extremes" {
+  (file, period) = (washed_away(), march(1, 4))
+  expect exceedance_in(file, period, Int.min_value(), least_coverage: 90) is none
+  expect exceedance_in(file, period, Int.max_value(), least_coverage: 90) is none
+  expect exceedance_in(file, period, Int.min_value(), least_coverage: 12.5) == (1, 0, 100)
+  expect exceedance_in(file, period, Int.max_value(), least_coverage: 12.5) == (0, 1, 0)
+}
+
+test "a least coverage applies even if a flood was measured" {
+  file = record_a()
+  expect exceedance_in(file, march(1, 5), 600, least_coverage: 50) == (2, 3, 40)
+  expect exceedance_in(file, march(2, 3), 600, least_coverage: 50) == (2, 0, 100)
+  expect exceedance_in(file, each(march(1, 5), march(2, 3)), 600, least_coverage: 50.000001) is none
+}
+
+test "a period without readings has no exceedance, whatever the least coverage" {
+  period = each(march(5, 5), march(5, 1))
+  expect exceedance_in(record_a(), period, 600, least_coverage: each(0, 100)) is none
+}
+
+test "outside times count against an exceedance's least coverage" {
+  expect exceedance_in(without_gaps(), march(1, 4), 600, least_coverage: 100) == (4, 4, 50)
+  expect exceedance_in(without_gaps(), march(1, 5), 600, least_coverage: 80) == (4, 4, 50)
+  expect exceedance_in(without_gaps(), march(1, 5), 600, least_coverage: 80.000001) is none
+  expect exceedance_in(record_a(), leap_days(), 400, least_coverage: 16.666666) == (1, 0, 100)
+  expect exceedance_in(record_a(), leap_days(), 400, least_coverage: 16.666667) is none
+}
+
+test "an exceedance's least coverage works on the widest period" {
+  file = from_march(stand_ins(), 1us)
+  expect exceedance_in(file, all_dates(), 0, least_coverage: 0) == (1, 2, 33.333334)
+  expect exceedance_in(file, all_dates(), 0, least_coverage: each(0.000001, 100)) is none
 }
 
 // The plain version, which compares each real reading with the height.
