@@ -188,6 +188,65 @@ pub proof fn only_real_readings_are_compared(
   claim riverheights.is_exceedance(real, height, answer)
 }
 
+// With a least coverage it's the same, unless the real readings are too few of the period's times.
+pub proof fn too_few_readings_are_not_compared(
+  slots: [Int?],
+  start: Moment,
+  step: Step,
+  period: Period,
+  height: Int,
+  least_coverage: Percent,
+) {
+  spec answer = open(build_with_gaps(slots, start, step)).exceedance(period, height, least_coverage)
+  spec taken = slots_during(slots, start, step, period)
+  spec times = taken.size + times_outside(slots.size, start, step, period)
+  claim if readings_of(taken).size * 100_000_000 < least_coverage.units * times {
+    answer is none
+  } else {
+    riverheights.is_exceedance(readings_of(taken), height, answer)
+  }
+}
+
+// A study that has one least coverage gets both answers for a period, or neither.
+pub proof fn exceedance_is_none_when_percentile_is(
+  archive: Archive,
+  period: Period,
+  height: Int,
+  percent: Percent,
+  least_coverage: Percent,
+) {
+  claim (archive.exceedance(period, height, least_coverage) is none)
+    == (archive.percentile(period, percent, least_coverage) is none)
+}
+
+// A least coverage can only withhold an answer, and never changes one.
+pub proof fn least_coverage_only_withholds(
+  archive: Archive,
+  period: Period,
+  height: Int,
+  percent: Percent,
+  least_coverage: Percent,
+) {
+  spec exceedance = archive.exceedance(period, height, least_coverage)
+  spec percentile = archive.percentile(period, percent, least_coverage)
+  claim exceedance is none or exceedance == archive.exceedance(period, height)
+  claim percentile is none or percentile == archive.percentile(period, percent)
+
+  if percentile is some(one) and archive.percentile(period, percent) is some(other) {
+    percentile_is_unique(archive.heights_in(period), percent, one, other)
+  }
+}
+
+// If a study that asks for full coverage finds no flood, none can have gone unmeasured.
+pub proof fn full_coverage_hides_no_flood(archive: Archive, period: Period, bank: Int) {
+  claim if archive.exceedance(period, bank, 100) is some(found) and found.above == 0 {
+    archive.outside_in(period) == 0
+      and every slot in archive.slots_in(period) { slot is some(height) and height <= bank }
+  }
+
+  every_slot_is_counted(archive.slots_in(period), bank)
+}
+
 // Raising the height never raises the count above it or the share, nor takes the answer away.
 pub proof fn higher_bank_is_never_topped_more(
   archive: Archive,
@@ -261,6 +320,21 @@ proof fn all_are_real(heights: [Int], slots: [Int?], start: Moment, step: Step, 
 proof fn reading_has_a_slot(slots: [Int?], height: Int) {
   require readings_of(slots).has(height)
   claim slots.has(some(height))
+}
+
+proof fn every_slot_is_counted(slots: [Int?], bank: Int) {
+  decreases slots.size
+  claim if readings_of(slots).count(height => height <= bank) >= slots.size {
+    every slot in slots { slot is some(height) and height <= bank }
+  }
+
+  if slots.size > 0 { every_slot_is_counted(slots[..slots.size - 1], bank) }
+}
+
+proof fn percentile_is_unique(heights: [Int], percent: Percent, one: Int, other: Int) {
+  require riverheights.is_percentile(heights, percent, one)
+  require riverheights.is_percentile(heights, percent, other)
+  claim one == other
 }
 
 proof fn answer_is_counted(archive: Archive, real: [Int], query: Query, answer: Int?) {

@@ -330,7 +330,12 @@ pub fn Archive.exceedance(
   height: Int,
   least_coverage: Percent = 0,
 ) -> Exceedance? {
-  claim is_exceedance(@heights_in(period), height, result)
+  claim if @is_covered(period, least_coverage) {
+    is_exceedance(@heights_in(period), height, result)
+  } else {
+    result is none
+  }
+
   claim terminates
   claim never panics
 

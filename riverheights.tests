@@ -709,6 +709,27 @@ test "so it is in a record of several blocks, at and beside the heights that it 
   }
 }
 
+test "an exceedance is withheld just when its least coverage is above the period's" (seed: u32) {
+  var rng = random.new(seed)
+  slots = random_slots(edit rng)
+  archive = open(build_with_gaps(slots, midnight, 1h))
+  for _ in 0..10 {
+    period = random_period(edit rng, slots.size)
+    readings = sorted_readings(slots, period)
+    Coverage { real, missing, outside } = plain_coverage(slots, period)
+    highest_met = if real == 0 { 0 } else { real * 100_000_000 / (real + missing + outside) }
+    for units in [0, highest_met, min(highest_met + 1, 100_000_000), rng.below(100_000_001)] {
+      least_coverage = Percent.units(units)
+      for height in [Int.min_value(), rng.choice(readings) else 0, Int.max_value()] {
+        answer = archive.exceedance(period, height, least_coverage)
+        expect answer
+          == if units <= highest_met { plain_exceedance(readings, height) } else { none }
+        expect (answer is none) == (archive.percentile(period, 50, least_coverage) is none)
+      }
+    }
+  }
+}
+
 fn zeros(count: Size) -> Text { "00".repeat(count) }
 
 fn with_bit_flipped(file: [u8], bit: Size) -> List<u8> {
