@@ -322,8 +322,9 @@ pub fn Archive.median(self, period: Period) -> Int? {
 // share is the first as a percent of both, rounded up.
 pub data Exceedance { above: Size, at_or_below: Size, share_above: Percent }
 
-// How often the river was above this height, or none if the period has no real readings. A missing
-// slot is in neither count, since nobody knows how high the river was then.
+// How often the river was above this height. A missing slot is in neither count, since nobody knows
+// how high the river was then. Like a percentile, it's none if the period has no real readings, or
+// if they're under `least_coverage` percent of the three counts in its `coverage`.
 pub fn Archive.exceedance(
   self,
   period: Period,
@@ -339,8 +340,7 @@ pub fn Archive.exceedance(
   claim terminates
   claim never panics
 
-  (start, end) = @indexes_in(period)
-  if start == end { return none }
+  (start, end) = try @covered_indexes_in(period, least_coverage)
   (above, real) = (@count_above(start, end, height), end - start)
   Exceedance { above, at_or_below: real - above, share_above: share_of(above, real) }
 }
@@ -410,6 +410,24 @@ fn Archive.search_for(self, query: Query) -> Search? {
   claim never panics
 
   Query { period, percent, least_coverage } = query
+  (start, end) = try @covered_indexes_in(period, least_coverage)
+  Search { start, end, rank: rank_of(percent, end - start) }
+}
+
+// Returns what `indexes_in` does, or none if the period has no real readings, or too few for the
+// least coverage.
+inline fn Archive.covered_indexes_in(
+  self,
+  period: Period,
+  least_coverage: Percent,
+) -> (Size, Size)? {
+  claim if result is some((start, end)) {
+    start < end <= @head.real() and @heights_in(period) == @heights()[start..end]
+  }
+
+  claim (result is none)
+    == (@heights_in(period).size == 0 or not @is_covered(period, least_coverage))
+
   (start, end) = @indexes_in(period)
   proof times_are_slots_and_outside(self, period)
   if start == end { return none }
@@ -420,7 +438,7 @@ fn Archive.search_for(self, query: Query) -> Search? {
     return none
   }
 
-  Search { start, end, rank: rank_of(percent, end - start) }
+  (start, end)
 }
 
 // Returns the period's real readings, as the two ends of a range of the matrix's indexes.
