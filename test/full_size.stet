@@ -76,7 +76,7 @@ fn compare_lengths(archive: Archive) {
 }
 
 // The same for a million exceedances of each length, at heights from anywhere in the record.
-fn compare_exceedance_lengths(archive: Archive) {
+fn compare_exceedance_lengths(archive: Archive, least_coverage: Percent = 0) {
   heights =
     archive.percentiles(random_queries(count)).map(height => height else panic("no readings"))
   queries = days.map(length => random_queries(length * 24h / step))
@@ -85,7 +85,7 @@ fn compare_exceedance_lengths(archive: Archive) {
     for i, of_length in queries {
       began = Clock.monotonic()
       answers = List.filled_by(turn_size, n => {
-        archive.exceedance(of_length[first + n].period, heights[first + n])
+        archive.exceedance(of_length[first + n].period, heights[first + n], least_coverage)
       })
 
       best[i] = min(best[i], Clock.monotonic() - began)
@@ -217,6 +217,24 @@ fn try_gaps(case: Case) {
   compare_exceedance_lengths(archive)
 }
 
+fn try_least_coverage() {
+  Console.print("== long outages, with a least coverage")
+  slots = List<Int?>.filled_by(count, i => if is_in_outage(i) { none } else { i % 4001 })
+  archive = riverheights.open(riverheights.build_with_gaps(slots, start, step))
+  whole = period_of(0, count)
+  expected = Exceedance { above: 9_597_081, at_or_below: 9_602_919, share_above: 49.984797 }
+  if archive.exceedance(whole, 2000, least_coverage: 96) != expected {
+    panic("the exceedance is wrong where its least coverage is just met")
+  }
+
+  if archive.exceedance(whole, 2000, least_coverage: 96.000001) is not none {
+    panic("there's an exceedance where its least coverage is just missed")
+  }
+
+  // A week misses at most 400 of its 4,032 slots, so every stretch meets this and has an answer.
+  compare_exceedance_lengths(archive, least_coverage: 90)
+}
+
 fn compare_coverages(archive: Archive, slots: [Int?]) {
   var missing_before: List<Int> = [0], rng = random.new(3)
   for i, slot in slots { missing_before.push(missing_before[i] + Int(slot is none)) }
@@ -297,4 +315,5 @@ fn main() {
 
   try_long_runs()
   try_known_exceedances()
+  try_least_coverage()
 }
