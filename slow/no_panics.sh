@@ -71,6 +71,8 @@ fn ask_with_gaps(start: Moment, period: Period, percent: riverheights.Percent) {
   if archive.exceedance(period, 655) is some(found) {
     Console.print("{found.above} of {found.above + found.at_or_below} is {found.share_above}")
   }
+
+  if archive.exceedance(period, 655, least_coverage: percent) is none { Console.print("withheld") }
 }
 END
 
@@ -85,4 +87,5 @@ done
 timeout 400 stet release
 test "$(out/main 412 x x 430 655 1210 980 702 561 498)" = "[8, 6, 655, 1210, 430, 498, 430, 1709337600] [1210]
 4 of 6 [(1, 3)] 0 [1210]
-1 of 4 is 25.000000"
+1 of 4 is 25.000000
+withheld"
