@@ -33,6 +33,7 @@ fn main() {
   frozen = riverheights.open(riverheights.build_with_gaps(slots, first.start_of_day(), 12h))
   Console.print("missing {frozen.coverage(period).missing}")  // 2
   if frozen.percentile(period, 50, least_coverage: 90) is none { Console.print("too few readings") }
+  if frozen.exceedance(period, 980, least_coverage: 90) is none { Console.print("no flood count") }
 }
 ```
 
@@ -47,7 +48,7 @@ Each evenly spaced time in a record is a *slot*, which has a real reading or is 
 | `percentile(period, percent, least_coverage = 0)`, `median(period)` | A height, or none if the period has no real readings, or too few for the least coverage |
 | `percentiles(queries)` | The same for each `Query { period, percent, least_coverage = 0 }`, several times faster |
 | `count(period)`, `nth_lowest(period, rank)` | How many real readings the period has, and one of them by its rank from 0 |
-| `exceedance(period, height)` | The period's `Exceedance { above, at_or_below, share_above }`, or none if it has no real readings |
+| `exceedance(period, height, least_coverage = 0)` | The period's `Exceedance { above, at_or_below, share_above }`, or none if it has no real readings, or too few for the least coverage |
 | `coverage(period)` | The period's `Coverage { real, missing, outside }` |
 | `gaps(period)` | Each `Gap { position, slots }` in time order, cut off at the period's ends |
 | `reading(index)`, `reading_at(moment)` | One slot's reading exactly, or none if it's missing or there's no such slot |
@@ -56,9 +57,9 @@ Each evenly spaced time in a record is a *slot*, which has a real reading or is 
 - **Periods.** `Period.days(first, last)` is whole days in UTC, and includes both. `Period { start, end }` takes two Moments, and leaves out `end`. A period that reaches past the record covers the readings that exist, and one that's backward is empty.
 - **Rounding** is by nearest rank: the answer is the lowest reading that has at least that percent of the period's readings at or below it. So it's always a real reading, 0 gives the minimum, and the median of an even number is the lower of the middle two. A percent is an exact decimal from 0 to 100, with up to six places. `parse_percent(text)` reads one, or returns none.
 - **Heights** can be any Ints, and -9999 is as real as any other. Each takes the bits needed for the highest minus the lowest. For a missing reading, give `build_with_gaps` a none.
-- **An exceedance** counts the period's real readings that are strictly above a height, and those at or below it. The height can be any Int. The share is the first count as a percent of both, rounded up at the sixth place, so a single flood reading never shows as 0. A missing slot is in neither count, so ask `coverage` how much of the period the answer rests on.
+- **An exceedance** counts the period's real readings that are strictly above a height, and those at or below it. The height can be any Int. The share is the first count as a percent of both, rounded up at the sixth place, so a single flood reading never shows as 0. A missing slot is in neither count, nor in the share. So a gauge that washed away in a flood can show a share of 0, unless you give a least coverage.
 - **Coverage** counts a period's real readings, its missing slots and its outside times. Those are a whole number of steps from the record's start, in either direction, and aren't slots or gaps. An empty or backward period has three zeros.
-- **A least coverage** is a percent too. The answer is none unless the real readings are at least that percent of the three counts' sum, compared exactly. For a median that has one, ask for the 50th percentile.
+- **A least coverage** is a percent too. A percentile or an exceedance is none unless the real readings are at least that percent of the three counts' sum, compared exactly. That holds for any height, and even if a flood was measured. For a median that has one, ask for the 50th percentile.
 - **The format** is described at the top of riverheights.stet and the files that it names. A record with nothing missing is written in format 1, as it always was. One with gaps is in format 2, which earlier versions refuse.
 
 ## Limits
@@ -93,14 +94,15 @@ Gaps are stored as a list or as a bit for each slot, whichever is shorter, and `
 
 The longest list that twenty million slots can have, of about 160,000 gaps, is the slowest. There a million percentiles take up to 1.7 s, and a million coverages 0.5 s.
 
-A million exceedances on twenty million slots take 0.4 to 0.9 s for the river or for 16-bit noise, and about 2 s with that longest list of gaps. Each bit of height adds to that: 64 bits take 3.5 to 5.5 s, or about 6.5 s with that list.
+A million exceedances on twenty million slots take 0.4 to 0.9 s for the river or for 16-bit noise, and about 2 s with that longest list of gaps. Each bit of height adds to that: 64 bits take 3.5 to 5.5 s, or about 6.5 s with that list. A least coverage hardly changes those times.
 
 ## What's proved
 These hold for any heights, any slots and any file, of any size. proved.stet states the main ones from end to end, meaning.stet, model.stet and gaps_model.stet define the words that the claims use, and the lemmas are in proofs/.
 
 - **Slots come back.** A file that `build` or `build_with_gaps` made opens, and gives back every reading exactly and none for each missing one, with its start and its step. Its header has the true lowest and highest heights.
 - **A percentile is what sorting gives.** `percentile`, `median`, `percentiles` and `nth_lowest` return the height that you'd get by sorting the period's real readings and counting along. They return none exactly when there's no such reading, or the least coverage isn't met. A higher percent never gives a lower height, and 0 and 100 give the lowest and the highest. `count` is the number of those readings.
-- **An exceedance is what comparing gives.** Its counts are what you'd get by comparing each of the period's real readings with the height, and its share is rounded up at the sixth place. It's none exactly when there are no real readings. Raising the height never raises the count above it or the share. One reading above it gives a share over 0, and a missing slot never counts as low water.
+- **An exceedance is what comparing gives.** Its counts are what you'd get by comparing each of the period's real readings with the height, and its share is rounded up at the sixth place. It's none exactly when there are no real readings, or the least coverage isn't met. Raising the height never raises the count above it or the share. One reading above it never gives a share of 0, and a missing slot never counts as low water.
+- **A least coverage only withholds.** It never changes a percentile or an exceedance. For the same period and least coverage, one is none exactly when the other is. If an exceedance with a least coverage of 100 has nothing above the height, then the period has no missing slots or outside times, and every reading was at or below it.
 - **Coverage and gaps agree with the slots.** Each of the three counts is what going through the period's times would give. The listed gaps are in order, no two touch, and they have exactly the period's missing slots.
 - **A period has the right slots.** It has exactly those from its start up to its end, and a moment finds the reading taken then. `Period.days` has exactly the moments whose date in UTC is from the first day to the last.
 - **Only a whole, consistent file opens.** `open` accepts a file exactly when its header, length, checksum, running counts, padding, extremes and map of gaps are all as the format says. If a file opens, it doesn't once it's cut short or added to.
@@ -118,6 +120,6 @@ These hold for any heights, any slots and any file, of any size. proved.stet sta
 - That with nothing missing, a file's bytes are those that the first version wrote, on small records and on twenty million readings, and that both ways of building give the same bytes.
 - That the example above can be released in a program of its own, and prints what it says.
 - That a program that says `must not panic` can call every function and be released. The gate doesn't try that, so run `sh slow/no_panics.sh` after a change to the code or its claims.
-- That a year, 30 years and 90 years each take at most twice as long as a week, for `percentile`, `percentiles` and `exceedance`. test/full_size.stet compares their best times on twenty million slots, with gaps and without, for heights of up to 16 bits. It also checks that listing a gap 3,000 times as long takes at most five times as long. The times under Speed are measured by hand.
+- That a year, 30 years and 90 years each take at most twice as long as a week, for `percentile`, `percentiles` and `exceedance`. test/full_size.stet compares their best times on twenty million slots, with gaps and without, for heights of up to 16 bits, and once for exceedances with a least coverage. It also checks that listing a gap 3,000 times as long takes at most five times as long. The times under Speed are measured by hand.
 
 The tests also compare the queries and the builder with plain versions, which would catch a mistake in the claims' own definitions.

@@ -18,4 +18,4 @@ mv limits package.stet
 
 # With an empty cache, this takes about half a minute on four cores.
 timeout 400 stet release
-test "$(out/main)" = "$(printf 'median 655\nflood 1210\n1 above, 5 not\n16.666667%% above\nmissing 2\ntoo few readings')"
+test "$(out/main)" = "$(printf 'median 655\nflood 1210\n1 above, 5 not\n16.666667%% above\nmissing 2\ntoo few readings\nno flood count')"
