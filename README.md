@@ -72,7 +72,7 @@ bench/flood_study.stet measures twenty million 13-bit readings of a made-up rive
 
 | | |
 |-|-|
-| Build | 37 ms, with about 30 MB of working memory |
+| Build | 37 ms, with about 30 MB of working memory besides the file |
 | The file | 33.5 MB, which is 3.2% more than tight packing |
 | Open, checking every byte | 6 ms |
 | A million percentiles, from a day to decades long, one at a time | 0.55 s |
@@ -93,6 +93,8 @@ Gaps are stored as a list or as a bit for each slot, whichever is shorter, and `
 | Listing every gap | 4 ms | 0.4 s |
 
 The longest list that twenty million slots can have, of about 160,000 gaps, is the slowest. There a million percentiles take up to 1.7 s, and a million coverages 0.5 s.
+
+A record with gaps needs more memory to build, since `build_with_gaps` first copies out the real readings, at 8 bytes each. Building and opening twenty million slots of 12 or 13 bits, with 4% of them missing, takes about 200 to 220 MB at its peak, beyond the slots themselves. That includes the file. Wider heights take more, up to about 490 MB for 64 bits.
 
 A million exceedances on twenty million slots take 0.4 to 0.9 s for the river or for 16-bit noise, and about 2 s with that longest list of gaps. Each bit of height adds to that: 64 bits take 3.5 to 5.5 s, or about 6.5 s with that list. A least coverage hardly changes those times.
 
@@ -120,6 +122,6 @@ These hold for any heights, any slots and any file, of any size. proved.stet sta
 - That with nothing missing, a file's bytes are those that the first version wrote, on small records and on twenty million readings, and that both ways of building give the same bytes.
 - That the example above can be released in a program of its own, and prints what it says.
 - That a program that says `must not panic` can call every function and be released. The gate doesn't try that, so run `sh slow/no_panics.sh` after a change to the code or its claims.
-- That a year, 30 years and 90 years each take at most twice as long as a week, for `percentile`, `percentiles` and `exceedance`. test/full_size.stet compares their best times on twenty million slots, with gaps and without, for heights of up to 16 bits, and once for exceedances with a least coverage. It also checks that listing a gap 3,000 times as long takes at most five times as long. The times under Speed are measured by hand.
+- That a year, 30 years and 90 years each take at most twice as long as a week, for `percentile`, `percentiles` and `exceedance`. test/full_size.stet compares their best times on twenty million slots, with gaps and without, for heights of up to 16 bits, and once for exceedances with a least coverage. It also checks that listing a gap 3,000 times as long takes at most five times as long. The times and the memory under Speed are measured by hand.
 
 The tests also compare the queries and the builder with plain versions, which would catch a mistake in the claims' own definitions.
