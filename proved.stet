@@ -369,6 +369,4 @@ proof fn counts_in_sorted(sorted: [Int], rank: Int, height: Int) {
   require every i in rank..sorted.size { sorted[rank] <= sorted[i] }
   claim if sorted[rank] < height { sorted.count(each => each < height) > rank }
   claim if sorted[rank] > height { sorted.count(each => each <= height) <= rank }
-
-  count_join(sorted[..rank], sorted[rank..], each => each <= height)
 }

@@ -284,6 +284,8 @@ simd fn Matrix.find_with_guides(self, search: Search) -> u64 {
       level = @levels[depth]
       spec above = remaining
       @descend(edit remaining, level, proof_only(depth))
+
+      // One level down, what remains still leads to the first search's answer.
       proof search_goes_on(@model, search, depth, above, remaining)
       depth += 1
 
@@ -304,8 +306,6 @@ inline fn Matrix.scout(self, search: Search, first: Size, last: Size) -> u64 {
 
   var guess = search
   for number, level in @levels[first..last] {
-    invariant @model.is_guess(first + number, guess)
-
     @prefetch_ends(level, guess)
     @guess(edit guess, level, proof_only(first + number))
   }

@@ -214,7 +214,7 @@ fn first_places(digits: [u16], source: ProofOnly<Source>) -> List<Int> {
     }
 
     digit = Int(u16(number).reverse_bits())
-    prove digit == reversed(number) and reversed(digit) == number by { unfold reversed(number) }
+    prove digit == reversed(number) and reversed(digit) == number
     proof all_seen(source, digit)
     before += replace(edit places[digit], before)
   }
@@ -245,9 +245,6 @@ fn write_digits<T: Plain>(
   for wave in 0..piece_count.ceil_div(wave_size) {
     invariant node_sizes.size == min(wave * wave_size, piece_count)
     invariant have_pieces(levels, source, width, piece_size, node_sizes.size)
-    invariant every done, sizes in node_sizes {
-      has_all_sizes(sizes, piece_of(codes, piece_size, done), source.top, width)
-    }
 
     first = wave * wave_size
     pieces = cut_wave(items, width, digit_for, first, piece_size, source)
@@ -481,7 +478,6 @@ fn write_piece(
   claim are_levels(levels, codes, top, width)
   claim never panics
 
-  prove is_plane(planes[0], codes, shift)
   layout = bitvector.Layout.new(planes[0].size)
   var spare = List.filled(layout.size, u8(0))
   for depth in 0..width {
@@ -666,7 +662,6 @@ fn measure_nodes(
 
   for depth in 0..width - 1 {
     vector = levels.chunk(depth, layout.byte_size)
-    prove vector == vector_in(levels, 0, layout.size, depth)
     measure_children(edit sizes, vector, layout, depth, source)
   }
 
@@ -781,8 +776,7 @@ simd fn splice(
 
   // The last node has filled the level, and what the appends spilled past its end is cleared.
   prove filled == codes.size by {
-    pieces_cover(codes.size, piece_size)
-    unfold part_to(source, depth, piece_size, 1 << depth, 0)
+    pieces_cover(codes.size, piece_size)  // Every code is in one of the pieces.
     level_is_nodes(codes, source.top, depth)
   }
 

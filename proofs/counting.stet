@@ -48,7 +48,6 @@ proof fn same_count(model: Model, depth: Int, limit: u64, before: Comparison, ne
   (start, end, beyond) = (before.start, before.end, Int(lowest_bits(limit, bit + 1)) + 1)
   bitvector.ones_rise(vector, start, end)
   one_more_bit(limit, bit)
-  lowest_bits_fit(limit, bit)
   below_splits(model, depth, start, end, beyond)
   none_or_all_below(
     model,

@@ -73,13 +73,7 @@ spec fn reversed(digit: Int) -> Int {
 }
 
 proof fn reversed_twice() {
-  claim every digit in 0..1 << 16 { reversed(reversed(digit)) == digit } by {
-    bits_reversed_twice(u16(digit))
-  }
-}
-
-proof fn bits_reversed_twice(digit: u16) {
-  claim digit.reverse_bits().reverse_bits() == digit by bits
+  claim every digit in 0..1 << 16 { reversed(reversed(digit)) == digit }
 }
 
 spec fn digit_of(code: u64, top: Int) -> u16 {

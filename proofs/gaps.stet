@@ -23,15 +23,6 @@ pub proof fn counts_add_up(map: GapMap) {
   }
 }
 
-proof fn list_rises(list: [u8], tally: Tally, earlier: Int, later: Int) {
-  require is_list(list, tally), 0 <= earlier <= later <= tally.gaps
-  decreases later
-  claim missing_through(list, earlier) <= missing_through(list, later)
-  claim later == tally.gaps or real_until(list, earlier) <= real_until(list, later)
-
-  if earlier < later { list_rises(list, tally, earlier, later - 1) }
-}
-
 proof fn list_is_bounded(list: [u8], tally: Tally) {
   require is_list(list, tally)
   claim every count in 0..tally.gaps + 1 { missing_through(list, count) <= tally.missing }
@@ -45,10 +36,7 @@ proof fn next_gap_decides(list: [u8], tally: Tally, ended: Int, position: Int) {
   claim is_in_list(list, tally.gaps, position)
     == (ended < tally.gaps and position >= gap_start(list, ended))
 
-  prove every number in 0..ended { gap_end(list, number) <= position } by {
-    list_rises(list, tally, number, ended - 1)
-    list_rises(list, tally, number + 1, ended)
-  }
+  prove every number in 0..ended { gap_end(list, number) <= position }
 
   prove every number in ended + 1..tally.gaps { position < gap_start(list, number) }
 }

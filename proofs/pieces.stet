@@ -94,10 +94,7 @@ proof fn piece_is_placed(
   claim has_pieces(vector, source, depth, piece_size, piece + 1)
 
   piece_bounds(count, piece_size, piece)
-  unfold has_pieces(was, source, depth, piece_size, piece)
-  prove every earlier in 0..piece { has_piece(vector, source, depth, piece_size, earlier) } by {
-    piece_bounds(count, piece_size, earlier)
-  }
+  prove every earlier in 0..piece { has_piece(vector, source, depth, piece_size, earlier) }
 }
 
 // The levels are the same, whether they're seen by themselves or inside a file.
