@@ -82,7 +82,7 @@ bench/flood_study.stet measures twenty million 13-bit readings of a made-up rive
 
 Queries read the file's own bytes. For a file of 2 MB or more, `open` also makes an index (1.4 MB for this one), with which a single query skips or loads ahead most of its levels. It relies on a river changing slowly, so on 16-bit noise a million single queries take about a second. Each bit of height adds to that, up to about 12 s for 64-bit noise (0.2 s through `percentiles`). A record of 2^32 readings or more goes without it.
 
-Gaps are stored as a list or as a bit for each slot, whichever is shorter, and `open` keeps a copy of those bytes. test/full_size.stet times twenty million slots with each:
+Gaps are stored as a list or as a bit for each slot, whichever is shorter, and `open` keeps a copy of those bytes. bench/full_size.stet times twenty million slots with each:
 
 | | 2,000 long outages | 5 million short gaps |
 |-|-|-|
@@ -122,6 +122,6 @@ These hold for any heights, any slots and any file, of any size. proved.stet sta
 - That with nothing missing, a file's bytes are those that the first version wrote, on small records and on twenty million readings, and that both ways of building give the same bytes.
 - That the example above can be released in a program of its own, and prints what it says.
 - That a program that says `must not panic` can call every function and be released. The gate doesn't try that, so run `sh slow/no_panics.sh` after a change to the code or its claims.
-- That a year, 30 years and 90 years each take at most twice as long as a week, for `percentile`, `percentiles` and `exceedance`. test/full_size.stet compares their best times on twenty million slots, with gaps and without, for heights of up to 16 bits, and once for exceedances with a least coverage. It also checks that listing a gap 3,000 times as long takes at most five times as long. The times and the memory under Speed are measured by hand.
+- That a year, 30 years and 90 years each take at most twice as long as a week, for `percentile`, `percentiles` and `exceedance`. bench/full_size.stet, which the gate runs, compares their best times on twenty million slots, with gaps and without, for heights of up to 16 bits, and once for exceedances with a least coverage. It also checks that listing a gap 3,000 times as long takes at most five times as long. The times and the memory under Speed are measured by hand.
 
 The tests also compare the queries and the builder with plain versions, which would catch a mistake in the claims' own definitions.
