@@ -1,4 +1,5 @@
 import random
+import ./tests/helpers/tampering { with_bit_flipped }
 
 fn map_of(slots: [Int?]) -> GapMap {
   (tally, bytes) = write(slots)
@@ -106,10 +107,4 @@ test "a vector with any one bit flipped is refused" {
   for bit in 0..8 * bytes.size {
     expect GapMap.read(with_bit_flipped(bytes, bit), tally) is none
   }
-}
-
-fn with_bit_flipped(bytes: [u8], bit: Size) -> List<u8> {
-  var changed = copy bytes
-  changed[bit / 8] ^= u8(1) << (bit % 8)
-  changed
 }

@@ -1,29 +1,22 @@
 import codec
-import crc
 import random
-import time
-
-const midnight = Moment.from_seconds(1_700_006_400)
-
-fn hourly(heights: [Int]) -> List<u8> { build(heights, midnight, 1h) }
-
-fn readings_in(archive: Archive) -> List<Int> {
-  List.filled_by(archive.size(), i => archive.reading(i) else panic("that reading exists"))
-}
-
-// These fill more than one block on each level.
-fn sample_heights() -> List<Int> { List.filled_by(600, i => i * i % 7 - 2) }
+import ./tests/helpers/plain { plain_coverage, plain_exceedance, plain_percentile, sorted_readings }
+import ./tests/helpers/records { Minute, all_dates, as_slots, date, eight_readings, from_march }
+import ./tests/helpers/records { five_of_ten_missing, hourly, hourly_with_gaps, leap_days, march }
+import ./tests/helpers/records { midnight, minutes, random_period, random_slots, sample_heights }
+import ./tests/helpers/records { slots_in, stand_ins, two_years }
+import ./tests/helpers/tampering { with_bit_flipped, with_new_checksum }
 
 test "every reading comes back, with its time" (heights: List<Int>, start: Moment, step: Step) {
   archive = open(build(heights, start, step))
-  expect readings_in(archive) == heights
+  expect slots_in(archive) == as_slots(heights)
   expect archive.start() == start and archive.step() == step
   expect archive.reading(-1) is none and archive.reading(heights.size) is none
 }
 
 test "no readings, a level river, and the widest range" {
   heights: List<Int> = each([], [-7], [5, 5, 5], [Int.max_value(), Int.min_value(), 0, -1])
-  expect readings_in(open(hourly(heights))) == heights
+  expect slots_in(open(hourly(heights))) == as_slots(heights)
 }
 
 test "the extremes are found in whichever core's part they are" {
@@ -39,30 +32,6 @@ test "a reading is found by its time" {
   expect archive.reading_at(midnight + 90m) is none
 }
 
-// The plain version: picks out the period's readings one by one, sorts them, and counts along.
-fn sorted_stretch(heights: [Int], period: Period) -> List<Int> {
-  var stretch = List<Int>()
-  for hour, height in heights {
-    if period.start <= midnight + 1h * hour < period.end { stretch.push(height) }
-  }
-
-  stretch.sorted()
-}
-
-fn plain_percentile(sorted: [Int], percent: Percent) -> Int? {
-  for passed, height in sorted {
-    if (passed + 1) * 100_000_000 >= percent.units * sorted.size { return height }
-  }
-
-  none
-}
-
-fn minutes(start: Int, end: Int) -> Period {
-  Period { start: midnight + 1m * start, end: midnight + 1m * end }
-}
-
-type Minute = Int where -120 <= it <= 1200
-
 test "a percentile is what sorting and counting gives" (
   heights: List<Int>,
   start: Minute,
@@ -71,7 +40,7 @@ test "a percentile is what sorting and counting gives" (
 ) {
   archive = open(hourly(heights))
   for period in [minutes(start, end), minutes(end, start), minutes(start, 1_000_000)] {
-    sorted = sorted_stretch(heights, period)
+    sorted = sorted_readings(as_slots(heights), period)
     expect archive.count(period) == sorted.size
     expect archive.percentiles([Query { period, percent }]) == [plain_percentile(sorted, percent)]
     expect archive.percentile(period, percent) == plain_percentile(sorted, percent)
@@ -88,7 +57,7 @@ test "so it is in a record of several blocks, at any width" (seed: u32, width: w
     period = minutes(start, rng.between(start, 60 * heights.size + 100))
     percent = Percent.units(rng.below(100_000_001))
     expect archive.percentile(period, percent)
-      == plain_percentile(sorted_stretch(heights, period), percent)
+      == plain_percentile(sorted_readings(as_slots(heights), period), percent)
   }
 }
 
@@ -103,8 +72,9 @@ test "many queries at once get their own answers, in order" {
     percent: Percent.units(rng.below(100_000_001)),
   })
 
+  slots = as_slots(heights)
   expected =
-    queries.map(query => plain_percentile(sorted_stretch(heights, query.period), query.percent))
+    queries.map(query => plain_percentile(sorted_readings(slots, query.period), query.percent))
   expect open(hourly(heights)).percentiles(queries) == expected
 }
 
@@ -181,7 +151,8 @@ test "even with a matching checksum, a file opens only if build could have made 
     if archive.size() > 10_000 {
       expect heights.all(height => archive.reading(archive.size() - 1) == height)
     } else {
-      expect build(readings_in(archive), archive.start(), archive.step()) == forged
+      expect build(slots_in(archive).filter_map(slot => slot), archive.start(), archive.step())
+        == forged
     }
   }
 }
@@ -220,38 +191,20 @@ test "a large file is refused wherever it's damaged" {
   }
 }
 
-fn date(year: Int, month: Int, day: Int) -> time.Date {
-  time.Date.of(year, month, day) else panic("the tests' dates are real")
-}
-
-fn march(first: Int, last: Int) -> Period { Period.days(date(2024, 3, first), date(2024, 3, last)) }
-
-fn from_march(slots: [Int?], step: Step = 12h) -> List<u8> {
-  build_with_gaps(slots, date(2024, 3, 1).start_of_day(), step)
-}
-
-fn record_a() -> List<u8> {
-  from_march([412, none, none, 1210, 980, none, 561, 498, none, none])
-}
-
-fn slots_in(archive: Archive) -> List<Int?> {
-  List.filled_by(archive.size(), i => archive.reading(i))
-}
-
 // Their map is a list if the runs are long, and a vector if they're short.
 fn sample_slots(run: Size) -> List<Int?> {
   List<Int?>.filled_by(600, i => if i / run % 3 == 1 { none } else { i * i % 7 - 2 })
 }
 
 test "every slot comes back, at its own time" (slots: List<Int?>) {
-  archive = open(build_with_gaps(slots, midnight, 1h))
+  archive = open(hourly_with_gaps(slots))
   expect slots_in(archive) == slots
   for hour, slot in slots { expect archive.reading_at(midnight + 1h * hour) == slot }
   expect archive.reading(-1) is none and archive.reading(slots.size) is none
 }
 
 test "a record with gaps, worked by hand" {
-  archive = open(record_a())
+  archive = open(five_of_ten_missing())
   all = march(1, 5)
   expect archive.size() == 10 and archive.count(all) == 5 and archive.median(all) == 561
   percents: List<Percent> = [0, 20, 20.000001, 100]
@@ -266,12 +219,6 @@ test "a record with gaps, worked by hand" {
   expect archive.count(march(5, 5)) == 0 and archive.median(march(5, 5)) is none
 }
 
-fn stand_ins() -> List<Int?> { [-9999, none, Int.min_value(), Int.max_value()] }
-
-fn all_dates() -> Period { Period.days(date(1, 1, 1), date(9999, 12, 31)) }
-
-fn two_years() -> Period { Period.days(date(2024, 1, 1), date(2025, 12, 31)) }
-
 test "no height stands for a missing reading" {
   archive = open(from_march(stand_ins(), 1us))
   expect slots_in(archive) == stand_ins() and archive.percentile(all_dates(), 50) == -9999
@@ -282,38 +229,10 @@ test "every slot may be missing" {
   expect archive.size() == 1000 and archive.median(two_years()) is none
 }
 
-// Slots that are real or missing in runs of a random length, at a random width.
-fn random_slots(edit rng: random.Rng) -> List<Int?> {
-  (run, shift) = (1 << rng.below(10), rng.below(64))
-  var slots = List<Int?>(), is_missing = rng.chance(0.5)
-  for _ in 0..rng.below(1500) {
-    if rng.below(run) == 0 { is_missing = not is_missing }
-    slots.push(if is_missing { none } else { Int.wrap(rng.next()) >> shift })
-  }
-
-  slots
-}
-
-fn random_period(edit rng: random.Rng, hours: Size) -> Period {
-  start = rng.between(-300, 60 * hours + 100)
-  minutes(start, rng.between(start - 100, 60 * hours + 300))
-}
-
-fn sorted_readings(slots: [Int?], period: Period) -> List<Int> {
-  var stretch = List<Int>()
-  for hour, slot in slots {
-    if slot is some(height) and period.start <= midnight + 1h * hour < period.end {
-      stretch.push(height)
-    }
-  }
-
-  stretch.sorted()
-}
-
 test "a percentile is what sorting and counting the real readings gives" (seed: u32) {
   var rng = random.new(seed)
   slots = random_slots(edit rng)
-  archive = open(build_with_gaps(slots, midnight, 1h))
+  archive = open(hourly_with_gaps(slots))
   expect slots_in(archive) == slots
   for _ in 0..10 {
     period = random_period(edit rng, slots.size)
@@ -328,14 +247,14 @@ test "a percentile is what sorting and counting the real readings gives" (seed: 
 }
 
 test "with nothing missing, both ways of building give the same bytes" (heights: List<Int>) {
-  expect build_with_gaps(heights.map(height => some(height)), midnight, 1h) == hourly(heights)
+  expect hourly_with_gaps(as_slots(heights)) == hourly(heights)
 }
 
 test "those are the bytes that the first version wrote" {
   heights = [412, 430, 655, 1210, 980, 702, 561, 498]
-  file = without_gaps()
+  file = eight_readings()
   expect file.size == 1032 and file.load_le64(file.size - 8) == 0xf6cf_35e5_174d_bdcf
-  expect from_march(heights.map(height => some(height))) == file
+  expect from_march(as_slots(heights)) == file
 }
 
 test "the format with a list of gaps, worked by hand" {
@@ -377,7 +296,7 @@ test "the format with a bit for each slot, worked by hand" {
 }
 
 test "a file with gaps is refused if it's cut short, added to or has a bit flipped" {
-  file = each(record_a(), from_march(sample_slots(100)), from_march(sample_slots(2)))
+  file = each(five_of_ten_missing(), from_march(sample_slots(100)), from_march(sample_slots(2)))
   for size in 0..file.size { expect open(copy file[..size]) fails :truncated }
   expect open(file + [0]) fails :trailing_bytes
   for bit in 0..8 * file.size { expect open(with_bit_flipped(file, bit)) fails _ }
@@ -400,7 +319,7 @@ test "even with a matching checksum, a file with gaps opens only if it could hav
 }
 
 test "a file's version has to say whether it has gaps" {
-  var file = each(record_a(), hourly([1, 2]))
+  var file = each(five_of_ten_missing(), hourly([1, 2]))
   file[7] = 3 - file[7]
   expect open(with_new_checksum(file)) fails :inconsistent
 }
@@ -410,46 +329,23 @@ fn counts_in(file: List<u8>, period: Period) -> (Int, Int, Int) {
   (real, missing, outside)
 }
 
-fn leap_days() -> Period { Period.days(date(2024, 2, 28), date(2024, 3, 1)) }
-
-fn without_gaps() -> List<u8> {
-  build([412, 430, 655, 1210, 980, 702, 561, 498], date(2024, 3, 1).start_of_day(), 12h)
-}
-
 test "coverage, worked by hand" {
-  expect counts_in(record_a(), march(1, 5)) == (5, 5, 0)
-  expect counts_in(record_a(), march(2, 3)) == (2, 2, 0)
-  expect counts_in(record_a(), march(5, 5)) == (0, 2, 0)
-  expect counts_in(record_a(), march(4, 7)) == (2, 2, 4)
-  expect counts_in(record_a(), march(5, 1)) == (0, 0, 0)
-  expect counts_in(record_a(), leap_days()) == (1, 1, 4)
+  expect counts_in(five_of_ten_missing(), march(1, 5)) == (5, 5, 0)
+  expect counts_in(five_of_ten_missing(), march(2, 3)) == (2, 2, 0)
+  expect counts_in(five_of_ten_missing(), march(5, 5)) == (0, 2, 0)
+  expect counts_in(five_of_ten_missing(), march(4, 7)) == (2, 2, 4)
+  expect counts_in(five_of_ten_missing(), march(5, 1)) == (0, 0, 0)
+  expect counts_in(five_of_ten_missing(), leap_days()) == (1, 1, 4)
   expect counts_in(from_march(stand_ins(), 1us), all_dates()) == (3, 1, 315_537_897_599_999_996)
   expect counts_in(from_march(List<Int?>.filled(1000, none)), two_years()) == (0, 1000, 462)
   expect counts_in(from_march([]), two_years()) == (0, 0, 1462)
-  expect counts_in(without_gaps(), march(1, 5)) == (8, 0, 2)
-}
-
-// The plain version, which goes through every hour that a random period can have.
-fn plain_coverage(slots: [Int?], period: Period) -> Coverage {
-  var coverage = Coverage { real: 0, missing: 0, outside: 0 }
-  for hour in -10..slots.size + 10 {
-    if not (period.start <= midnight + 1h * hour < period.end) { continue }
-    if not (0 <= hour < slots.size) {
-      coverage.outside += 1
-    } else if slots[hour] is none {
-      coverage.missing += 1
-    } else {
-      coverage.real += 1
-    }
-  }
-
-  coverage
+  expect counts_in(eight_readings(), march(1, 5)) == (8, 0, 2)
 }
 
 test "coverage is what going through the period's times gives" (seed: u32) {
   var rng = random.new(seed)
   slots = random_slots(edit rng)
-  archive = open(build_with_gaps(slots, midnight, 1h))
+  archive = open(hourly_with_gaps(slots))
   for _ in 0..10 {
     period = random_period(edit rng, slots.size)
     expect archive.coverage(period) == plain_coverage(slots, period)
@@ -474,7 +370,7 @@ test "the two halves of any period have its coverage between them" (
 }
 
 test "a least coverage is compared exactly, and each query has its own" {
-  archive = open(record_a())
+  archive = open(five_of_ten_missing())
   queries = [
     Query { period: march(1, 5), percent: 50, least_coverage: 50 },
     Query { period: march(1, 5), percent: 50, least_coverage: 50.000001 },
@@ -495,7 +391,7 @@ test "a least coverage works on the widest period, and on a record without gaps"
   archive = open(from_march(stand_ins(), 1us))
   expect archive.percentile(all_dates(), 50, least_coverage: 0.000001) is none
   expect archive.percentile(all_dates(), 50, least_coverage: 100) is none
-  whole = open(without_gaps())
+  whole = open(eight_readings())
   expect whole.percentile(march(1, 4), 50, least_coverage: 100) == 561
   expect whole.percentile(march(1, 5), 50, least_coverage: 80) == 561
   expect whole.percentile(march(1, 5), 50, least_coverage: 80.000001) is none
@@ -504,7 +400,7 @@ test "a least coverage works on the widest period, and on a record without gaps"
 test "a percentile is withheld just when its least coverage is above the period's" (seed: u32) {
   var rng = random.new(seed)
   slots = random_slots(edit rng)
-  archive = open(build_with_gaps(slots, midnight, 1h))
+  archive = open(hourly_with_gaps(slots))
   var queries = List<Query>(), expected = List<Int?>()
   for _ in 0..10 {
     period = random_period(edit rng, slots.size)
@@ -529,15 +425,15 @@ fn gaps_in(file: List<u8>, period: Period) -> List<(Int, Int)> {
 }
 
 test "a period's gaps, worked by hand" {
-  expect gaps_in(record_a(), march(1, 5)) == [(1, 2), (5, 1), (8, 2)]
-  expect gaps_in(record_a(), march(2, 3)) == [(2, 1), (5, 1)]
-  expect gaps_in(record_a(), march(5, 5)) == [(8, 2)]
-  expect gaps_in(record_a(), march(4, 7)) == [(8, 2)]
-  expect gaps_in(record_a(), leap_days()) == [(1, 1)]
-  expect gaps_in(record_a(), march(5, 1)).is_empty()
+  expect gaps_in(five_of_ten_missing(), march(1, 5)) == [(1, 2), (5, 1), (8, 2)]
+  expect gaps_in(five_of_ten_missing(), march(2, 3)) == [(2, 1), (5, 1)]
+  expect gaps_in(five_of_ten_missing(), march(5, 5)) == [(8, 2)]
+  expect gaps_in(five_of_ten_missing(), march(4, 7)) == [(8, 2)]
+  expect gaps_in(five_of_ten_missing(), leap_days()) == [(1, 1)]
+  expect gaps_in(five_of_ten_missing(), march(5, 1)).is_empty()
   expect gaps_in(from_march(List<Int?>.filled(1000, none)), two_years()) == [(0, 1000)]
   expect gaps_in(from_march([]), two_years()).is_empty()
-  expect gaps_in(without_gaps(), march(1, 5)).is_empty()
+  expect gaps_in(eight_readings(), march(1, 5)).is_empty()
 }
 
 test "the gaps have the period's missing slots in order, and no two touch" (seed: u32) {
@@ -549,7 +445,7 @@ test "the gaps have the period's missing slots in order, and no two touch" (seed
     if slot is none and period.start <= midnight + 1h * hour < period.end { missing.push(hour) }
   }
 
-  for gap in open(build_with_gaps(slots, midnight, 1h)).gaps(period) {
+  for gap in open(hourly_with_gaps(slots)).gaps(period) {
     expect gap.slots > 0 and listed.last() != gap.position - 1
     for position in gap.position..gap.position + gap.slots { listed.push(position) }
   }
@@ -579,7 +475,7 @@ fn exceedance_in(
 }
 
 test "how often the river was above a height, worked by hand" {
-  file = without_gaps()
+  file = eight_readings()
   expect exceedance_in(file, march(1, 4), each(600, 654)) == (4, 4, 50)
   expect exceedance_in(file, march(1, 4), 655) == (3, 5, 37.5)
   expect exceedance_in(file, march(2, 2), 655) == (1, 1, 50)
@@ -589,7 +485,7 @@ test "how often the river was above a height, worked by hand" {
 }
 
 test "the height may be at the record's extremes, or beyond them" {
-  file = without_gaps()
+  file = eight_readings()
   expect exceedance_in(file, march(1, 4), 412) == (7, 1, 87.5)
   expect exceedance_in(file, march(1, 4), 1209) == (1, 7, 12.5)
   expect exceedance_in(file, march(1, 4), each(411, Int.min_value())) == (8, 0, 100)
@@ -597,8 +493,8 @@ test "the height may be at the record's extremes, or beyond them" {
 }
 
 test "an exceedance covers only the part of its period that's inside the record" {
-  expect exceedance_in(without_gaps(), march(4, 7), 500) == (1, 1, 50)
-  expect exceedance_in(without_gaps(), each(march(5, 7), march(4, 1), march(2, 1)), 500) is none
+  expect exceedance_in(eight_readings(), march(4, 7), 500) == (1, 1, 50)
+  expect exceedance_in(eight_readings(), each(march(5, 7), march(4, 1), march(2, 1)), 500) is none
   expect exceedance_in(from_march([]), march(1, 4), 500) is none
 }
 
@@ -617,11 +513,11 @@ test "exceedances of a level river" {
 }
 
 test "a missing slot is neither above a height nor at or below it" {
-  expect exceedance_in(record_a(), march(1, 5), 600) == (2, 3, 40)
-  expect exceedance_in(record_a(), march(2, 3), 600) == (2, 0, 100)
-  expect exceedance_in(record_a(), march(1, 5), Int.min_value()) == (5, 0, 100)
-  expect exceedance_in(record_a(), march(1, 5), Int.max_value()) == (0, 5, 0)
-  expect exceedance_in(record_a(), march(5, 5), 600) is none
+  expect exceedance_in(five_of_ten_missing(), march(1, 5), 600) == (2, 3, 40)
+  expect exceedance_in(five_of_ten_missing(), march(2, 3), 600) == (2, 0, 100)
+  expect exceedance_in(five_of_ten_missing(), march(1, 5), Int.min_value()) == (5, 0, 100)
+  expect exceedance_in(five_of_ten_missing(), march(1, 5), Int.max_value()) == (0, 5, 0)
+  expect exceedance_in(five_of_ten_missing(), march(5, 5), 600) is none
   expect exceedance_in(from_march(List<Int?>.filled(1000, none)), two_years(), each(-1, 0)) is none
 }
 
@@ -646,7 +542,7 @@ test "a least coverage applies to a height beyond the record's extremes" {
 }
 
 test "a least coverage applies even if a flood was measured" {
-  file = record_a()
+  file = five_of_ten_missing()
   expect exceedance_in(file, march(1, 5), 600, least_coverage: 50) == (2, 3, 40)
   expect exceedance_in(file, march(2, 3), 600, least_coverage: 50) == (2, 0, 100)
   expect exceedance_in(file, each(march(1, 5), march(2, 3)), 600, least_coverage: 50.000001) is none
@@ -654,15 +550,16 @@ test "a least coverage applies even if a flood was measured" {
 
 test "a period without readings has no exceedance, whatever the least coverage" {
   period = each(march(5, 5), march(5, 1))
-  expect exceedance_in(record_a(), period, 600, least_coverage: each(0, 100)) is none
+  expect exceedance_in(five_of_ten_missing(), period, 600, least_coverage: each(0, 100)) is none
 }
 
 test "outside times count against an exceedance's least coverage" {
-  expect exceedance_in(without_gaps(), march(1, 4), 600, least_coverage: 100) == (4, 4, 50)
-  expect exceedance_in(without_gaps(), march(1, 5), 600, least_coverage: 80) == (4, 4, 50)
-  expect exceedance_in(without_gaps(), march(1, 5), 600, least_coverage: 80.000001) is none
-  expect exceedance_in(record_a(), leap_days(), 400, least_coverage: 16.666666) == (1, 0, 100)
-  expect exceedance_in(record_a(), leap_days(), 400, least_coverage: 16.666667) is none
+  expect exceedance_in(eight_readings(), march(1, 4), 600, least_coverage: 100) == (4, 4, 50)
+  expect exceedance_in(eight_readings(), march(1, 5), 600, least_coverage: 80) == (4, 4, 50)
+  expect exceedance_in(eight_readings(), march(1, 5), 600, least_coverage: 80.000001) is none
+  expect exceedance_in(five_of_ten_missing(), leap_days(), 400, least_coverage: 16.666666)
+    == (1, 0, 100)
+  expect exceedance_in(five_of_ten_missing(), leap_days(), 400, least_coverage: 16.666667) is none
 }
 
 test "an exceedance's least coverage works on the widest period" {
@@ -671,24 +568,13 @@ test "an exceedance's least coverage works on the widest period" {
   expect exceedance_in(file, all_dates(), 0, least_coverage: each(0.000001, 100)) is none
 }
 
-// The plain version, which compares each real reading with the height.
-fn plain_exceedance(readings: [Int], height: Int) -> Exceedance? {
-  if readings.is_empty() { return none }
-  above = readings.count(reading => reading > height)
-  Exceedance {
-    above,
-    at_or_below: readings.count(reading => reading <= height),
-    share_above: Percent.units((above * 100_000_000).ceil_div(readings.size)),
-  }
-}
-
 test "an exceedance is what comparing each real reading gives" (
   slots: List<Int?>,
   start: Minute,
   end: Minute,
   height: Int,
 ) {
-  archive = open(build_with_gaps(slots, midnight, 1h))
+  archive = open(hourly_with_gaps(slots))
   for period in [minutes(start, end), minutes(end, start), minutes(start, 1_000_000)] {
     expect archive.exceedance(period, height)
       == plain_exceedance(sorted_readings(slots, period), height)
@@ -698,7 +584,7 @@ test "an exceedance is what comparing each real reading gives" (
 test "so it is in a record of several blocks, at and beside the heights that it has" (seed: u32) {
   var rng = random.new(seed)
   slots = random_slots(edit rng)
-  archive = open(build_with_gaps(slots, midnight, 1h))
+  archive = open(hourly_with_gaps(slots))
   for _ in 0..10 {
     period = random_period(edit rng, slots.size)
     readings = sorted_readings(slots, period)
@@ -712,7 +598,7 @@ test "so it is in a record of several blocks, at and beside the heights that it 
 test "an exceedance is withheld just when its least coverage is above the period's" (seed: u32) {
   var rng = random.new(seed)
   slots = random_slots(edit rng)
-  archive = open(build_with_gaps(slots, midnight, 1h))
+  archive = open(hourly_with_gaps(slots))
   for _ in 0..10 {
     period = random_period(edit rng, slots.size)
     readings = sorted_readings(slots, period)
@@ -731,14 +617,3 @@ test "an exceedance is withheld just when its least coverage is above the period
 }
 
 fn zeros(count: Size) -> Text { "00".repeat(count) }
-
-fn with_bit_flipped(file: [u8], bit: Size) -> List<u8> {
-  var changed = copy file
-  changed[bit / 8] ^= u8(1) << (bit % 8)
-  changed
-}
-
-fn with_new_checksum(take file: List<u8>) -> List<u8> {
-  file.store_le64(file.size - 8, crc.crc64(0, file[..file.size - 8]))
-  file
-}
