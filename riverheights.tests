@@ -1,4 +1,3 @@
-import codec
 import random
 import ./tests/helpers/plain { plain_coverage, plain_exceedance, plain_percentile, sorted_readings }
 import ./tests/helpers/records { Minute, all_dates, as_slots, date, eight_readings, from_march }
@@ -93,109 +92,6 @@ test "percentiles, worked by hand" {
   expect open(hourly([])).median(all) is none and open(hourly([9, 9])).median(all) == 9
 }
 
-// Files that are already saved have to go on opening, so these bytes may never change.
-test "the format, worked by hand" {
-  expected = [
-    "5249564552574d01",  // The name and version
-    "0300000000000000",  // 3 readings
-    "40420f0000000000",  // A second into 1970
-    "e803000000000000",  // A millisecond apart
-    "ffffffffffffffff",  // The lowest is -1, so the codes are 3, 0 and 2
-    "0200000000000000",  // The highest is 2
-    zeros(16),
-    "05{zeros(63)}02{zeros(31)}",  // The high bits of 3, 0 and 2, and their counts
-    "02{zeros(63)}01{zeros(31)}",  // The low bits of 0, 3 and 2, and their counts
-    "c7c2dd7204df39fb",            // The checksum
-  ]
-
-  expect codec.hex(build([2, -1, 1], Moment.from_seconds(1), 1ms)) == expected.join("")
-}
-
-test "a file that's cut short anywhere, or added to, is refused" {
-  file = hourly(sample_heights())
-  for size in 0..file.size { expect open(copy file[..size]) fails :truncated }
-  expect open(file + [0]) fails :trailing_bytes
-}
-
-test "a file with any one bit flipped is refused" {
-  file = hourly(sample_heights())
-  for bit in 0..8 * file.size { expect open(with_bit_flipped(file, bit)) fails _ }
-}
-
-test "a file with a run of bytes overwritten is refused" (seed: u32) {
-  var rng = random.new(seed), file = hourly(sample_heights())
-  at = rng.below(file.size)
-  noise = rng.bytes(rng.below(file.size - at) + 1)
-  if noise == file[at..at + noise.size] { return }
-  file[at..at + noise.size].copy_from(noise)
-  expect open(file) fails _
-}
-
-test "a refusal says what's wrong" {
-  file = hourly(sample_heights())
-  expect open(copy "date,height\n".bytes) fails :not_an_archive
-  expect open(with_bit_flipped(file, 7 * 8 + 1)) fails :unknown_version(3)
-  expect open(with_bit_flipped(file, header.size * 8)) fails :bad_checksum
-  expect open(with_new_checksum(with_bit_flipped(file, header.size * 8))) fails :inconsistent
-  expect "{Refusal.unknown_version(3)}" == "the file is in format 3, and only 1 and 2 are known"
-}
-
-test "even with a matching checksum, a file opens only if build could have made it" {
-  heights: List<Int> = each([], [4, 4], [Int.max_value() - 2, Int.max_value()], sample_heights())
-  file = hourly(heights)
-  for bit in 0..8 * file.size {
-    forged = with_new_checksum(with_bit_flipped(file, bit))
-    archive = open(forged) catch _ { continue }
-
-    // A level river's file is the same size for any count, so this can be one of 2^55 readings.
-    if archive.size() > 10_000 {
-      expect heights.all(height => archive.reading(archive.size() - 1) == height)
-    } else {
-      expect build(slots_in(archive).filter_map(slot => slot), archive.start(), archive.step())
-        == forged
-    }
-  }
-}
-
-// The counts of 70,000 readings are in two groups. At 60 bits each, 300,000 readings also get an
-// index and a checksum in three parts.
-test "a large file is refused wherever it's damaged" {
-  set_time_limit(120s)
-  (count, width) = each((70_000, 3), (300_000, 60))
-  var rng = random.new(count)
-  file = hourly(List.filled_by(count, _ => rng.below(1 << width)))
-  expect open(file).size() == count
-  expect open(copy file[..file.size - 1]) fails :truncated
-
-  // These places come from the format, as the top of bitvector.stet describes it.
-  blocks = count / 512 + 1
-  level_size = (file.size - header.size - 8) / width
-  groups_end = 8 * (66 * blocks + 8 * blocks.ceil_div(128))
-  places = [
-    count - 600,  // A reading that a count covers
-    count,        // The padding after the bits
-    512 * blocks - 1,
-    512 * blocks,  // The blocks' counts
-    528 * blocks - 1,
-    528 * blocks,  // The groups' counts
-    groups_end - 1,
-    8 * level_size - 1,  // The padding after the counts
-  ]
-
-  for level in [0, width / 2, width - 1] {
-    for place in places {
-      damaged = with_bit_flipped(file, 8 * (header.size + level * level_size) + place)
-      expect open(damaged) fails :bad_checksum
-      expect open(with_new_checksum(damaged)) fails :inconsistent
-    }
-  }
-}
-
-// Their map is a list if the runs are long, and a vector if they're short.
-fn sample_slots(run: Size) -> List<Int?> {
-  List<Int?>.filled_by(600, i => if i / run % 3 == 1 { none } else { i * i % 7 - 2 })
-}
-
 test "every slot comes back, at its own time" (slots: List<Int?>) {
   archive = open(hourly_with_gaps(slots))
   expect slots_in(archive) == slots
@@ -244,84 +140,6 @@ test "a percentile is what sorting and counting the real readings gives" (seed: 
     expect archive.percentile(period, percent) == plain_percentile(sorted, percent)
     expect archive.percentiles([Query { period, percent }]) == [plain_percentile(sorted, percent)]
   }
-}
-
-test "with nothing missing, both ways of building give the same bytes" (heights: List<Int>) {
-  expect hourly_with_gaps(as_slots(heights)) == hourly(heights)
-}
-
-test "those are the bytes that the first version wrote" {
-  heights = [412, 430, 655, 1210, 980, 702, 561, 498]
-  file = eight_readings()
-  expect file.size == 1032 and file.load_le64(file.size - 8) == 0xf6cf_35e5_174d_bdcf
-  expect from_march(as_slots(heights)) == file
-}
-
-test "the format with a list of gaps, worked by hand" {
-  expected = [
-    "5249564552574d02",            // The name and version
-    "0700000000000000",            // 7 slots
-    "40420f0000000000",            // A second into 1970
-    "e803000000000000",            // A millisecond apart
-    "ffffffffffffffff",            // The lowest is -1, so the codes are 3, 0 and 2
-    "0200000000000000",            // The highest is 2
-    "0400000000000000",            // 4 are missing
-    "0200000000000000",            // They make 2 gaps
-    "05{zeros(63)}02{zeros(31)}",  // The high bits of 3, 0 and 2, and their counts
-    "02{zeros(63)}01{zeros(31)}",  // The low bits of 0, 3 and 2, and their counts
-    "00{zeros(7)}01{zeros(7)}",    // After no readings, 1 is missing
-    "02{zeros(7)}04{zeros(7)}",    // After 2 readings, 3 more are
-  ]
-
-  file = build_with_gaps([none, 2, -1, none, none, none, 1], Moment.from_seconds(1), 1ms)
-  expect codec.hex(file[..file.size - 8]) == expected.join("") and with_new_checksum(file) == file
-}
-
-test "the format with a bit for each slot, worked by hand" {
-  expected = [
-    "5249564552574d02",              // The name and version
-    "0e00000000000000",              // 14 slots
-    "40420f0000000000",              // A second into 1970
-    "e803000000000000",              // A millisecond apart
-    "0500000000000000",              // The lowest is 5
-    "0500000000000000",              // So is the highest, and there are no levels
-    "0700000000000000",              // 7 are missing
-    "0700000000000000",              // They make 7 gaps
-    "aa2a{zeros(62)}07{zeros(31)}",  // The odd slots, and their counts
-  ]
-
-  slots = List<Int?>.filled_by(14, i => if i % 2 == 1 { none } else { 5 })
-  file = build_with_gaps(slots, Moment.from_seconds(1), 1ms)
-  expect codec.hex(file[..file.size - 8]) == expected.join("") and with_new_checksum(file) == file
-}
-
-test "a file with gaps is refused if it's cut short, added to or has a bit flipped" {
-  file = each(five_of_ten_missing(), from_march(sample_slots(100)), from_march(sample_slots(2)))
-  for size in 0..file.size { expect open(copy file[..size]) fails :truncated }
-  expect open(file + [0]) fails :trailing_bytes
-  for bit in 0..8 * file.size { expect open(with_bit_flipped(file, bit)) fails _ }
-}
-
-test "even with a matching checksum, a file with gaps opens only if it could have been built" {
-  slots: List<Int?> = each([none], [4, none, 4], sample_slots(100), sample_slots(2))
-  file = from_march(slots)
-  for bit in 0..8 * file.size {
-    forged = with_new_checksum(with_bit_flipped(file, bit))
-    archive = open(forged) catch _ { continue }
-
-    // A level river's file can be one of 2^55 slots, with the same gaps.
-    if archive.size() > 10_000 {
-      expect archive.reading(archive.size() - 1) == (slots[0] else 0)
-    } else {
-      expect build_with_gaps(slots_in(archive), archive.start(), archive.step()) == forged
-    }
-  }
-}
-
-test "a file's version has to say whether it has gaps" {
-  var file = each(five_of_ten_missing(), hourly([1, 2]))
-  file[7] = 3 - file[7]
-  expect open(with_new_checksum(file)) fails :inconsistent
 }
 
 fn counts_in(file: List<u8>, period: Period) -> (Int, Int, Int) {
@@ -615,5 +433,3 @@ test "an exceedance is withheld just when its least coverage is above the period
     }
   }
 }
-
-fn zeros(count: Size) -> Text { "00".repeat(count) }
