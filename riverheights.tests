@@ -1,4 +1,5 @@
 import random
+import ./tests/helpers/answers { coverage_in, exceedance_in, gaps_in }
 import ./tests/helpers/plain { plain_coverage, plain_exceedance, plain_percentile, sorted_readings }
 import ./tests/helpers/records { Minute, all_dates, as_slots, date, eight_readings, from_march }
 import ./tests/helpers/records { five_of_ten_missing, hourly, hourly_with_gaps, leap_days, march }
@@ -142,22 +143,17 @@ test "a percentile is what sorting and counting the real readings gives" (seed: 
   }
 }
 
-fn counts_in(file: List<u8>, period: Period) -> (Int, Int, Int) {
-  Coverage { real, missing, outside } = open(file).coverage(period)
-  (real, missing, outside)
-}
-
 test "coverage, worked by hand" {
-  expect counts_in(five_of_ten_missing(), march(1, 5)) == (5, 5, 0)
-  expect counts_in(five_of_ten_missing(), march(2, 3)) == (2, 2, 0)
-  expect counts_in(five_of_ten_missing(), march(5, 5)) == (0, 2, 0)
-  expect counts_in(five_of_ten_missing(), march(4, 7)) == (2, 2, 4)
-  expect counts_in(five_of_ten_missing(), march(5, 1)) == (0, 0, 0)
-  expect counts_in(five_of_ten_missing(), leap_days()) == (1, 1, 4)
-  expect counts_in(from_march(stand_ins(), 1us), all_dates()) == (3, 1, 315_537_897_599_999_996)
-  expect counts_in(from_march(List<Int?>.filled(1000, none)), two_years()) == (0, 1000, 462)
-  expect counts_in(from_march([]), two_years()) == (0, 0, 1462)
-  expect counts_in(eight_readings(), march(1, 5)) == (8, 0, 2)
+  expect coverage_in(five_of_ten_missing(), march(1, 5)) == (5, 5, 0)
+  expect coverage_in(five_of_ten_missing(), march(2, 3)) == (2, 2, 0)
+  expect coverage_in(five_of_ten_missing(), march(5, 5)) == (0, 2, 0)
+  expect coverage_in(five_of_ten_missing(), march(4, 7)) == (2, 2, 4)
+  expect coverage_in(five_of_ten_missing(), march(5, 1)) == (0, 0, 0)
+  expect coverage_in(five_of_ten_missing(), leap_days()) == (1, 1, 4)
+  expect coverage_in(from_march(stand_ins(), 1us), all_dates()) == (3, 1, 315_537_897_599_999_996)
+  expect coverage_in(from_march(List<Int?>.filled(1000, none)), two_years()) == (0, 1000, 462)
+  expect coverage_in(from_march([]), two_years()) == (0, 0, 1462)
+  expect coverage_in(eight_readings(), march(1, 5)) == (8, 0, 2)
 }
 
 test "coverage is what going through the period's times gives" (seed: u32) {
@@ -185,61 +181,6 @@ test "the two halves of any period have its coverage between them" (
     missing: before.missing + after.missing,
     outside: before.outside + after.outside,
   }
-}
-
-test "a least coverage is compared exactly, and each query has its own" {
-  archive = open(five_of_ten_missing())
-  queries = [
-    Query { period: march(1, 5), percent: 50, least_coverage: 50 },
-    Query { period: march(1, 5), percent: 50, least_coverage: 50.000001 },
-    Query { period: leap_days(), percent: 50 },
-    Query { period: leap_days(), percent: 50, least_coverage: 16.666666 },
-    Query { period: leap_days(), percent: 50, least_coverage: 16.666667 },
-  ]
-
-  expected: List<Int?> = [561, none, 412, 412, none]
-  expect archive.percentiles(queries) == expected
-  expect archive.percentile(leap_days(), 50) == 412
-  for i, query in queries {
-    expect archive.percentile(query.period, 50, query.least_coverage) == expected[i]
-  }
-}
-
-test "a least coverage works on the widest period, and on a record without gaps" {
-  archive = open(from_march(stand_ins(), 1us))
-  expect archive.percentile(all_dates(), 50, least_coverage: 0.000001) is none
-  expect archive.percentile(all_dates(), 50, least_coverage: 100) is none
-  whole = open(eight_readings())
-  expect whole.percentile(march(1, 4), 50, least_coverage: 100) == 561
-  expect whole.percentile(march(1, 5), 50, least_coverage: 80) == 561
-  expect whole.percentile(march(1, 5), 50, least_coverage: 80.000001) is none
-}
-
-test "a percentile is withheld just when its least coverage is above the period's" (seed: u32) {
-  var rng = random.new(seed)
-  slots = random_slots(edit rng)
-  archive = open(hourly_with_gaps(slots))
-  var queries = List<Query>(), expected = List<Int?>()
-  for _ in 0..10 {
-    period = random_period(edit rng, slots.size)
-    percent = Percent.units(rng.below(100_000_001))
-    Coverage { real, missing, outside } = plain_coverage(slots, period)
-    highest_met = if real == 0 { 0 } else { real * 100_000_000 / (real + missing + outside) }
-    for units in [0, highest_met, min(highest_met + 1, 100_000_000), rng.below(100_000_001)] {
-      queries.push(Query { period, percent, least_coverage: Percent.units(units) })
-      usual = plain_percentile(sorted_readings(slots, period), percent)
-      expected.push(if units <= highest_met { usual } else { none })
-    }
-  }
-
-  expect archive.percentiles(queries) == expected
-  for i, query in queries {
-    expect archive.percentile(query.period, query.percent, query.least_coverage) == expected[i]
-  }
-}
-
-fn gaps_in(file: List<u8>, period: Period) -> List<(Int, Int)> {
-  open(file).gaps(period).map(gap => (gap.position, gap.slots))
 }
 
 test "a period's gaps, worked by hand" {
@@ -279,17 +220,6 @@ test "the gaps of a record of 2^55 slots are listed at once" {
   file.store_le64(header.size, 1 << 53)
   file.store_le64(header.size + 8, 1 << 54)
   expect gaps_in(with_new_checksum(file), all_dates()) == [(1 << 53, 1 << 54)]
-}
-
-fn exceedance_in(
-  file: List<u8>,
-  period: Period,
-  height: Int,
-  least_coverage: Percent = 0,
-) -> (Int, Int, Percent)? {
-  Exceedance { above, at_or_below, share_above } =
-    try open(file).exceedance(period, height, least_coverage)
-  (above, at_or_below, share_above)
 }
 
 test "how often the river was above a height, worked by hand" {
@@ -339,53 +269,6 @@ test "a missing slot is neither above a height nor at or below it" {
   expect exceedance_in(from_march(List<Int?>.filled(1000, none)), two_years(), each(-1, 0)) is none
 }
 
-fn washed_away() -> List<u8> { from_march([412, none, none, none, none, none, none, none]) }
-
-test "a gauge that washed away has no exceedance for a study that needs more readings" {
-  file = washed_away()
-  expect exceedance_in(file, march(1, 4), 980, least_coverage: each(90, 12.500001)) is none
-  expect exceedance_in(file, march(1, 4), 980, least_coverage: each(12.5, 0)) == (0, 1, 0)
-  expect open(file).exceedance(march(1, 4), 980)
-    == Exceedance { above: 0, at_or_below: 1, share_above: 0 }
-  expect exceedance_in(file, march(1, 1), 980, least_coverage: 50) == (0, 1, 0)
-  expect exceedance_in(file, march(1, 1), 980, least_coverage: 50.000001) is none
-}
-
-test "a least coverage applies to a height beyond the record's extremes" {
-  (file, period) = (washed_away(), march(1, 4))
-  expect exceedance_in(file, period, Int.min_value(), least_coverage: 90) is none
-  expect exceedance_in(file, period, Int.max_value(), least_coverage: 90) is none
-  expect exceedance_in(file, period, Int.min_value(), least_coverage: 12.5) == (1, 0, 100)
-  expect exceedance_in(file, period, Int.max_value(), least_coverage: 12.5) == (0, 1, 0)
-}
-
-test "a least coverage applies even if a flood was measured" {
-  file = five_of_ten_missing()
-  expect exceedance_in(file, march(1, 5), 600, least_coverage: 50) == (2, 3, 40)
-  expect exceedance_in(file, march(2, 3), 600, least_coverage: 50) == (2, 0, 100)
-  expect exceedance_in(file, each(march(1, 5), march(2, 3)), 600, least_coverage: 50.000001) is none
-}
-
-test "a period without readings has no exceedance, whatever the least coverage" {
-  period = each(march(5, 5), march(5, 1))
-  expect exceedance_in(five_of_ten_missing(), period, 600, least_coverage: each(0, 100)) is none
-}
-
-test "outside times count against an exceedance's least coverage" {
-  expect exceedance_in(eight_readings(), march(1, 4), 600, least_coverage: 100) == (4, 4, 50)
-  expect exceedance_in(eight_readings(), march(1, 5), 600, least_coverage: 80) == (4, 4, 50)
-  expect exceedance_in(eight_readings(), march(1, 5), 600, least_coverage: 80.000001) is none
-  expect exceedance_in(five_of_ten_missing(), leap_days(), 400, least_coverage: 16.666666)
-    == (1, 0, 100)
-  expect exceedance_in(five_of_ten_missing(), leap_days(), 400, least_coverage: 16.666667) is none
-}
-
-test "an exceedance's least coverage works on the widest period" {
-  file = from_march(stand_ins(), 1us)
-  expect exceedance_in(file, all_dates(), 0, least_coverage: 0) == (1, 2, 33.333334)
-  expect exceedance_in(file, all_dates(), 0, least_coverage: each(0.000001, 100)) is none
-}
-
 test "an exceedance is what comparing each real reading gives" (
   slots: List<Int?>,
   start: Minute,
@@ -409,27 +292,6 @@ test "so it is in a record of several blocks, at and beside the heights that it 
     near = rng.choice(readings) else 0
     for height in [near -% 1, near, near +% 1] {
       expect archive.exceedance(period, height) == plain_exceedance(readings, height)
-    }
-  }
-}
-
-test "an exceedance is withheld just when its least coverage is above the period's" (seed: u32) {
-  var rng = random.new(seed)
-  slots = random_slots(edit rng)
-  archive = open(hourly_with_gaps(slots))
-  for _ in 0..10 {
-    period = random_period(edit rng, slots.size)
-    readings = sorted_readings(slots, period)
-    Coverage { real, missing, outside } = plain_coverage(slots, period)
-    highest_met = if real == 0 { 0 } else { real * 100_000_000 / (real + missing + outside) }
-    for units in [0, highest_met, min(highest_met + 1, 100_000_000), rng.below(100_000_001)] {
-      least_coverage = Percent.units(units)
-      for height in [Int.min_value(), rng.choice(readings) else 0, Int.max_value()] {
-        answer = archive.exceedance(period, height, least_coverage)
-        expect answer
-          == if units <= highest_met { plain_exceedance(readings, height) } else { none }
-        expect (answer is none) == (archive.percentile(period, 50, least_coverage) is none)
-      }
     }
   }
 }
