@@ -41,7 +41,7 @@ test "a wrong count, or a one in the padding, is inconsistent" {
   }
 }
 
-test "so it is in any group of a long vector" {
+test "a wrong count, or a one in the padding, is inconsistent in any group of a long vector" {
   layout = Layout.new(each(65_535, 65_536, 65_537, 131_400))
   var vector = vector_of(List.filled_by(layout.size, i => i % 3 == 0))
 

@@ -23,6 +23,6 @@ pub fn of(bytes: [u8], part_size: Size = 1 << 20) -> u64 {
   sum
 }
 
-test "it's the same as one pass gives" (bytes: List<u8>) {
+test "a checksum that's worked out in parts is the same as one pass gives" (bytes: List<u8>) {
   expect of(bytes, each(1, 3, 64)) == crc.crc64(0, bytes)
 }

@@ -59,7 +59,7 @@ test "counts and gaps agree with going through the slots" (slots: List<Int?>) {
   expect_plain_answers(slots)
 }
 
-test "so they do for short runs and long ones, over several blocks and groups" {
+test "counts and gaps are right for short runs and long ones, over several blocks and groups" {
   expect_plain_answers(in_runs(each(0, 1, 511, 512, 3000, 70_000), each(1, 3, 100, 1000, 1 << 30)))
 }
 

@@ -107,7 +107,7 @@ test "every count above a limit agrees with comparing" (numbers: FewNumbers, wid
   }
 }
 
-test "so do counts in a series with long runs" (seed: u32) {
+test "counts above a limit in a series with long runs agree with comparing" (seed: u32) {
   var rng = random.new(seed)
   width = rng.choice([1, 2, 5, 9, 13, 18, 64]) else 1
   codes = spells(edit rng, rng.between(1, 12_000), width)
@@ -188,13 +188,13 @@ test "pieces of any size are spliced into the plain version's levels" (seed: u32
   expect_plain_levels(codes, width, 8 * rng.between(8, 200))
 }
 
-test "so they are at the edges of pieces and waves" {
+test "the levels are the plain version's at the edges of pieces and waves" {
   count = each(64, 65, 127, 128, 64 * wave_size - 1, 64 * wave_size, 64 * wave_size + 1)
   expect_plain_levels(List.filled(count, u64(7)), 3, 64)
   expect_plain_levels(List.filled_by(count, i => u64(i * i % 8)), 3, 64)
 }
 
-test "so they are for codes of one digit and of several" {
+test "the levels are the plain version's for codes of one digit and of several" {
   width = each(8, 9, 15, 16, 17, 32, 33, 64)
   var rng = random.new(width)
 
