@@ -123,3 +123,21 @@ test "a refusal says what's wrong" {
   expect open(with_new_checksum(with_bit_flipped(file, header_size * 8))) fails :inconsistent
   expect "{Refusal.unknown_version(3)}" == "the file is in format 3, and only 1 and 2 are known"
 }
+
+fn refusal_text(file: List<u8>) -> Text? {
+  _ = open(file) catch refusal { return "{refusal}" }
+  none
+}
+
+test "each refusal reads as a plain sentence" {
+  file = five_of_ten_missing()
+  expect refusal_text(copy "date,height\n".bytes) == "this isn't a file of river heights"
+  expect refusal_text([]) == "the file is shorter than it should be"
+  expect refusal_text(file + file) == "the file is longer than it should be"
+  expect refusal_text(with_bit_flipped(file, 8 * (file.size - 1)))
+    == "the file is damaged: its checksum doesn't match"
+
+  var wrong_version = copy file
+  wrong_version[7] = 1
+  expect refusal_text(wrong_version) == "the file is damaged: its parts contradict each other"
+}

@@ -86,4 +86,7 @@ test "a percentile is what sorting and counting the real readings gives" (seed: 
 test "a percent is read from text exactly, or not at all" {
   expect parse_percent("99.9") == 99.9 and parse_percent("0") == 0 and parse_percent("100") == 100
   expect parse_percent(each("", "half", "-1", "100.000001", "0.0000001")) is none
+  expect parse_percent("0.000001") == 0.000001 and parse_percent("100.000000") == 100
+  expect parse_percent("099.5") == 99.5
+  expect parse_percent(each("99,9", "50%", "99.9999999", "99999999999999999999")) is none
 }
