@@ -5,7 +5,8 @@
 // are reordered: those that had a 0 go first and those that had a 1 follow, each in the order that
 // they were in. So a range of one level continues as two ranges of the next, one for each bit.
 
-part model, counting, shortcuts, writing
+part model, counting, shortcuts
+part writing, writing/digits, writing/pieces, writing/reordering, writing/splicing
 part proofs/reading, proofs/searching, proofs/counting, proofs/shortcuts
 part proofs/arranging, proofs/parting, proofs/nodes, proofs/splicing, proofs/pieces, proofs/digits
 
