@@ -49,7 +49,7 @@ internal fn write<T: Plain>(
     // Codes that are all the same have no levels.
   } else if items.size <= piece_size {
     planes = List.filled_by(width.ceil_div(8), plane => {
-      gather(items, item => u8.wrap(code_of(item) >> (8 * plane)))
+      items.map(item => u8.wrap(code_of(item) >> (8 * plane)))
     })
 
     write_piece(edit levels, planes, width, source)
@@ -64,8 +64,4 @@ internal fn write<T: Plain>(
   }
 
   proof levels_hold_codes(levels, codes, width)
-}
-
-simd fn gather<T: Plain, U: Plain>(items: [T], convert: pure fn(T) -> U) -> List<U> {
-  List.filled_by(items.size, i => convert(items[i]))
 }

@@ -52,6 +52,8 @@ fn write_wide<T: Plain>(
   }
 }
 
+// Where a column's digits begin in their codes. This is a function because its caller is a closure,
+// where `proof_only` isn't allowed.
 fn shift_of(column: Int) -> ProofOnly<Int> {
   proved require 0 <= column < 4
 

@@ -100,7 +100,7 @@ fn cut_piece<T: Plain>(
 
   start = number * piece_size
   end = min(start + piece_size, items.size)
-  digits = gather(items[start..end], digit_for)
+  digits = items[start..end].map(digit_for)
   Piece.of(digits, width, proof_only(Source { ..source, codes: source.codes[start..end] }))
 }
 
@@ -172,7 +172,7 @@ fn Piece.of(digits: [u16], width: DigitWidth, source: ProofOnly<Source>) -> Piec
   layout = bitvector.Layout.new(digits.size)
   var levels = List.filled(byte_size(digits.size, width), u8(0))
   planes = List.filled_by(width.ceil_div(8), plane => {
-    gather(digits, digit => u8.wrap(digit >> (8 * plane)))
+    digits.map(digit => u8.wrap(digit >> (8 * plane)))
   })
 
   prove every k, plane in planes { is_plane(plane, source.codes, shift + 8 * k) } by {
