@@ -1,7 +1,11 @@
-// The package's promises from end to end, in terms of the heights that were given to `build`, or
-// the slots that were given to `build_with_gaps`. These use only the public interface. In
-// meaning.stet, `taken_in` picks out a period's heights, `slots_during` picks out its slots, and
-// `readings_of` leaves out the missing ones.
+// The package's promises from end to end, in three parts: the answers that a built record gives,
+// what holds for any archive however it was made, and what holds for files.
+//
+// In each promise, the `claim` lines say what's proved. The lines after them only guide the prover,
+// with the lemmas in proofs/proved.stet. From meaning.stet, `taken_in` picks out a period's
+// heights, `slots_during` picks out its slots, and `readings_of` leaves out the missing ones.
+
+part proofs/proved
 
 import ./riverheights { Archive, Percent, Period, Query, Step, build, build_with_gaps, open }
 import ./riverheights { are_gaps_in, gap_count, readings_of, slots_during, taken_in, times_outside }
@@ -17,15 +21,27 @@ spec fn answer_for(query: Query, real: [Int], times: Int) -> Int? {
   counted_along(real.sorted(), query.percent)
 }
 
-// A file that was built opens, and every reading comes back as it was given.
-pub proof fn readings_come_back(heights: [Int], start: Moment, step: Step, index: Int) {
+// Part 1: a record that was built.
+//
+// Most of these are pairs. One is about the heights that were given to `build`, and the other about
+// the slots that were given to `build_with_gaps`.
+
+// A file that was built opens, and everything in it comes back as it was given.
+pub proof fn all_comes_back_for_heights(heights: [Int], start: Moment, step: Step, index: Int) {
   spec archive = open(build(heights, start, step))
   claim archive.size() == heights.size and archive.start() == start and archive.step() == step
   claim archive.reading(index) == heights.get(index)
 }
 
-// A percentile is the height that you'd get by sorting the stretch and counting along it.
-pub proof fn percentile_is_by_sorting(
+pub proof fn all_comes_back_for_slots(slots: [Int?], start: Moment, step: Step, index: Int) {
+  spec archive = open(build_with_gaps(slots, start, step))
+  claim archive.size() == slots.size and archive.start() == start and archive.step() == step
+  claim archive.reading(index) == if 0 <= index < slots.size { slots[index] } else { none }
+}
+
+// A percentile is the height that you'd get by sorting the period's real readings and counting
+// along.
+pub proof fn percentile_is_by_sorting_for_heights(
   heights: [Int],
   start: Moment,
   step: Step,
@@ -42,8 +58,28 @@ pub proof fn percentile_is_by_sorting(
   answer_is_counted(archive, taken, Query { period, percent: 50 }, archive.median(period))
 }
 
-// So is each of those that are asked for together, if its period has its least coverage.
-pub proof fn percentiles_are_by_sorting(
+pub proof fn percentile_is_by_sorting_for_slots(
+  slots: [Int?],
+  start: Moment,
+  step: Step,
+  query: Query,
+) {
+  spec archive = open(build_with_gaps(slots, start, step))
+  spec period = query.period
+  spec taken = slots_during(slots, start, step, period)
+  spec real = readings_of(taken)
+  spec answer = archive.percentile(period, query.percent, query.least_coverage)
+  claim answer
+    == answer_for(query, real, taken.size + times_outside(slots.size, start, step, period))
+  claim archive.median(period) == counted_along(real.sorted(), 50)
+
+  answer_is_counted(archive, real, query, answer)
+  answer_is_counted(archive, real, Query { period, percent: 50 }, archive.median(period))
+}
+
+// Each query of a batch gets the answer that it would get alone. For heights that's spelled out as
+// sorting, and for slots it's `percentile`'s answer, which the promise above covers.
+pub proof fn batch_changes_no_answer_for_heights(
   heights: [Int],
   start: Moment,
   step: Step,
@@ -64,7 +100,26 @@ pub proof fn percentiles_are_by_sorting(
   }
 }
 
-pub proof fn ranks_are_by_sorting(
+pub proof fn batch_changes_no_answer_for_slots(
+  slots: [Int?],
+  start: Moment,
+  step: Step,
+  queries: [Query],
+) {
+  spec archive = open(build_with_gaps(slots, start, step))
+  spec answers = archive.percentiles(queries)
+  claim every i, query in queries {
+    answers[i] == archive.percentile(query.period, query.percent, query.least_coverage)
+  } by {
+    real = readings_of(slots_during(slots, start, step, query.period))
+    alone = archive.percentile(query.period, query.percent, query.least_coverage)
+    answer_is_counted(archive, real, query, answers[i])
+    answer_is_counted(archive, real, query, alone)
+  }
+}
+
+// A count is of the period's real readings, and a rank is an index among them once they're sorted.
+pub proof fn rank_is_by_sorting_for_heights(
   heights: [Int],
   start: Moment,
   step: Step,
@@ -80,52 +135,54 @@ pub proof fn ranks_are_by_sorting(
   if archive.nth_lowest(period, rank) is some(height) { nth_is_sorted(taken, rank, height) }
 }
 
-// A record with gaps opens too, and every slot comes back as it was given.
-pub proof fn slots_come_back(slots: [Int?], start: Moment, step: Step, index: Int) {
-  spec archive = open(build_with_gaps(slots, start, step))
-  claim archive.size() == slots.size and archive.start() == start and archive.step() == step
-  claim archive.reading(index) == if 0 <= index < slots.size { slots[index] } else { none }
-}
-
-// Its percentiles, counts and ranks are those of the period's real readings.
-pub proof fn only_real_readings_are_sorted(
+pub proof fn rank_is_by_sorting_for_slots(
   slots: [Int?],
   start: Moment,
   step: Step,
-  query: Query,
+  period: Period,
   rank: Int,
 ) {
   spec archive = open(build_with_gaps(slots, start, step))
-  spec period = query.period
-  spec taken = slots_during(slots, start, step, period)
-  spec real = readings_of(taken)
-  claim archive.percentile(period, query.percent, query.least_coverage)
-    == answer_for(query, real, taken.size + times_outside(slots.size, start, step, period))
-  claim archive.median(period) == counted_along(real.sorted(), 50)
+  spec real = readings_of(slots_during(slots, start, step, period))
   claim archive.count(period) == real.size
   claim archive.nth_lowest(period, rank) == real.sorted().get(rank)
 
-  answer_is_counted(
-    archive,
-    real,
-    query,
-    archive.percentile(period, query.percent, query.least_coverage),
-  )
-  answer_is_counted(archive, real, Query { period, percent: 50 }, archive.median(period))
   if archive.nth_lowest(period, rank) is some(height) { nth_is_sorted(real, rank, height) }
 }
 
-// Each query of a batch gets the answer that it would get alone.
-pub proof fn a_batch_changes_no_answer(slots: [Int?], start: Moment, step: Step, queries: [Query]) {
+// An exceedance is what you'd get by comparing each of the period's real readings with the height.
+pub proof fn exceedance_is_by_comparing_for_heights(
+  heights: [Int],
+  start: Moment,
+  step: Step,
+  period: Period,
+  height: Int,
+) {
+  spec answer = open(build(heights, start, step)).exceedance(period, height)
+  claim riverheights.is_exceedance(taken_in(heights, start, step, period), height, answer)
+
+  same_stretch(heights, start, step, period)
+}
+
+// With a least coverage, it's none if the real readings are too few of the period's times.
+pub proof fn exceedance_is_by_comparing_for_slots(
+  slots: [Int?],
+  start: Moment,
+  step: Step,
+  period: Period,
+  height: Int,
+  least_coverage: Percent,
+) {
   spec archive = open(build_with_gaps(slots, start, step))
-  spec answers = archive.percentiles(queries)
-  claim every i, query in queries {
-    answers[i] == archive.percentile(query.period, query.percent, query.least_coverage)
-  } by {
-    real = readings_of(slots_during(slots, start, step, query.period))
-    alone = archive.percentile(query.period, query.percent, query.least_coverage)
-    answer_is_counted(archive, real, query, answers[i])
-    answer_is_counted(archive, real, query, alone)
+  spec taken = slots_during(slots, start, step, period)
+  spec real = readings_of(taken)
+  spec times = taken.size + times_outside(slots.size, start, step, period)
+  spec answer = archive.exceedance(period, height, least_coverage)
+  claim riverheights.is_exceedance(real, height, archive.exceedance(period, height))
+  claim if real.size * 100_000_000 < least_coverage.units * times {
+    answer is none
+  } else {
+    riverheights.is_exceedance(real, height, answer)
   }
 }
 
@@ -140,14 +197,8 @@ pub proof fn no_height_is_made_up(slots: [Int?], start: Moment, step: Step, quer
   }
 }
 
-// A percentile that asks for full coverage is never drawn from part of its period.
-pub proof fn full_coverage_leaves_nothing_out(archive: Archive, period: Period, percent: Percent) {
-  spec coverage = archive.coverage(period)
-  claim if archive.percentile(period, percent, 100) is not none {
-    coverage.missing == 0 and coverage.outside == 0
-  }
-}
-
+// Each of the three counts is what going through the period's times would give, and the listed gaps
+// have just its missing slots.
 pub proof fn coverage_and_gaps_agree_with_the_slots(
   slots: [Int?],
   start: Moment,
@@ -162,62 +213,7 @@ pub proof fn coverage_and_gaps_agree_with_the_slots(
   claim are_gaps_in(archive.gaps(period), slots, start, step, period)
 }
 
-// An exceedance is what you'd get by comparing each of the period's readings with the height.
-pub proof fn exceedance_is_by_comparing(
-  heights: [Int],
-  start: Moment,
-  step: Step,
-  period: Period,
-  height: Int,
-) {
-  spec answer = open(build(heights, start, step)).exceedance(period, height)
-  claim riverheights.is_exceedance(taken_in(heights, start, step, period), height, answer)
-
-  same_stretch(heights, start, step, period)
-}
-
-pub proof fn only_real_readings_are_compared(
-  slots: [Int?],
-  start: Moment,
-  step: Step,
-  period: Period,
-  height: Int,
-) {
-  spec answer = open(build_with_gaps(slots, start, step)).exceedance(period, height)
-  spec real = readings_of(slots_during(slots, start, step, period))
-  claim riverheights.is_exceedance(real, height, answer)
-}
-
-// With a least coverage it's the same, unless the real readings are too few of the period's times.
-pub proof fn too_few_readings_are_not_compared(
-  slots: [Int?],
-  start: Moment,
-  step: Step,
-  period: Period,
-  height: Int,
-  least_coverage: Percent,
-) {
-  spec answer = open(build_with_gaps(slots, start, step)).exceedance(period, height, least_coverage)
-  spec taken = slots_during(slots, start, step, period)
-  spec times = taken.size + times_outside(slots.size, start, step, period)
-  claim if readings_of(taken).size * 100_000_000 < least_coverage.units * times {
-    answer is none
-  } else {
-    riverheights.is_exceedance(readings_of(taken), height, answer)
-  }
-}
-
-// A study that has one least coverage gets both answers for a period, or neither.
-pub proof fn exceedance_is_none_when_percentile_is(
-  archive: Archive,
-  period: Period,
-  height: Int,
-  percent: Percent,
-  least_coverage: Percent,
-) {
-  claim (archive.exceedance(period, height, least_coverage) is none)
-    == (archive.percentile(period, percent, least_coverage) is none)
-}
+// Part 2: any archive.
 
 // A least coverage can only withhold an answer, and never changes one.
 pub proof fn least_coverage_only_withholds(
@@ -234,6 +230,26 @@ pub proof fn least_coverage_only_withholds(
 
   if percentile is some(one) and archive.percentile(period, percent) is some(other) {
     percentile_is_unique(archive.heights_in(period), percent, one, other)
+  }
+}
+
+// A study that has one least coverage gets both answers for a period, or neither.
+pub proof fn exceedance_is_none_when_percentile_is(
+  archive: Archive,
+  period: Period,
+  height: Int,
+  percent: Percent,
+  least_coverage: Percent,
+) {
+  claim (archive.exceedance(period, height, least_coverage) is none)
+    == (archive.percentile(period, percent, least_coverage) is none)
+}
+
+// A percentile that asks for full coverage is never drawn from part of its period.
+pub proof fn full_coverage_leaves_nothing_out(archive: Archive, period: Period, percent: Percent) {
+  spec coverage = archive.coverage(period)
+  claim if archive.percentile(period, percent, 100) is not none {
+    coverage.missing == 0 and coverage.outside == 0
   }
 }
 
@@ -281,6 +297,8 @@ pub proof fn an_outage_is_not_low_water(archive: Archive, period: Period, bank: 
   }
 }
 
+// Part 3: files. How large one without gaps can be is a claim on `build` itself.
+
 // Gaps add at most 16 bytes each, and at most 1.033 bits a slot and 104 bytes.
 pub proof fn gaps_add_little(slots: [Int?], start: Moment, step: Step) {
   spec added =
@@ -293,80 +311,4 @@ pub proof fn gaps_add_little(slots: [Int?], start: Moment, step: Step) {
 pub proof fn only_the_whole_file_opens(file: List<u8>, longer: List<u8>) {
   require file.size < longer.size, longer[..file.size] == file
   claim not (open(file) succeeds and open(longer) succeeds)
-}
-
-proof fn same_stretch(heights: [Int], start: Moment, step: Step, period: Period) {
-  spec archive = open(build(heights, start, step))
-  spec taken = taken_in(heights, start, step, period)
-  claim archive.heights_in(period) == taken and archive.slots_in(period).size == taken.size
-
-  all_are_real(heights, archive.slots(), start, step, period)
-}
-
-proof fn all_are_real(heights: [Int], slots: [Int?], start: Moment, step: Step, period: Period) {
-  require slots.size == heights.size, every i, height in heights { slots[i] == some(height) }
-  decreases heights.size
-
-  spec taken = slots_during(slots, start, step, period)
-  claim readings_of(taken) == taken_in(heights, start, step, period)
-  claim readings_of(taken).size == taken.size
-
-  last = heights.size - 1
-  if last >= 0 {
-    all_are_real(heights[..last], slots[..last], start, step, period)
-  }
-}
-
-proof fn reading_has_a_slot(slots: [Int?], height: Int) {
-  require readings_of(slots).has(height)
-  claim slots.has(some(height))
-}
-
-proof fn every_slot_is_counted(slots: [Int?], bank: Int) {
-  decreases slots.size
-  claim if readings_of(slots).count(height => height <= bank) >= slots.size {
-    every slot in slots { slot is some(height) and height <= bank }
-  }
-
-  if slots.size > 0 { every_slot_is_counted(slots[..slots.size - 1], bank) }
-}
-
-proof fn percentile_is_unique(heights: [Int], percent: Percent, one: Int, other: Int) {
-  require riverheights.is_percentile(heights, percent, one)
-  require riverheights.is_percentile(heights, percent, other)
-  claim one == other
-}
-
-proof fn answer_is_counted(archive: Archive, real: [Int], query: Query, answer: Int?) {
-  require archive.is_answer(query, answer), archive.heights_in(query.period) == real
-  claim answer == answer_for(
-    query,
-    real,
-    archive.slots_in(query.period).size + archive.outside_in(query.period),
-  )
-
-  if answer is some(height) { percentile_is_counted(real, query.percent, height) }
-}
-
-proof fn percentile_is_counted(heights: [Int], percent: Percent, height: Int) {
-  require riverheights.is_percentile(heights, percent, height)
-  claim counted_along(heights.sorted(), percent) == height
-
-  nth_is_sorted(heights, max((percent.units * heights.size).ceil_div(100_000_000), 1) - 1, height)
-}
-
-proof fn nth_is_sorted(heights: [Int], rank: Int, height: Int) {
-  require riverheights.is_nth(heights, rank, height)
-  claim 0 <= rank < heights.size and heights.sorted()[rank] == height
-
-  sorted = heights.sorted()
-  counts_in_sorted(sorted, rank, height)
-}
-
-proof fn counts_in_sorted(sorted: [Int], rank: Int, height: Int) {
-  require 0 <= rank < sorted.size
-  require every i in 0..rank + 1 { sorted[i] <= sorted[rank] }
-  require every i in rank..sorted.size { sorted[rank] <= sorted[i] }
-  claim if sorted[rank] < height { sorted.count(each => each < height) > rank }
-  claim if sorted[rank] > height { sorted.count(each => each <= height) <= rank }
 }
