@@ -13,9 +13,9 @@ spec fn heights_of(head: Header, levels: wavelet.Model) -> List<Int> {
   opaque
 
   claim result.size == max(levels.count, 0)
-  claim every index, height in result { height == head.lowest + levels.code(index) }
+  claim every number, height in result { height == head.lowest + levels.code(number) }
 
-  range_list(0, max(levels.count, 0)).map(index => head.lowest + levels.code(index))
+  range_list(0, max(levels.count, 0)).map(number => head.lowest + levels.code(number))
 }
 
 // Deals heights out in order, to the slots that aren't marked as missing.
@@ -23,12 +23,12 @@ spec fn spread(heights: [Int], marks: [Bool]) -> List<Int?> {
   opaque
 
   claim result.size == marks.size
-  claim every index, slot in result {
-    slot == if marks[index] { none } else { heights.get(index - missing_to(marks, index)) }
+  claim every position, slot in result {
+    slot == if marks[position] { none } else { heights.get(position - missing_to(marks, position)) }
   }
 
-  range_list(0, marks.size).map(index => {
-    if marks[index] { none } else { heights.get(index - missing_to(marks, index)) }
+  range_list(0, marks.size).map(position => {
+    if marks[position] { none } else { heights.get(position - missing_to(marks, position)) }
   })
 }
 
@@ -84,9 +84,9 @@ pub spec fn are_gaps_in(
   step: Step,
   period: Period,
 ) -> Bool {
-  gaps.are_apart(listed, 0, slots.size) and every index, slot in slots {
-    gaps.is_in_gaps(listed, index)
-      == (slot is none and period.has(start.micros() + index * step.micros()))
+  gaps.are_apart(listed, 0, slots.size) and every position, slot in slots {
+    gaps.is_in_gaps(listed, position)
+      == (slot is none and period.has(start.micros() + position * step.micros()))
   }
 }
 
@@ -187,7 +187,7 @@ spec fn levels_in(file: [u8], head: Header) -> wavelet.Model {
 spec fn are_extremes(head: Header, levels: wavelet.Model) -> Bool {
   range = head.highest - head.lowest
   if levels.count == 0 { return head.lowest == 0 and head.highest == 0 }
-  (every index in 0..levels.count { levels.code(index) <= range })
-    and (any index in 0..levels.count { levels.code(index) == 0 })
-    and (any index in 0..levels.count { levels.code(index) == range })
+  (every number in 0..levels.count { levels.code(number) <= range })
+    and (any number in 0..levels.count { levels.code(number) == 0 })
+    and (any number in 0..levels.count { levels.code(number) == range })
 }

@@ -4,6 +4,10 @@
 // Each evenly spaced time in a record is a slot, which has a real reading or is missing. A gap is a
 // whole unbroken run of missing slots.
 //
+// There are two ways to number things, and both start at 0. A slot's *position* counts every slot,
+// and is what the timeline and the gap map use. A *reading number* counts only the real readings,
+// and is what the matrix is asked about. They're equal only up to the first gap.
+//
 // A file is a header (header.stet), a wavelet matrix of the real readings' heights (wavelet.stet),
 // a map of the gaps (gaps.stet), and then the CRC-64 of all three, as xz computes it, in 8
 // little-endian bytes.
@@ -145,7 +149,9 @@ fn file_size(head: Header) -> Int { map_at(head) + head.tally().byte_size() + ch
 pub type Archive { head: Header, matrix: Matrix, map: GapMap }
   claim @matrix.model.count == @head.real() and @map.tally == @head.tally()
   claim @head.highest - @head.lowest < 1 << @matrix.model.width()
-  claim every index in 0..@head.real() { @matrix.model.code(index) <= @head.highest - @head.lowest }
+  claim every number in 0..@head.real() {
+    @matrix.model.code(number) <= @head.highest - @head.lowest
+  }
 
 // Checks every byte of a file, and accepts it only if it could have been built.
 pub fn open(take file: List<u8>) -> Archive fails Refusal {
@@ -198,7 +204,8 @@ pub fn Archive.start(self) -> Moment { @head.timeline.start }
 // The time from each slot to the next.
 pub fn Archive.step(self) -> Step { @head.timeline.step }
 
-// Returns a slot's reading by its position from 0, or none if it's missing or there's no such slot.
+// Returns a slot's reading, or none if it's missing or there's no such slot. The `index` is the
+// slot's position from 0, as a Gap gives it, so missing slots count too.
 pub fn Archive.reading(self, index: Int) -> Int? {
   claim result == if 0 <= index < @size() { @slots()[index] } else { none }
   claim terminates
@@ -210,21 +217,22 @@ pub fn Archive.reading(self, index: Int) -> Int? {
 
 // Returns the reading that was taken at exactly this moment, if there is one.
 pub fn Archive.reading_at(self, moment: Moment) -> Int? {
-  claim every index in 0..@size() {
-    if @micros_of(index) == moment.micros() { result == @slots()[index] }
+  claim every position in 0..@size() {
+    if @micros_of(position) == moment.micros() { result == @slots()[position] }
   }
 
   claim if result is not none {
-    any index in 0..@size() { @micros_of(index) == moment.micros() }
+    any position in 0..@size() { @micros_of(position) == moment.micros() }
   }
 
   claim terminates
   claim never panics
 
-  @reading(try @head.timeline.index_at(moment))
+  @reading(try @head.timeline.position_at(moment))
 }
 
-// Returns a slot's time, or none if there's no such slot or no Moment is that late.
+// Returns a slot's time, or none if there's no such slot or no Moment is that late. The `index` is
+// its position, as for `reading`.
 pub fn Archive.time_of(self, index: Int) -> Moment? {
   claim if result is some(moment) {
     0 <= index < @size() and moment.micros() == @micros_of(index)
@@ -242,7 +250,7 @@ pub fn Archive.count(self, period: Period) -> Size {
   claim terminates
   claim never panics
 
-  (start, end) = @indexes_in(period)
+  (start, end) = @reading_range(period)
   end - start
 }
 
@@ -259,11 +267,11 @@ pub fn Archive.coverage(self, period: Period) -> Coverage {
   claim terminates
   claim never panics
 
-  (start, end) = @head.timeline.indexes_in(period)
-  proof stretch_is_range(self, period, start, end)
-  missing = @map.missing_before(end) - @map.missing_before(start)
-  outside = @head.timeline.times_in(period) - (end - start)
-  Coverage { real: end - start - missing, missing, outside }
+  (start_slot, end_slot) = @head.timeline.slot_range(period)
+  proof stretch_is_range(self, period, start_slot, end_slot)
+  missing = @map.missing_before(end_slot) - @map.missing_before(start_slot)
+  outside = @head.timeline.times_in(period) - (end_slot - start_slot)
+  Coverage { real: end_slot - start_slot - missing, missing, outside }
 }
 
 // Lists the period's gaps in time order, cut off at its ends. Outside times aren't gaps.
@@ -272,9 +280,9 @@ pub fn Archive.gaps(self, period: Period) -> List<Gap> {
   claim terminates
   claim never panics
 
-  (start, end) = @head.timeline.indexes_in(period)
+  (start_slot, end_slot) = @head.timeline.slot_range(period)
   proof marks_are_missing_slots(self)
-  @map.gaps_in(start, end)
+  @map.gaps_in(start_slot, end_slot)
 }
 
 // Returns the height at index `rank` among the period's readings, if they were sorted from the
@@ -285,7 +293,7 @@ pub fn Archive.nth_lowest(self, period: Period, rank: Int) -> Int? {
   claim terminates
   claim never panics
 
-  (start, end) = @indexes_in(period)
+  (start, end) = @reading_range(period)
   if 0 <= rank < end - start { @find(Search { start, end, rank }) } else { none }
 }
 
@@ -340,7 +348,7 @@ pub fn Archive.exceedance(
   claim terminates
   claim never panics
 
-  (start, end) = try @covered_indexes_in(period, least_coverage)
+  (start, end) = try @covered_reading_range(period, least_coverage)
   (above, real) = (@count_above(start, end, height), end - start)
   Exceedance { above, at_or_below: real - above, share_above: share_of(above, real) }
 }
@@ -410,13 +418,13 @@ fn Archive.search_for(self, query: Query) -> Search? {
   claim never panics
 
   Query { period, percent, least_coverage } = query
-  (start, end) = try @covered_indexes_in(period, least_coverage)
+  (start, end) = try @covered_reading_range(period, least_coverage)
   Search { start, end, rank: rank_of(percent, end - start) }
 }
 
-// Returns what `indexes_in` does, or none if the period has no real readings, or too few for the
+// Returns what `reading_range` does, or none if the period has no real readings, or too few for the
 // least coverage.
-inline fn Archive.covered_indexes_in(
+inline fn Archive.covered_reading_range(
   self,
   period: Period,
   least_coverage: Percent,
@@ -428,7 +436,7 @@ inline fn Archive.covered_indexes_in(
   claim (result is none)
     == (@heights_in(period).size == 0 or not @is_covered(period, least_coverage))
 
-  (start, end) = @indexes_in(period)
+  (start, end) = @reading_range(period)
   proof times_are_slots_and_outside(self, period)
   if start == end { return none }
 
@@ -441,14 +449,14 @@ inline fn Archive.covered_indexes_in(
   (start, end)
 }
 
-// Returns the period's real readings, as the two ends of a range of the matrix's indexes.
-inline fn Archive.indexes_in(self, period: Period) -> (Size, Size) {
+// Returns the period's real readings, as the two ends of a range of reading numbers.
+inline fn Archive.reading_range(self, period: Period) -> (Size, Size) {
   claim result.0 <= result.1 <= @head.real()
   claim @heights_in(period) == @heights()[result.0..result.1]
 
-  (start, end) = @head.timeline.indexes_in(period)
-  proof stretch_is_range(self, period, start, end)
-  (start - @map.missing_before(start), end - @map.missing_before(end))
+  (start_slot, end_slot) = @head.timeline.slot_range(period)
+  proof stretch_is_range(self, period, start_slot, end_slot)
+  (start_slot - @map.missing_before(start_slot), end_slot - @map.missing_before(end_slot))
 }
 
 fn Archive.find(self, search: Search) -> Int {

@@ -1,4 +1,5 @@
-// Turns dates into positions in a series of evenly spaced slots.
+// Turns dates into positions in a series of evenly spaced slots. A slot's position counts from 0,
+// whether or not any slots are missing.
 
 must not panic
 
@@ -29,7 +30,9 @@ pub type Step = Duration where it > 0s
 // There are `count` slots. The first is at `start`, and the rest follow `step` apart.
 pub data Timeline { start: Moment, step: Step, count: Size }
 
-pub spec fn Timeline.micros_of(self, index: Int) -> Int { @start.micros() + index * @step.micros() }
+pub spec fn Timeline.micros_of(self, position: Int) -> Int {
+  @start.micros() + position * @step.micros()
+}
 
 // Counts the period's times that are `from..to` steps after the start, one at a time.
 spec fn Timeline.times_among(self, period: Period, from: Int, to: Int) -> Int {
@@ -48,11 +51,11 @@ pub spec fn Timeline.outside_in(self, period: Period) -> Int {
   @times_among(period, -max_steps, 0) + @times_among(period, @count, max_steps)
 }
 
-// Returns the slots that are in the period, as the two ends of a range of indexes.
-pub fn Timeline.indexes_in(self, period: Period) -> (Size, Size) {
+// Returns the slots that are in the period, as the two ends of a range of positions.
+pub fn Timeline.slot_range(self, period: Period) -> (Size, Size) {
   claim result.0 <= result.1 <= @count
-  claim every index in 0..@count {
-    (result.0 <= index < result.1) == period.has(@micros_of(index))
+  claim every position in 0..@count {
+    (result.0 <= position < result.1) == period.has(@micros_of(position))
   }
 
   first = @count_before(period.start)
@@ -61,7 +64,9 @@ pub fn Timeline.indexes_in(self, period: Period) -> (Size, Size) {
 
 fn Timeline.count_before(self, moment: Moment) -> Size {
   claim result <= @count
-  claim every index in 0..@count { (index < result) == (@micros_of(index) < moment.micros()) }
+  claim every position in 0..@count {
+    (position < result) == (@micros_of(position) < moment.micros())
+  }
 
   elapsed = moment.micros() - @start.micros()
   if elapsed <= 0 { 0 } else { min(elapsed.ceil_div(@step.micros()), @count) }
@@ -70,7 +75,7 @@ fn Timeline.count_before(self, moment: Moment) -> Size {
 // How many times in the period are a whole number of steps from the start, in either direction.
 // Some of them may be slots.
 pub fn Timeline.times_in(self, period: Period) -> Int {
-  spec slots = @indexes_in(period).1 - @indexes_in(period).0
+  spec slots = @slot_range(period).1 - @slot_range(period).0
   claim result == slots + @outside_in(period) and slots <= result <= 1 << 62
 
   (first, last) = (@steps_to(period.start), @steps_to(period.end))
@@ -103,23 +108,29 @@ fn Timeline.steps_to(self, moment: Moment) -> Int {
   (moment.micros() - @start.micros()).ceil_div(@step.micros())
 }
 
-// Returns the index of the slot that's at exactly this moment, if there is one.
-pub fn Timeline.index_at(self, moment: Moment) -> Size? {
-  claim if result is some(index) { index < @count and @micros_of(index) == moment.micros() }
-  claim if result is none {
-    every index in 0..@count { @micros_of(index) != moment.micros() }
+// Returns the position of the slot that's at exactly this moment, if there is one.
+pub fn Timeline.position_at(self, moment: Moment) -> Size? {
+  claim if result is some(position) {
+    position < @count and @micros_of(position) == moment.micros()
   }
 
-  index = @count_before(moment)
-  if index < @count and @time_of(index) == moment { index } else { none }
+  claim if result is none {
+    every position in 0..@count { @micros_of(position) != moment.micros() }
+  }
+
+  position = @count_before(moment)
+  if position < @count and @time_of(position) == moment { position } else { none }
 }
 
 // Returns none if there's no such slot, or if it's later than any Moment.
-pub fn Timeline.time_of(self, index: Int) -> Moment? {
-  claim if result is some(moment) { 0 <= index < @count and moment.micros() == @micros_of(index) }
-  claim if 0 <= index < @count and @micros_of(index) <= 1 << 59 { result is not none }
+pub fn Timeline.time_of(self, position: Int) -> Moment? {
+  claim if result is some(moment) {
+    0 <= position < @count and moment.micros() == @micros_of(position)
+  }
 
-  if not (0 <= index < @count) { return none }
-  elapsed = try index.checked_mul(@step.micros())
+  claim if 0 <= position < @count and @micros_of(position) <= 1 << 59 { result is not none }
+
+  if not (0 <= position < @count) { return none }
+  elapsed = try position.checked_mul(@step.micros())
   Moment.checked_from_micros(try elapsed.checked_add(@start.micros()))
 }

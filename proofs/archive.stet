@@ -1,12 +1,13 @@
-// Why the matrix's answers about codes and indexes are the archive's about heights and dates.
+// Why the matrix's answers about codes and reading numbers are the archive's about heights and
+// dates.
 
 part of riverheights
 
-// A period's slots are one range of positions, and its readings are one range of the heights.
+// A period's slots are one range of positions, and its readings are one range of reading numbers.
 proof fn stretch_is_range(archive: Archive, period: Period, start: Int, end: Int) {
   require 0 <= start <= end <= archive.size()
-  require every index in 0..archive.size() {
-    (start <= index < end) == period.has(archive.head.timeline.micros_of(index))
+  require every position in 0..archive.size() {
+    (start <= position < end) == period.has(archive.head.timeline.micros_of(position))
   }
 
   spec before = missing_to(archive.map.marks(), start)
@@ -25,7 +26,7 @@ proof fn times_are_slots_and_outside(archive: Archive, period: Period) {
   claim archive.head.timeline.times_in(period)
     == archive.slots_in(period).size + archive.outside_in(period)
 
-  (start, end) = archive.head.timeline.indexes_in(period)
+  (start, end) = archive.head.timeline.slot_range(period)
   stretch_is_range(archive, period, start, end)
 }
 
@@ -44,9 +45,11 @@ proof fn readings_in_range(heights: [Int], marks: [Bool], start: Int, end: Int) 
 }
 
 proof fn marks_are_missing_slots(archive: Archive) {
-  claim every index, slot in archive.slots() { (slot is none) == archive.map.marks()[index] } by {
+  claim every position, slot in archive.slots() {
+    (slot is none) == archive.map.marks()[position]
+  } by {
     gaps.counts_add_up(archive.map)
-    gaps.missing_rise(archive.map.marks(), index + 1, archive.size())
+    gaps.missing_rise(archive.map.marks(), position + 1, archive.size())
   }
 }
 
@@ -66,8 +69,9 @@ proof fn readings_keep_order(slots: [Int?], end: Int) {
   spec marks = gaps.marks_for(slots)
   spec readings = readings_of(slots[..end])
   claim readings.size == end - missing_to(marks, end)
-  claim every index in 0..end {
-    slots[index] is none or readings.get(index - missing_to(marks, index)) == slots[index]
+  claim every position in 0..end {
+    slots[position] is none
+      or readings.get(position - missing_to(marks, position)) == slots[position]
   }
 
   if end > 0 { readings_keep_order(slots, end - 1) }
@@ -89,7 +93,10 @@ proof fn slots_in_range(
   count: Int,
 ) {
   require 0 <= start <= end <= slots.size, 0 <= count <= slots.size
-  require every index in 0..count { (start <= index < end) == period.has(times.micros_of(index)) }
+  require every position in 0..count {
+    (start <= position < end) == period.has(times.micros_of(position))
+  }
+
   decreases count
   claim slots_during(slots[..count], times.start, times.step, period)
     == slots[min(start, count)..min(end, count)]
@@ -144,6 +151,6 @@ proof fn heights_compare_as_codes(archive: Archive, start: Int, end: Int, height
 proof fn built_extremes(heights: [Int], head: Header, levels: wavelet.Model) {
   require head.lowest == (heights.min() else 0), head.highest == (heights.max() else 0)
   require levels.count == heights.size
-  require every index, height in heights { levels.code(index) == height - head.lowest }
+  require every number, height in heights { levels.code(number) == height - head.lowest }
   claim are_extremes(head, levels)
 }
