@@ -25,7 +25,7 @@ internal simd fn Matrix.count_above(self, start: Size, end: Size, limit: u64) ->
       == @model.count_above(0, start, end, limit)
 
     spec before = comparison
-    comparison.descend(level, limit, position => @ones_before(level, position))
+    comparison.narrow(level, limit, position => @ones_before(level, position))
     proof weight_tests_bit(limit, level.weight, @levels.size - 1 - depth)
     proof same_count(@model, depth, limit, before, comparison)
   }
@@ -49,12 +49,12 @@ inline fn Matrix.load_ahead(self, comparison: Comparison, limit: u64) {
     proof guide.estimates_fit(level.guide, @model.vectors[depth], @model.count, guess.end)
     @prefetch(level, guess.start)
     @prefetch(level, guess.end)
-    guess.descend(level, limit, position => level.guide.ones_before(position))
+    guess.narrow(level, limit, position => level.guide.ones_before(position))
   }
 }
 
 // Narrows a comparison to the codes of the next level that share this bit with the limit.
-inline fn Comparison.descend(edit self, level: Level, limit: u64, ones_before: fn(Int) -> Int) {
+inline fn Comparison.narrow(edit self, level: Level, limit: u64, ones_before: fn(Int) -> Int) {
   (ones_to_start, ones_to_end) = (ones_before(@start), ones_before(@end))
   is_one = limit & level.weight != 0
   self = Comparison {

@@ -48,7 +48,7 @@ simd fn Matrix.shortcut_for(self, span: Size) -> Shortcut {
     invariant 0 <= fork < limit and @model.is_search(fork, low) and low.rank == 0
     invariant @model.is_same_run(0, whole, fork, low)
 
-    next = @descended(low, fork)
+    next = @peek_below(low, fork)
     if next.size() < size { break }
     proof run_goes_on(@model, 0, whole, fork, low, next)
     (low, fork) = (next, fork + 1)
@@ -56,8 +56,8 @@ simd fn Matrix.shortcut_for(self, span: Size) -> Shortcut {
 
   spec top = low
   fork_start = low.start
-  var high = @descended(Search { ..low, rank: size - 1 }, fork), depth = fork + 1
-  low = @descended(low, fork)
+  var high = @peek_below(Search { ..low, rank: size - 1 }, fork), depth = fork + 1
+  low = @peek_below(low, fork)
   spec forked = (low, high)
   proof {
     run_begins(@model, depth, low)
@@ -72,7 +72,7 @@ simd fn Matrix.shortcut_for(self, span: Size) -> Shortcut {
     invariant @model.is_same_run(fork + 1, forked.0, depth, low)
     invariant @model.is_same_run(fork + 1, forked.1, depth, high)
 
-    (next_low, next_high) = (@descended(low, depth), @descended(high, depth))
+    (next_low, next_high) = (@peek_below(low, depth), @peek_below(high, depth))
     if next_low.size() + next_high.size() < size { break }
     proof run_goes_on(@model, fork + 1, forked.0, depth, low, next_low)
     proof run_goes_on(@model, fork + 1, forked.1, depth, high, next_high)
@@ -99,14 +99,15 @@ simd fn Matrix.shortcut_for(self, span: Size) -> Shortcut {
   shortcut
 }
 
-inline fn Matrix.descended(self, search: Search, depth: Int) -> Search {
+// Returns what a search would be on the next level, for a caller that may not go there.
+inline fn Matrix.peek_below(self, search: Search, depth: Int) -> Search {
   proved require depth < @levels.size, @model.is_search(depth, search)
   claim @model.is_next(depth, search, result) and @model.is_search(depth + 1, result)
   claim result.end - result.start <= search.end - search.start
   claim never panics
 
   var next = search
-  @descend(edit next, @levels[depth], proof_only(depth))
+  @descend_by_counts(edit next, @levels[depth], proof_only(depth))
   proof search_stays_inside(@model, depth, search, next)
   next
 }

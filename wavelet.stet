@@ -192,7 +192,7 @@ pub data Search { start: Int, end: Int, rank: Int, code: u64 = 0 }
 
 // Takes the wanted code's bit from this level, and narrows the search to the codes of the next
 // level that share it.
-inline fn Search.descend(edit self, level: Level, ones_before: fn(Int) -> Int) {
+inline fn Search.narrow(edit self, level: Level, ones_before: fn(Int) -> Int) {
   (ones_to_start, ones_to_end) = (ones_before(@start), ones_before(@end))
   zeros = (@end - ones_to_end) - (@start - ones_to_start)
   is_one = @rank >= zeros
@@ -205,16 +205,16 @@ inline fn Search.descend(edit self, level: Level, ones_before: fn(Int) -> Int) {
 }
 
 // Takes a search down one level, by the level's own counts.
-inline fn Matrix.descend(self, edit search: Search, level: Level, depth: ProofOnly<Int>) {
+inline fn Matrix.descend_by_counts(self, edit search: Search, level: Level, depth: ProofOnly<Int>) {
   proved require @has_level(depth, level), @model.is_search(depth, search)
   claim @model.is_next(depth, old search, search)
   claim never panics
 
-  search.descend(level, position => @ones_before(level, position))
+  search.narrow(level, position => @ones_before(level, position))
 }
 
 // The same by its guide, which may be wrong unless it says that it's exact.
-inline fn Matrix.guess(self, edit search: Search, level: Level, depth: ProofOnly<Int>) {
+inline fn Matrix.descend_by_guide(self, edit search: Search, level: Level, depth: ProofOnly<Int>) {
   proved require @is_guided, @has_level(depth, level), @model.is_guess(depth, search)
   claim @model.is_guess(depth + 1, search)
   claim if level.guide.is_even_at(old search.start) and level.guide.is_even_at(old search.end) {
@@ -225,7 +225,7 @@ inline fn Matrix.guess(self, edit search: Search, level: Level, depth: ProofOnly
 
   proof guide.estimates_fit(level.guide, @model.vectors[depth], @model.count, search.start)
   proof guide.estimates_fit(level.guide, @model.vectors[depth], @model.count, search.end)
-  search.descend(level, position => level.guide.ones_before(position))
+  search.narrow(level, position => level.guide.ones_before(position))
 }
 
 internal fn Matrix.find(self, search: Search) -> u64 {
@@ -244,7 +244,7 @@ simd fn Matrix.find_plainly(self, search: Search) -> u64 {
   var remaining = search
   for depth, level in @levels {
     spec above = remaining
-    @descend(edit remaining, level, proof_only(depth))
+    @descend_by_counts(edit remaining, level, proof_only(depth))
     proof search_goes_on(@model, search, depth, above, remaining)
   }
 
@@ -268,7 +268,7 @@ simd fn Matrix.find_with_guides(self, search: Search) -> u64 {
     proof guide.estimates_fit(level.guide, @model.vectors[depth], @model.count, remaining.start)
     proof guide.estimates_fit(level.guide, @model.vectors[depth], @model.count, remaining.end)
     if not level.guide.is_exact_for(remaining.start, remaining.end) { break }
-    @guess(edit remaining, level, proof_only(depth))
+    @descend_by_guide(edit remaining, level, proof_only(depth))
     proof search_goes_on(@model, search, depth, above, remaining)
     depth += 1
   }
@@ -284,14 +284,16 @@ simd fn Matrix.find_with_guides(self, search: Search) -> u64 {
 
       level = @levels[depth]
       spec above = remaining
-      @descend(edit remaining, level, proof_only(depth))
+      @descend_by_counts(edit remaining, level, proof_only(depth))
 
       // One level down, what remains still leads to the first search's answer.
       proof search_goes_on(@model, search, depth, above, remaining)
       depth += 1
 
       // After a wrong guess it scouts again, unless it's within a level of the bottom.
-      if (remaining.code ^ guess) & level.weight > 2 { break }
+      is_near_bottom = level.weight <= 2
+      guessed_wrong = (remaining.code ^ guess) & level.weight != 0
+      if not is_near_bottom and guessed_wrong { break }
     }
   }
 
@@ -308,7 +310,7 @@ inline fn Matrix.scout(self, search: Search, first: Size, last: Size) -> u64 {
   var guess = search
   for number, level in @levels[first..last] {
     @prefetch_ends(level, guess)
-    @guess(edit guess, level, proof_only(first + number))
+    @descend_by_guide(edit guess, level, proof_only(first + number))
   }
 
   @prefetch_ends(@levels[last], guess)
@@ -354,7 +356,7 @@ inline fn Matrix.find_together(self, edit searches: [Search]) {
     for search in searches { @prefetch_ends(@levels[0], search) }
     for depth in 1..@levels.size {
       below = @levels[depth]
-      @descend_each(
+      @advance_batch(
         edit searches,
         depth - 1,
         proof_only(old searches),
@@ -362,7 +364,7 @@ inline fn Matrix.find_together(self, edit searches: [Search]) {
       )
     }
 
-    @descend_each(edit searches, @levels.size - 1, proof_only(old searches), _ => {})
+    @advance_batch(edit searches, @levels.size - 1, proof_only(old searches), _ => {})
   }
 
   prove every i, first in old searches { @model.is_answer(first, searches[i].code) } by {
@@ -370,8 +372,8 @@ inline fn Matrix.find_together(self, edit searches: [Search]) {
   }
 }
 
-// Takes each search down one level, and then visits it.
-inline fn Matrix.descend_each(
+// Takes each search of a batch down one level, and then visits it.
+inline fn Matrix.advance_batch(
   self,
   edit searches: [Search],
   depth: Size,
@@ -385,7 +387,7 @@ inline fn Matrix.descend_each(
   level = @levels[depth]
   for at, edit search in searches {
     spec above = search
-    @descend(edit search, level, proof_only(depth))
+    @descend_by_counts(edit search, level, proof_only(depth))
     proof search_goes_on(@model, firsts[at], depth, above, search)
     visit(search)
   }

@@ -10,7 +10,7 @@ spec fn Model.count_under(self, depth: Int, comparison: Comparison, limit: u64) 
     + @count_above(depth, comparison.start, comparison.end, lowest_bits(limit, @width() - depth))
 }
 
-// Whether `next` is what `descend` makes of a comparison with true counts.
+// Whether `next` is what `narrow` makes of a comparison with true counts.
 spec fn Model.is_narrowed(
   self,
   depth: Int,

@@ -26,7 +26,7 @@ spec fn Model.leads_to(self, depth: Int, search: Search, code: Int) -> Bool {
       < @count_below(depth, search.start, search.end, code - search.code + 1)
 }
 
-// Whether `next` is what `descend` makes of a search with true counts.
+// Whether `next` is what `narrow` makes of a search with true counts.
 spec fn Model.is_next(self, depth: Int, search: Search, next: Search) -> Bool {
   require 0 <= depth < @width() <= 64
 
