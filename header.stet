@@ -42,33 +42,26 @@ Refusal is Shown {
   }
 }
 
-pub data Header { timeline: Timeline, lowest: Int, highest: Int, missing: Size, gap_count: Size }
-  where lowest <= highest, gap_count <= missing <= timeline.count
-
-pub fn Header.tally(self) -> Tally {
-  Tally { slots: @timeline.count, missing: @missing, gaps: @gap_count }
-}
-
-// How many slots have a reading.
-pub fn Header.real(self) -> Size { @timeline.count - @missing }
+pub data Header { timeline: Timeline, lowest: Int, highest: Int, tally: Tally }
+  where lowest <= highest, tally.slots == timeline.count
 
 // A reader that knows nothing of gaps refuses any version but 1.
 fn Header.version(self) -> u8 {
-  if @missing == 0 { 1 } else { 2 }
+  if @tally.missing == 0 { 1 } else { 2 }
 }
 
 // Whether a file begins with this header, as the top of this file describes it.
 pub spec fn Header.begins(self, file: [u8]) -> Bool {
   file.size >= size
     and file[..magic.size] == magic.bytes
-    and file[magic.size] == (if @missing == 0 { 1 } else { 2 })
+    and file[magic.size] == (if @tally.missing == 0 { 1 } else { 2 })
     and file.load_le64(8) == u64.wrap(@timeline.count)
     and file.load_le64(16) == u64.wrap(@timeline.start.micros())
     and file.load_le64(24) == u64.wrap(@timeline.step.micros())
     and file.load_le64(32) == u64.wrap(@lowest)
     and file.load_le64(40) == u64.wrap(@highest)
-    and file.load_le64(48) == u64.wrap(@missing)
-    and file.load_le64(56) == u64.wrap(@gap_count)
+    and file.load_le64(48) == u64.wrap(@tally.missing)
+    and file.load_le64(56) == u64.wrap(@tally.gaps)
 }
 
 pub fn Header.bytes(self) -> List<u8> {
@@ -77,7 +70,7 @@ pub fn Header.bytes(self) -> List<u8> {
   var bytes = copy magic.bytes
   bytes.push(@version())
   Timeline { start, step, count } = @timeline
-  fields = [count, start.micros(), step.micros(), @lowest, @highest, @missing, @gap_count]
+  fields = [count, start.micros(), step.micros(), @lowest, @highest, @tally.missing, @tally.gaps]
   for number, field in fields {
     invariant bytes.size == 8 + 8 * number and bytes[..8] == magic.bytes + [@version()]
     invariant every done in 0..number { bytes.load_le64(8 + 8 * done) == u64.wrap(fields[done]) }
@@ -108,9 +101,10 @@ fn read_fields(file: [u8]) -> Header? {
   start = try Moment.checked_from_micros(try file.le_i64(16))
   step = try Step.of(try Duration.checked_from_micros(try file.le_i64(24)))
   (lowest, highest) = (try file.le_i64(32), try file.le_i64(40))
-  (missing, gap_count) = (try Size.of(try file.le_i64(48)), try Size.of(try file.le_i64(56)))
-  if lowest > highest or missing > count or gap_count > missing { return none }
-  Header { timeline: Timeline { start, step, count }, lowest, highest, missing, gap_count }
+  (missing, gaps) = (try Size.of(try file.le_i64(48)), try Size.of(try file.le_i64(56)))
+  if lowest > highest or missing > count or gaps > missing { return none }
+  tally = Tally { slots: count, missing, gaps }
+  Header { timeline: Timeline { start, step, count }, lowest, highest, tally }
 }
 
 // How many bits each reading is stored in.

@@ -137,8 +137,7 @@ spec fn header_for(heights: [Int], start: Moment, step: Step, tally: Tally) -> H
     timeline: Timeline { start, step, count: tally.slots },
     lowest: heights.min() else 0,
     highest: heights.max() else 0,
-    missing: tally.missing,
-    gap_count: tally.gaps,
+    tally,
   }
 }
 
@@ -157,15 +156,15 @@ spec fn is_file(file: [u8], head: Header) -> Bool {
   head.begins(file)
     and file.size <= 1 << 48
     and end
-      == levels_end(head) + min(16 * head.gap_count, bitvector.vector_size(head.timeline.count))
+      == levels_end(head) + min(16 * head.tally.gaps, bitvector.vector_size(head.timeline.count))
     and file.load_le64(end) == checksum.of(file[..end])
     and levels_in(file, head).is_valid()
     and are_extremes(head, levels_in(file, head))
-    and gaps.is_map(map_in(file, head), head.tally())
+    and gaps.is_map(map_in(file, head), head.tally)
 }
 
 spec fn levels_end(head: Header) -> Int {
-  header.size + head.width() * bitvector.vector_size(head.real())
+  header.size + head.width() * bitvector.vector_size(head.tally.real())
 }
 
 spec fn map_in(file: [u8], head: Header) -> List<u8> {
@@ -176,11 +175,11 @@ spec fn map_in(file: [u8], head: Header) -> List<u8> {
 // The slots that a file holds.
 spec fn slots_of(file: [u8], head: Header) -> List<Int?> {
   opaque
-  spread(heights_of(head, levels_in(file, head)), gaps.marks_of(map_in(file, head), head.tally()))
+  spread(heights_of(head, levels_in(file, head)), gaps.marks_of(map_in(file, head), head.tally))
 }
 
 spec fn levels_in(file: [u8], head: Header) -> wavelet.Model {
-  wavelet.model_of(file, header.size, head.real(), head.width())
+  wavelet.model_of(file, header.size, head.tally.real(), head.width())
 }
 
 // Whether the header has the lowest height that the levels hold, and the highest.

@@ -78,7 +78,7 @@ fn write_file(heights: [Int], start: Moment, step: Step, tally: Tally, map: [u8]
 
   (lowest, highest) = extremes(heights)
   timeline = Timeline { start, step, count: tally.slots }
-  head = Header { timeline, lowest, highest, missing: tally.missing, gap_count: tally.gaps }
+  head = Header { timeline, lowest, highest, tally }
   codes: ProofOnly<List<u64>> = proof_only(heights.map(height => u64.wrap(height - lowest)))
 
   var file = List.filled(file_size(head), u8(0))
@@ -140,16 +140,18 @@ simd fn extremes_in(heights: [Int], start: Size, end: Size) -> (Int, Int) {
   (lowest, highest)
 }
 
-fn map_at(head: Header) -> Int { header.size + wavelet.byte_size(head.real(), head.width()) }
+fn map_at(head: Header) -> Int {
+  header.size + wavelet.byte_size(head.tally.real(), head.width())
+}
 
-fn file_size(head: Header) -> Int { map_at(head) + head.tally().byte_size() + checksum.size }
+fn file_size(head: Header) -> Int { map_at(head) + head.tally.byte_size() + checksum.size }
 
 // A file that has been checked. It holds the file's bytes as they are, and a copy of its gap map.
 // For a large file it also has a small index, which tells a query what to load ahead.
 pub type Archive { head: Header, matrix: Matrix, map: GapMap }
-  claim @matrix.model.count == @head.real() and @map.tally == @head.tally()
+  claim @matrix.model.count == @head.tally.real() and @map.tally == @head.tally
   claim @head.highest - @head.lowest < 1 << @matrix.model.width()
-  claim every number in 0..@head.real() {
+  claim every number in 0..@head.tally.real() {
     @matrix.model.code(number) <= @head.highest - @head.lowest
   }
 
@@ -174,20 +176,20 @@ pub fn open(take file: List<u8>) -> Archive fails Refusal {
   if file.load_le64(end) != checksum.of(file[..end]) { fail :bad_checksum }
 
   // A faulty writer gives wrong contents a right checksum, and queries have to trust the counts.
-  map = GapMap.read(file[map_at(head)..end], head.tally()) else fail :inconsistent
-  matrix = Matrix.read(file, header.size, head.real(), head.width()) else fail :inconsistent
+  map = GapMap.read(file[map_at(head)..end], head.tally) else fail :inconsistent
+  matrix = Matrix.read(file, header.size, head.tally.real(), head.width()) else fail :inconsistent
   if not has_stated_extremes(matrix, head) { fail :inconsistent }
   Archive { head, matrix, map }
 }
 
 // If this is so, every code stands for a height that fits in an Int.
 fn has_stated_extremes(matrix: Matrix, head: Header) -> Bool {
-  // This spells out `head.real()`, since with a call here an importer can't rule out panics.
-  proved require matrix.model.count == head.timeline.count - head.missing
+  // This spells out `head.tally.real()`, since with a call here an importer can't rule out panics.
+  proved require matrix.model.count == head.tally.slots - head.tally.missing
   claim result == are_extremes(head, matrix.model)
   claim never panics
 
-  count = head.real()
+  count = head.tally.real()
   if count == 0 { return head.lowest == 0 and head.highest == 0 }
   lowest = matrix.find(Search { start: 0, end: count, rank: 0 })
   highest = matrix.find(Search { start: 0, end: count, rank: count - 1 })
@@ -430,7 +432,7 @@ inline fn Archive.covered_reading_range(
   least_coverage: Percent,
 ) -> (Size, Size)? {
   claim if result is some((start, end)) {
-    start < end <= @head.real() and @heights_in(period) == @heights()[start..end]
+    start < end <= @head.tally.real() and @heights_in(period) == @heights()[start..end]
   }
 
   claim (result is none)
@@ -451,7 +453,7 @@ inline fn Archive.covered_reading_range(
 
 // Returns the period's real readings, as the two ends of a range of reading numbers.
 inline fn Archive.reading_range(self, period: Period) -> (Size, Size) {
-  claim result.0 <= result.1 <= @head.real()
+  claim result.0 <= result.1 <= @head.tally.real()
   claim @heights_in(period) == @heights()[result.0..result.1]
 
   (start_slot, end_slot) = @head.timeline.slot_range(period)

@@ -13,7 +13,7 @@ proof fn stretch_is_range(archive: Archive, period: Period, start: Int, end: Int
   spec before = missing_to(archive.map.marks(), start)
   spec through = missing_to(archive.map.marks(), end)
   claim archive.slots_in(period) == archive.slots()[start..end]
-  claim 0 <= start - before <= end - through <= archive.head.real()
+  claim 0 <= start - before <= end - through <= archive.head.tally.real()
   claim archive.heights_in(period) == archive.heights()[start - before..end - through]
   claim archive.slots_in(period).count(slot => slot is none) == through - before
 
