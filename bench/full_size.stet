@@ -1,6 +1,15 @@
-// Builds twenty million slots, with gaps and without, and asks a million questions. It prints how
-// long each part took, and panics if an answer is wrong, the file is too large or a long stretch is
-// slow.
+// Tries the package on records of twenty million slots. It prints how long each part took, and
+// panics if an answer is wrong, a file is too large or a long period is slow. The gate runs it by
+// test/full_size.sh. The records are:
+//
+//   a made-up river, and noise   sizes, readings, answers against sorting, and the noise's bytes
+//   long outages, short gaps     sizes, slots, known percentiles and gaps, and a million coverages
+//   the long outages again       an exceedance whose least coverage is just met, or just missed
+//   short gaps, then long runs   that a long gap is listed about as quickly as a short one
+//   heights that rise to 4000    known exceedances
+//
+// On the first three rows it also times a week against periods of up to 90 years. A `time_`
+// function compares times, a `check_` function compares answers, and a `try_` function does a row.
 
 import random
 import riverheights { Archive, Coverage, Exceedance, Gap, Percent, Period, Query }
@@ -36,77 +45,66 @@ fn random_queries(length: Size) -> List<Query> {
   })
 }
 
-// How long a turn of queries takes, asked one at a time and in one call.
-type Times { singly: Duration, together: Duration }
-
-fn time_turn(archive: Archive, queries: [Query]) -> Times {
-  began = Clock.monotonic()
-  answers = queries.map(query => archive.percentile(query.period, query.percent))
-  halfway = Clock.monotonic()
-  together = archive.percentiles(queries)
-  times = Times { singly: halfway - began, together: Clock.monotonic() - halfway }
-  if together != answers { panic("asking in one call changed an answer") }
-  if answers.any(answer => answer is none) { panic("a stretch with readings had no answer") }
-  times
-}
-
-// The lengths take turns, and each keeps its best time, so a busy machine doesn't favor one.
-fn compare_lengths(archive: Archive) {
+// Times a million queries of each length, and panics if a longer one takes over twice as long as a
+// week. `time_turn` gets a turn's queries and the number of its first, and returns a time for each
+// of the `ways` to ask them. The lengths take turns, and each keeps its best times, so a busy
+// machine doesn't favor one.
+fn time_against_a_week(ways: [Str], time_turn: fn([Query], Int) -> List<Duration>) {
   queries = days.map(length => random_queries(length * 24h / step))
-  var best = days.map(_ => Times { singly: 1h, together: 1h })
+  var best = days.map(_ => ways.map(_ => 1h))
   for first in 0..query_count by turn_size {
     for i, of_length in queries {
-      Times { singly, together } = time_turn(archive, of_length[first..first + turn_size])
-      best[i] = Times {
-        singly: min(best[i].singly, singly),
-        together: min(best[i].together, together),
+      for way, time in time_turn(of_length[first..first + turn_size], first) {
+        best[i][way] = min(best[i][way], time)
       }
     }
   }
 
-  week = best[0]
-  for i, times in best {
-    Console.print(
-      "{turn_size} percentiles of {days[i]} days: {times.singly}, or {times.together} in one call"
-    )
-    if times.singly > week.singly * 2 or times.together > week.together * 2 {
-      panic("a long stretch takes over twice as long as a week")
+  for way, name in ways {
+    for i, times in best {
+      Console.print("{turn_size} {name}, of {days[i]} days: {times[way]}")
+      if times[way] > best[0][way] * 2 {
+        panic("{name} of {days[i]} days take over twice as long as those of a week")
+      }
     }
   }
 }
 
-// The same for a million exceedances of each length, at heights from anywhere in the record.
-fn compare_exceedance_lengths(archive: Archive, least_coverage: Percent = 0) {
+fn time_percentiles(archive: Archive) {
+  time_against_a_week(["single percentiles", "batched percentiles"], (queries, _) => {
+    began = Clock.monotonic()
+    answers = queries.map(query => archive.percentile(query.period, query.percent))
+    halfway = Clock.monotonic()
+    together = archive.percentiles(queries)
+    ended = Clock.monotonic()
+    if together != answers { panic("asking in one call changed an answer") }
+    if answers.any(answer => answer is none) { panic("a stretch with readings had no answer") }
+    [halfway - began, ended - halfway]
+  })
+}
+
+// The heights that it asks about come from anywhere in the record.
+fn time_exceedances(archive: Archive, least_coverage: Percent = 0) {
   heights =
     archive.percentiles(random_queries(count)).map(height => height else panic("no readings"))
-  queries = days.map(length => random_queries(length * 24h / step))
-  var best = days.map(_ => 1h)
-  for first in 0..query_count by turn_size {
-    for i, of_length in queries {
-      began = Clock.monotonic()
-      answers = List.filled_by(turn_size, n => {
-        archive.exceedance(of_length[first + n].period, heights[first + n], least_coverage)
-      })
+  time_against_a_week(["exceedances"], (queries, first) => {
+    began = Clock.monotonic()
+    answers = List.filled_by(queries.size, n => {
+      archive.exceedance(queries[n].period, heights[first + n], least_coverage)
+    })
 
-      best[i] = min(best[i], Clock.monotonic() - began)
-      for n, answer in answers {
-        if answer.map(found => found.above + found.at_or_below)
-            != archive.count(of_length[first + n].period) {
-          panic("an exceedance's counts don't add up to its period's readings")
-        }
+    ended = Clock.monotonic()
+    for n, answer in answers {
+      if answer.map(found => found.above + found.at_or_below) != archive.count(queries[n].period) {
+        panic("an exceedance's counts don't add up to its period's readings")
       }
     }
-  }
 
-  for i, time in best {
-    Console.print("{turn_size} exceedances of {days[i]} days: {time}")
-    if time > best[0] * 2 {
-      panic("a long stretch's exceedance takes over twice as long as a week's")
-    }
-  }
+    [ended - began]
+  })
 }
 
-fn compare_with_sorting(archive: Archive, heights: [Int]) {
+fn check_against_sorting(archive: Archive, heights: [Int]) {
   var rng = random.new(1), length = count
   while length > 0 {
     first = rng.below(count - length + 1)
@@ -129,6 +127,23 @@ fn compare_with_sorting(archive: Archive, heights: [Int]) {
   }
 }
 
+fn check_coverages(archive: Archive, slots: [Int?]) {
+  var missing_before: List<Int> = [0], rng = random.new(3)
+  for i, slot in slots { missing_before.push(missing_before[i] + Int(slot is none)) }
+
+  ranges = List.filled_by(query_count, _ => (rng.below(count / 2), count - rng.below(count / 2)))
+  coverages = timed("a million coverages", () => {
+    ranges.map(((first, end)) => archive.coverage(period_of(first, end)))
+  })
+
+  for i, (first, end) in ranges {
+    missing = missing_before[end] - missing_before[first]
+    if coverages[i] != Coverage { real: end - first - missing, missing, outside: 0 } {
+      panic("the coverage from {first} to {end} is wrong")
+    }
+  }
+}
+
 // Returns the file's checksum.
 fn try_record(name: Str, heights: [Int]) -> u64 {
   Console.print("== {name}")
@@ -143,33 +158,14 @@ fn try_record(name: Str, heights: [Int]) -> u64 {
 
   checksum = file.load_le64(file.size - 8)
   archive = timed("open", () => riverheights.open(file))
-  compare_lengths(archive)
-  compare_exceedance_lengths(archive)
-  compare_with_sorting(archive, heights)
+  time_percentiles(archive)
+  time_exceedances(archive)
+  check_against_sorting(archive, heights)
   for index in 0..count by 7 {
     if archive.reading(index) != heights[index] { panic("reading {index} is wrong") }
   }
 
   checksum
-}
-
-fn try_known_exceedances() {
-  Console.print("== heights that rise to 4000, over and over")
-  archive = riverheights.open(riverheights.build(List.filled_by(count, i => i % 4001), start, 15m))
-  whole = Period { start, end: start + 15m * count }
-  most = Period { start: start + 15m * 1000, end: start + 15m * 19_000_000 }
-  cases = [
-    (whole, 0, Exceedance { above: 19_995_001, at_or_below: 4999, share_above: 99.975005 }),
-    (whole, 2000, Exceedance { above: 9_997_001, at_or_below: 10_002_999, share_above: 49.985005 }),
-    (whole, 3999, Exceedance { above: 4998, at_or_below: 19_995_002, share_above: 0.02499 }),
-    (most, 3500, Exceedance { above: 2_374_000, at_or_below: 16_625_000, share_above: 12.495395 }),
-  ]
-
-  for (period, height, expected) in cases {
-    if archive.exceedance(period, height) != expected {
-      panic("the exceedance of {height} is wrong")
-    }
-  }
 }
 
 // A record with gaps, and what it has to give.
@@ -188,7 +184,8 @@ fn is_in_outage(index: Int) -> Bool { index % 10_000 >= 9600 }
 
 fn is_between_hours(index: Int) -> Bool { index % 4 != 0 }
 
-fn try_gaps(case: Case) {
+// Returns the archive that it built.
+fn try_gaps(case: Case) -> Archive {
   Console.print("== {case.name}")
   slots = List<Int?>.filled_by(count, i => if case.is_missing(i) { none } else { i % 4001 })
   file = timed("build", () => riverheights.build_with_gaps(slots, start, step))
@@ -212,15 +209,15 @@ fn try_gaps(case: Case) {
     if archive.reading(index) != slots[index] { panic("slot {index} is wrong") }
   }
 
-  compare_coverages(archive, slots)
-  compare_lengths(archive)
-  compare_exceedance_lengths(archive)
+  check_coverages(archive, slots)
+  time_percentiles(archive)
+  time_exceedances(archive)
+  archive
 }
 
-fn try_least_coverage() {
+// The archive has to be that of the long outages, where just 96% of the slots are real.
+fn try_least_coverage(archive: Archive) {
   Console.print("== long outages, with a least coverage")
-  slots = List<Int?>.filled_by(count, i => if is_in_outage(i) { none } else { i % 4001 })
-  archive = riverheights.open(riverheights.build_with_gaps(slots, start, step))
   whole = period_of(0, count)
   expected = Exceedance { above: 9_597_081, at_or_below: 9_602_919, share_above: 49.984797 }
   if archive.exceedance(whole, 2000, least_coverage: 96) != expected {
@@ -232,24 +229,7 @@ fn try_least_coverage() {
   }
 
   // A week misses at most 400 of its 4,032 slots, so every stretch meets this and has an answer.
-  compare_exceedance_lengths(archive, least_coverage: 90)
-}
-
-fn compare_coverages(archive: Archive, slots: [Int?]) {
-  var missing_before: List<Int> = [0], rng = random.new(3)
-  for i, slot in slots { missing_before.push(missing_before[i] + Int(slot is none)) }
-
-  ranges = List.filled_by(query_count, _ => (rng.below(count / 2), count - rng.below(count / 2)))
-  coverages = timed("a million coverages", () => {
-    ranges.map(((first, end)) => archive.coverage(period_of(first, end)))
-  })
-
-  for i, (first, end) in ranges {
-    missing = missing_before[end] - missing_before[first]
-    if coverages[i] != Coverage { real: end - first - missing, missing, outside: 0 } {
-      panic("the coverage from {first} to {end} is wrong")
-    }
-  }
+  time_exceedances(archive, least_coverage: 90)
 }
 
 // The early gaps make the map a bit vector, and a listing mustn't go through the later bits.
@@ -281,6 +261,25 @@ fn try_long_runs() {
   }
 }
 
+fn try_known_exceedances() {
+  Console.print("== heights that rise to 4000, over and over")
+  archive = riverheights.open(riverheights.build(List.filled_by(count, i => i % 4001), start, 15m))
+  whole = Period { start, end: start + 15m * count }
+  most = Period { start: start + 15m * 1000, end: start + 15m * 19_000_000 }
+  cases = [
+    (whole, 0, Exceedance { above: 19_995_001, at_or_below: 4999, share_above: 99.975005 }),
+    (whole, 2000, Exceedance { above: 9_997_001, at_or_below: 10_002_999, share_above: 49.985005 }),
+    (whole, 3999, Exceedance { above: 4998, at_or_below: 19_995_002, share_above: 0.02499 }),
+    (most, 3500, Exceedance { above: 2_374_000, at_or_below: 16_625_000, share_above: 12.495395 }),
+  ]
+
+  for (period, height, expected) in cases {
+    if archive.exceedance(period, height) != expected {
+      panic("the exceedance of {height} is wrong")
+    }
+  }
+}
+
 fn main() {
   _ = try_record("a made-up river", river.made_up_heights(count, step))
 
@@ -291,7 +290,7 @@ fn main() {
   // The first version of the package wrote this, a level at a time.
   if checksum != 0xf784_852f_fdd5_ee00 { panic("the file's bytes have changed") }
 
-  try_gaps(Case {
+  outages = try_gaps(Case {
     name: "long outages",
     is_missing: is_in_outage,
     real: 19_200_000,
@@ -302,7 +301,7 @@ fn main() {
     max_bytes: 29_777_552,
   })
 
-  try_gaps(Case {
+  _ = try_gaps(Case {
     name: "millions of short gaps",
     is_missing: is_between_hours,
     real: 5_000_000,
@@ -313,7 +312,7 @@ fn main() {
     max_bytes: 10_492_480,
   })
 
+  try_least_coverage(outages)
   try_long_runs()
   try_known_exceedances()
-  try_least_coverage()
 }
