@@ -1,5 +1,5 @@
 #!/bin/sh
-# Releases the README's example as a user's own program, and checks what it prints.
+# Releases the README's examples as a user's own program, and checks that they print what it shows.
 #
 # An importer has to prove each `proved require` on a `pub` function again, even in a private module,
 # which makes its release take over ten minutes. So those functions are `internal`.
@@ -10,12 +10,40 @@ app=$(mktemp -d)
 trap 'rm -rf "$app"' EXIT
 cd "$app"
 
-stet new . tool empty > /dev/null
+# Prints the README's blocks in this language, from the first that's asked for to the last.
+blocks() {
+  awk -v fence="\`\`\`$1" -v first="$2" -v last="$3" '
+    $0 == "```" { inside = 0 }
+    inside && first <= number && number <= last
+    $0 == fence { inside = 1; number++ }
+  ' "$package/README.md"
+}
+
+# Releases the program, and compares what it prints with the README's first few blocks of text.
+expect_output() {
+  # With an empty cache, this takes about half a minute on four cores.
+  timeout 400 stet release
+  out/main > printed
+  test -s printed
+  blocks text 1 "$1" | diff - printed
+}
+
+stet new floods tool empty > /dev/null
+cd floods
 stet add "$package" gauges/riverheights
-sed -n '/^```stet$/,/^```$/p' "$package/README.md" | grep -v '^```' > src/main.stet
+
+# The first example has to work in a new program, just as it's shown.
+blocks stet 1 1 > src/main.stet
+expect_output 1
+
+# The others go at the end of its main, with the import and the limit that the README asks for.
+examples=$(grep -c '^```stet$' "$package/README.md")
+{
+  echo 'import io'
+  blocks stet 1 1 | sed '$d'
+  blocks stet 2 "$examples" | sed 's/^/  /'
+  echo '}'
+} > src/main.stet
 sed 's/^  may run nothing$/&\n  may edit river.bin/' package.stet > limits
 mv limits package.stet
-
-# With an empty cache, this takes about half a minute on four cores.
-timeout 400 stet release
-test "$(out/main)" = "$(printf 'median 655\nflood 1210\n1 above, 5 not\n16.666667%% above\nmissing 2\ntoo few readings\nno flood count')"
+expect_output "$examples"
