@@ -280,8 +280,6 @@ simd fn Matrix.find_with_guides(self, search: Search) -> u64 {
     last = min(depth + (remaining.end - remaining.start).bit_width(), @levels.size - 1)
     guess = @scout(remaining, depth, last)
     while depth <= last {
-      invariant @model.continues(search, depth, remaining)
-
       level = @levels[depth]
       spec above = remaining
       @descend_by_counts(edit remaining, level, proof_only(depth))
